@@ -1,0 +1,51 @@
+// The routing table: each region's shares among the sites.
+import json { Json }
+
+pub type Share = Int where 0 <= it <= 100
+
+// The sites that `weights` lists, even with 0, are the ones that can serve the region. The label is
+// whatever the region's last writer left there.
+pub type Region { pub readonly weights: Map<Text, Share>, pub label: Text = "" }
+  // **Always 100.** This is tested when a region is read, and proved of every change to one.
+  claim @weights.values().sum() == 100
+
+pub Region is Json
+
+pub fn Region.share(self, site: Str) -> Share { @weights.get(site) else 0 }
+
+// Moves one point of weight between two sites.
+pub fn Region.move_point(edit self, from: Str, to: Str) {
+  require from != to and @share(from) > 0 and @share(to) < 100
+  claim @share(from) == (old self).share(from) - 1 and @share(to) == (old self).share(to) + 1
+  claim every other: Text {
+    other == from or other == to or @share(other) == (old self).share(other)
+  }
+
+  (left, gained) = (@share(from) - 1, @share(to) + 1)
+  @weights[from] = left
+  @weights[to] = gained
+}
+
+// The weights as JSON, in a form that doesn't depend on the order that a server listed them in.
+pub fn Region.weights_text(self) -> Text {
+  json.encode(Map.of(@weights.keys().sorted(), site => (site, @share(site))))
+}
+
+// A site that no drain may send viewers to, and the id of the drain that closed it.
+pub data Closure is Json { site: Text, by: Text }
+
+pub data Table is Json {
+  version: Int,
+  changed_at: Moment,          // when any region's weights last changed
+  closed: List<Closure> = [],  // oldest first
+  regions: Map<Text, Region>,
+}
+
+// The regions that one step replaces.
+pub type Changes = Map<Text, Region>
+
+pub fn Table.is_closed(self, site: Str) -> Bool { @closed.any(closure => closure.site == site) }
+
+pub fn Table.routes_to(self, site: Str) -> Bool {
+  @regions.any((_, region) => region.share(site) > 0)
+}
