@@ -1,5 +1,6 @@
 // Builds the values that the other tests use.
 import json
+import ./safety { Pace, Snapshot }
 import ./traffic { Mbps, Site, Traffic }
 import ./weights { Region, Table }
 
@@ -25,4 +26,11 @@ pub fn traffic_of(sites: [(Str, Site)]) -> Traffic {
     measured_at: Moment.epoch() + 1h,
     sites: Map.of(sites, ((name, measured)) => (copy name, copy measured)),
   }
+}
+
+pub const usual_pace = Pace { points: 10, interval: 1m, max_age: 5m }
+
+pub fn snapshot_of(regions: [(Str, Str)], sites: [(Str, Site)]) -> Snapshot {
+  traffic = traffic_of(sites)
+  Snapshot { table: table_of(regions), taken_at: traffic.measured_at, traffic }
 }

@@ -81,17 +81,17 @@ pub spec fn are_demands(demands: Demands, traffic: Traffic, table: Table) -> Boo
   }
 }
 
-spec fn share_before(site: Str, region: Str, table: Table) -> Int {
+pub spec fn share_before(site: Str, region: Str, table: Table) -> Int {
   if table.regions.get(region) is some(found) { found.weights.get(site) else 0 } else { 0 }
 }
 
-spec fn share_after(site: Str, region: Str, table: Table, changes: Changes) -> Int {
+pub spec fn share_after(site: Str, region: Str, table: Table, changes: Changes) -> Int {
   changed = changes.get(region) else return share_before(site, region, table)
   changed.weights.get(site) else 0
 }
 
 // What a region's changed weights route to a site, beyond what's measured there.
-spec fn unseen_from(
+pub spec fn unseen_from(
   traffic: Traffic,
   site: Str,
   region: Str,

@@ -1,0 +1,147 @@
+// Decides whether a step may be taken. The planner only proposes steps, and this has the last word.
+import ./traffic {
+  Demands, Mbps, Traffic, added_load, are_demands, projected_load, share_after, share_before,
+}
+import ./weights { Changes, Table }
+
+pub type Points = Int where 1 <= it <= 100
+pub type Period = Duration where it > 0s, "must be more than 0"
+
+pub data Pace {
+  points: Points,    // the most that one step moves in each region
+  interval: Period,  // the least time between changes to the weights
+  max_age: Period,   // how old a measurement may be
+}
+
+// What both servers said, just before `taken_at`.
+pub data Snapshot { table: Table, traffic: Traffic, taken_at: Moment }
+
+// How far the traffic server's clock may be ahead of ours.
+const clock_slack = 5s
+
+// Why a snapshot can't be acted on.
+pub type Hold = too_soon | stale | postdated | predates_change | unmeasured(site: Text)
+
+pub Hold is Shown {
+  fn text(self) -> LogLine {
+    match self {
+      :too_soon => "the weights changed less than an interval ago"
+      :stale => "the latest measurement is too old"
+      :postdated => "the latest measurement is dated in the future"
+      :predates_change => "there's no measurement since the weights last changed"
+      :unmeasured(site) => "the traffic server doesn't report {site}"
+    }
+  }
+}
+
+pub fn Snapshot.hold(self, pace: Pace) -> Hold? {
+  claim (result is none) == is_dependable(self, pace)
+
+  age = @taken_at - @traffic.measured_at
+  if age > pace.max_age { return :stale }
+  if age < -clock_slack { return :postdated }
+  if @taken_at - @table.changed_at < pace.interval { return :too_soon }
+
+  // An older measurement would miss viewers who came under weights that have since been replaced.
+  if @traffic.measured_at <= @table.changed_at { return :predates_change }
+
+  // A site that's left out would hide some of its regions' demand.
+  for _, region in @table.regions {
+    for site, share in region.weights {
+      if share > 0 and not @traffic.sites.has(site) { return :unmeasured(site) }
+    }
+  }
+
+  none
+}
+
+// What a site may gain in one step, in hundredths of a Mbps. Viewers may all arrive at once, so a
+// long interval doesn't earn more than a minute's worth.
+pub fn warm_up_allowance(ramp: Mbps, interval: Period) -> Int {
+  ramp * 100 * min(interval.ms(), 60_000) / 60_000
+}
+
+pub fn Snapshot.allows(self, changes: Changes, pace: Pace) -> Bool {
+  claim if result { is_safe_step(self, changes, pace) }
+
+  if @hold(pace) is not none { return false }
+  if not changes.all((name, _) => @table.regions.has(name)) { return false }
+
+  demands = @traffic.demands(@table)
+  for site in receivers(@table, changes) {
+    if not @can_receive(site, demands, changes, pace) { return false }
+  }
+
+  true
+}
+
+// The sites that gain weight in any region.
+fn receivers(table: Table, changes: Changes) -> Set<Text> {
+  require changes.all((name, _) => table.regions.has(name))
+  claim every name, region in changes {
+    every site, share in region.weights {
+      share <= share_before(site, name, table) or result.has(site)
+    }
+  }
+
+  var sites = Set<Text>()
+  for name, region in changes {
+    for site, share in region.weights {
+      if share > table.regions[name].share(site) { sites.add(site) }
+    }
+  }
+
+  sites
+}
+
+fn Snapshot.can_receive(self, site: Str, demands: Demands, changes: Changes, pace: Pace) -> Bool {
+  proved require are_demands(demands, @traffic, @table)
+  claim result == copes(self, site, changes, pace)
+
+  measured = @traffic.sites.get(site) else return false
+  outlook = @traffic.outlook(site, demands, @table, changes)
+  not @table.is_closed(site)
+    and outlook.projected <= measured.capacity * 100
+    and outlook.gain <= warm_up_allowance(measured.ramp, pace.interval)
+}
+
+// ## The rules
+
+// The weights have stood for an interval, and have been measured since, recently and in full.
+pub spec fn is_dependable(seen: Snapshot, pace: Pace) -> Bool {
+  seen.taken_at - seen.table.changed_at >= pace.interval
+    and seen.traffic.measured_at > seen.table.changed_at
+    and -5s <= seen.taken_at - seen.traffic.measured_at <= pace.max_age
+    and every _, region in seen.table.regions {
+      every site, share in region.weights { share == 0 or seen.traffic.sites.has(site) }
+    }
+}
+
+// The site is open, stays within its capacity, and gains no more than it can warm up to in an
+// interval or in a minute.
+spec fn copes(seen: Snapshot, site: Str, changes: Changes, pace: Pace) -> Bool {
+  measured = seen.traffic.sites.get(site) else return false
+  added = added_load(seen.traffic, site, seen.table, changes)
+  (every closure in seen.table.closed { closure.site != site })
+    and projected_load(seen.traffic, site, seen.table, changes) <= measured.capacity * 100
+    and added <= measured.ramp * 100
+    and added * 60_000 <= measured.ramp * 100 * pace.interval.ms()
+}
+
+// Every site that gains weight in any region copes with the whole step.
+pub spec fn is_safe_step(seen: Snapshot, changes: Changes, pace: Pace) -> Bool {
+  is_dependable(seen, pace) and every name, region in changes {
+    seen.table.regions.has(name) and every site, share in region.weights {
+      share <= share_before(site, name, seen.table) or copes(seen, site, changes, pace)
+    }
+  }
+}
+
+// **No harm to any site.** After a safe step, a site is within its capacity or no worse off.
+pub proof fn no_site_is_pushed_over(seen: Snapshot, changes: Changes, pace: Pace, site: Text) {
+  require is_safe_step(seen, changes, pace) and seen.traffic.sites.has(site)
+  claim projected_load(seen.traffic, site, seen.table, changes) <= max(
+    seen.traffic.sites[site].capacity * 100,
+    projected_load(seen.traffic, site, seen.table, Map()),
+  )
+}
