@@ -36,8 +36,8 @@ pub data Closure is Json { site: Text, by: Text }
 
 pub data Table is Json {
   version: Int,
-  changed_at: Moment,          // when any region's weights last changed
-  closed: List<Closure> = [],  // oldest first
+  changed_at: Moment,  // when any region's weights last changed
+  closed: List<Closure> = [],
   regions: Map<Text, Region>,
 }
 
