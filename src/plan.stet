@@ -1,0 +1,98 @@
+// Proposes the next step. Nothing here calls a server, and src/safety checks what it proposes.
+import ./budget { Budget, Shortage }
+import ./record { Record }
+import ./safety { Pace, Snapshot }
+import ./weights { Changes, Region, Table }
+
+// Why a region didn't move as far as the pace allows.
+pub type Obstacle =
+  | no_destination(region: Text)
+  | other_drain(region: Text, site: Text)
+  | no_room(region: Text, site: Text, shortage: Shortage)
+
+pub Obstacle is Shown {
+  fn text(self) -> LogLine {
+    match self {
+      :no_destination(region) => "region {region} has no other open site"
+      :other_drain(region, site) => "region {region} is still being drained from {site}"
+      :no_room(region, site, shortage) => "region {region} can't move, as {site} {shortage.words}"
+    }
+  }
+}
+
+pub data Plan { changes: Changes = Map(), obstacles: List<Obstacle> = [] }
+
+// The sites that could take a region's viewers from `site`.
+pub fn destinations(table: Table, region: Region, site: Str) -> List<Text> {
+  region.weights.keys().filter(other => other != site and not table.is_closed(other))
+}
+
+// Moves up to a step's points off `site` in every region. Each region that changes is adopted into
+// the record, which has to be saved before the changes are sent.
+pub fn drain_step(seen: Snapshot, site: Str, pace: Pace, edit record: Record) -> Plan {
+  var plan = Plan {}, budget = Budget(seen, pace)
+  var confined = List<(Text, List<Text>)>(), flexible = List<(Text, List<Text>)>()
+  for name, region in seen.table.regions {
+    if region.share(site) == 0 { continue }
+    choices = destinations(seen.table, region, site)
+    if unfinished_drain(seen.table, region, site) is some(other) {
+      plan.obstacles.push(:other_drain(name, other))
+    } else if choices.is_empty() {
+      plan.obstacles.push(:no_destination(name))
+    } else if choices.size == 1 {
+      confined.push((name, choices))
+    } else {
+      flexible.push((name, choices))
+    }
+  }
+
+  // Regions with one place to go move first, and the others leave room for the rest of them.
+  for (name, choices) in confined { plan.spread(seen, name, site, choices, pace, edit budget) }
+  for (name, choices) in confined {
+    left = (plan.changes.get(name) else seen.table.regions[name]).share(site)
+    budget.reserve(name, left, choices[0])
+  }
+
+  for (name, choices) in flexible.sorted_by(((_, choices)) => choices.size) {
+    plan.spread(seen, name, site, choices, pace, edit budget)
+  }
+
+  for name in plan.changes.keys() {
+    record.adopt(name, seen.table)
+    record.sign(name, edit plan.changes[name])
+  }
+
+  plan
+}
+
+// Another site whose drain has begun on this region and not finished it. Two drains that took turns
+// at one region would each make the other's half-done work its baseline.
+fn unfinished_drain(table: Table, region: Region, site: Str) -> Text? {
+  id = try record.last_drain(region)
+  closure = try table.closed.first_where(closure => closure.by == id)
+  if closure.site != site and region.share(closure.site) > 0 { closure.site } else { none }
+}
+
+// Moves as many of a step's points off `site` as the choices have room for.
+fn Plan.spread(
+  edit self,
+  seen: Snapshot,
+  name: Str,
+  site: Str,
+  choices: [Text],
+  pace: Pace,
+  edit budget: Budget,
+) {
+  var region = copy seen.table.regions[name]
+  for _ in 0..min(pace.points, region.share(site)) {
+    match budget.place(seen.traffic, name, region, choices) {
+      :at(to) => region.move_point(site, to)
+      :refused(to, shortage) => {
+        @obstacles.push(:no_room(name, to, shortage))
+        break
+      }
+    }
+  }
+
+  if region != seen.table.regions[name] { @changes[name] = region }
+}

@@ -1,0 +1,118 @@
+import ./samples { site, snapshot_of, usual_pace }
+import ./traffic { Mbps, Site }
+import ./weights { Closure }
+
+fn new_record(id: Str = "d1") -> Record { Record { id, routing_server: "" } }
+
+// Every plan in these tests has to pass the safety check.
+fn planned_drain(seen: Snapshot, from: Str, edit record: Record) -> Plan {
+  plan = drain_step(seen, from, usual_pace, edit record)
+  expect seen.allows(plan.changes, usual_pace)
+  plan
+}
+
+fn drain_fra(seen: Snapshot) -> Plan {
+  var record = new_record()
+  planned_drain(seen, "fra", edit record)
+}
+
+// de has 1,000 Mbps, so one of its points is 10.
+fn three_sites(ams: Site, lon: Site) -> Snapshot {
+  snapshot_of(
+    [("de", `{"fra": 60, "ams": 40, "lon": 0}`), ("uk", `{"lon": 100}`)],
+    [("fra", site(1000, `{"de": 600}`)), ("ams", ams), ("lon", lon), ("nyc", site(9000, `{}`))],
+  )
+}
+
+test "points go to the listed sites with the most room" {
+  plan = drain_fra(three_sites(site(900, `{"de": 400}`), site(560, `{"uk": 100}`)))
+  expect plan.changes.keys() == ["de"] and plan.obstacles.is_empty()
+  expect plan.changes["de"].weights_text() == `{"ams":47,"fra":50,"lon":3}`
+}
+
+test "a step is cut down to what capacity and warm-up allow" {
+  plan = drain_fra(three_sites(site(429, `{"de": 400}`), site(9000, `{}`, ramp: 39)))
+  expect plan.changes["de"].weights_text() == `{"ams":42,"fra":55,"lon":3}`
+  expect plan.obstacles == [:no_room("de", "lon", :warm_up)]
+}
+
+test "closed sites are passed over" {
+  var seen = three_sites(site(409, `{"de": 400}`), site(9000, `{}`))
+  seen.table.closed.push(Closure { site: "lon", by: "d2" })
+  expect drain_fra(seen) == Plan { obstacles: [:no_room("de", "ams", :capacity)] }
+
+  seen.table.closed.push(Closure { site: "ams", by: "d3" })
+  expect drain_fra(seen) == Plan { obstacles: [:no_destination("de")] }
+}
+
+test "room is kept for a region that has nowhere else to go" {
+  plan = drain_fra(
+    snapshot_of(
+      [("de", `{"fra": 100, "ams": 0, "lon": 0}`), ("nl", `{"fra": 100, "ams": 0}`)],
+      [
+        ("fra", site(2000, `{"de": 500, "nl": 1000}`)),
+        ("ams", site(1000, `{}`)),
+        ("lon", site(500, `{}`)),
+      ],
+    )
+  )
+  expect plan.changes["de"].weights_text() == `{"ams":0,"fra":90,"lon":10}`
+  expect plan.changes["nl"].weights_text() == `{"ams":10,"fra":90}`
+}
+
+test "a region waits for the drain that has begun on it" {
+  var seen = three_sites(site(9000, `{"de": 400}`), site(9000, `{}`))
+  seen.table.closed = [Closure { site: "fra", by: "d1" }, Closure { site: "ams", by: "d2" }]
+  var other = new_record("d2")
+  seen.table.regions["de"] = planned_drain(seen, "ams", edit other).changes["de"]
+  expect drain_fra(seen) == Plan { obstacles: [:other_drain("de", "ams")] }
+}
+
+// Small numbers, so that the limits are often reached.
+type Small = Int where 0 <= it <= 400
+data DrawnSite { capacity: Small, ramp: Small }
+data DrawnRegion { shares: [weights.Share; 2], load: [Small; 3], lists_last: Bool }
+
+fn drawn_snapshot(sites: [DrawnSite; 3], regions: [DrawnRegion]) -> Snapshot {
+  names: [Str; 3] = ["fra", "ams", "lon"]
+  var seen = snapshot_of([], [])
+  for at, drawn in sites {
+    var load = Map<Text, Mbps>()
+    for n, region in regions { load["r{n}"] = region.load[at] }
+    seen.traffic.sites[names[at]] = Site { capacity: drawn.capacity * 5, ramp: drawn.ramp, load }
+  }
+
+  for n, drawn in regions {
+    fra = drawn.shares[0]
+    ams = if drawn.lists_last { min(drawn.shares[1], 100 - fra) } else { 100 - fra }
+    lon = if drawn.lists_last { ", \"lon\": {100 - fra - ams}" } else { "" }
+    seen.table.regions["r{n}"] = samples.region("\{\"fra\": {fra}, \"ams\": {ams}{lon}\}")
+  }
+
+  seen
+}
+
+test "any drain step is safe and small, and only stalls if no single point could move" (
+  sites: [DrawnSite; 3],
+  regions: [DrawnRegion; 3],
+) {
+  seen = drawn_snapshot(sites, regions)
+  plan = drain_fra(seen)
+  for name, region in plan.changes {
+    was = seen.table.regions[name]
+    expect 1 <= was.share("fra") - region.share("fra") <= usual_pace.points
+    expect region.share("ams") >= was.share("ams") and region.share("lon") >= was.share("lon")
+  }
+
+  // A flexible region may also be held back by the room that's kept for a confined one.
+  if plan.changes.is_empty() and regions.all(drawn => drawn.lists_last) {
+    for name, region in seen.table.regions {
+      if region.share("fra") == 0 { continue }
+      for to in ["ams", "lon"] {
+        var moved = copy region
+        moved.move_point("fra", to)
+        expect not seen.allows(Map.of_pairs([(copy name, moved)]), usual_pace)
+      }
+    }
+  }
+}
