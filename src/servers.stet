@@ -1,0 +1,72 @@
+// The calls to the traffic server and the routing server. README.md describes both APIs.
+import error
+import json { Json }
+import settings
+import web
+import ./traffic { Traffic }
+import ./weights { Changes, Closure, Table }
+
+pub type Servers { traffic: web.Client, routing: web.Client, pub readonly routing_address: Text }
+
+// Only reads are retried here. A write that has to wait is planned again from new readings.
+const read_retry = web.Retry { max_attempts: 3, time_limit: 30s }
+
+pub fn Servers.from_env() -> Servers {
+  traffic_url = settings.url("TRAFFIC_URL") else fail error.other("TRAFFIC_URL isn't set")
+  routing_url = settings.url("ROUTING_URL") else fail error.other("ROUTING_URL isn't set")
+  auth = web.bearer_from_env("ROUTING_TOKEN", routing_url)
+  Servers {
+    traffic: web.Client { site: web.site(traffic_url) },
+    routing: web.Client { site: web.site(routing_url), auth },
+    routing_address: Str(routing_url).cut('?').0.trim_suffix("/"),  // A query may hold a secret.
+  }
+}
+
+// A call that went wrong in a way that may pass. If it was a write, it may have been carried out.
+pub data Setback { reason: LogLine }
+
+// A call that will keep being refused.
+pub data Refusal { reason: LogLine }
+
+pub fn Servers.read_traffic(self) -> Traffic {
+  web.Client { ..@traffic, retry: read_retry }.get_json<Traffic>("/traffic") catch e {
+    give_up("can't read the traffic", e)
+  }
+}
+
+pub fn Servers.read_table(self) -> Table {
+  web.Client { ..@routing, retry: read_retry }.get_json<Table>("/routing") catch e {
+    give_up("can't read the weights", e)
+  }
+}
+
+data Patch is Json { regions: Changes? = none, closed: List<Closure>? = none }
+
+// Both writes take effect only if the routing table is still `table`.
+pub fn Servers.write_weights(self, table: Table, changes: Changes) {
+  @write(table.version, Patch { regions: changes })
+}
+
+pub fn Servers.write_closures(self, table: Table, closed: [Closure]) {
+  @write(table.version, Patch { closed: copy closed })
+}
+
+fn Servers.write(self, version: Int, patch: Patch) {
+  (body, tag) = (json.encode(patch), "\"{version}\"")
+  call = web.Request { method: "PATCH", headers: [("if-match", tag)], body: :json(body) }
+  _ = @routing.request("/routing", call) catch e {
+    if e.code == "412" {
+      fail Setback { reason: "someone else has just changed the routing table" }
+    }
+
+    give_up("the routing server didn't confirm the change", e)
+  }
+}
+
+fn give_up(what: LogLine, e: error.Error) -> never {
+  if e.code.to_int() is some(300..=499) and e.code is not "408" | "409" | "429" {
+    fail Refusal { reason: "{what}: {e}" }
+  }
+
+  fail Setback { reason: "{what}: {e}" }
+}
