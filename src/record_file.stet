@@ -1,0 +1,33 @@
+// Where a site's record is kept. Only one run at a time may have it open.
+import error
+import io
+import json
+import ./record { Record }
+
+pub type RecordFile { pub readonly path: Path, lock: io.Lock }
+
+pub fn RecordFile.open(folder: Path, site: Str) -> RecordFile {
+  io.make_folders(folder)
+  name = site.percent_encode()
+  lock = io.lock("{folder}/{name}.lock", 0s) catch io.Error { reason: :busy, .. } {
+    fail error.other("another run is already draining or restoring {site}")
+  }
+
+  RecordFile { path: "{folder}/{name}.json", lock }
+}
+
+pub fn RecordFile.load(self, routing_server: Str) -> Record? {
+  saved = io.read(@path) catch io.Error { reason: :missing, .. } { return none }
+  record = json.decode_saved<Record>(saved) catch e { fail error.other("{@path} is damaged: {e}") }
+  if record.routing_server != routing_server {
+    fail error.other("{@path} is the record of a drain on another routing server")
+  }
+
+  record
+}
+
+pub fn RecordFile.save(self, record: Record) {
+  claim if succeeds { io.save returned _ }
+
+  io.save(@path, json.pretty(json.encode(record)))
+}
