@@ -3,6 +3,7 @@ import error
 import json { Json }
 import settings
 import web
+import ./safety { Snapshot }
 import ./traffic { Traffic }
 import ./weights { Changes, Closure, Table }
 
@@ -28,7 +29,13 @@ pub data Setback { reason: LogLine }
 // A call that will keep being refused.
 pub data Refusal { reason: LogLine }
 
-pub fn Servers.read_traffic(self) -> Traffic {
+pub fn Servers.snapshot(self) -> Snapshot {
+  table = @read_table()
+  traffic = @read_traffic()
+  Snapshot { table, traffic, taken_at: Clock.now() }
+}
+
+fn Servers.read_traffic(self) -> Traffic {
   web.Client { ..@traffic, retry: read_retry }.get_json<Traffic>("/traffic") catch e {
     give_up("can't read the traffic", e)
   }

@@ -1,0 +1,120 @@
+// What draining and restoring share: looking, waiting, and the only two writes.
+import error
+import system
+import tasks
+import ./plan { Plan }
+import ./record { Record }
+import ./record_file { RecordFile }
+import ./safety { Pace, Period, Snapshot }
+import ./servers { Servers, Setback }
+import ./weights { Changes, Closure, Table }
+
+// One run of a command on one site.
+pub type Job {
+  pub readonly site: Text,
+  pub readonly servers: Servers,
+  pub readonly file: RecordFile,
+  pub readonly pace: Pace,
+  patience: Period,
+  progress_at: MonotonicTime,
+  last_reason: Text = "",
+}
+
+const poll_interval = 5s
+
+pub fn Job.new(
+  site: Str,
+  take servers: Servers,
+  records: Path,
+  pace: Pace,
+  patience: Period,
+) -> Job {
+  file = RecordFile.open(records, site)
+  Job { site, servers, file, pace, patience, progress_at: Clock.monotonic() }
+}
+
+// Reads both servers, and waits out any trouble that may pass.
+pub fn Job.look(edit self) -> Snapshot {
+  loop {
+    return @servers.snapshot() catch Setback(setback) {
+      @wait(setback.reason)
+      continue
+    }
+  }
+}
+
+// Closes or reopens the site. This writes even if there's nothing to change, since a new version
+// also stops any write that an earlier run left in flight.
+pub fn Job.set_closed(edit self, record: Record, is_closed: Bool) {
+  loop {
+    {
+      table = @servers.read_table()
+      @refuse_if_closed_by_another(table, record)
+      var closed = table.closed.filter(closure => closure.site != @site)
+      if is_closed { closed.push(Closure { site: @site, by: record.id }) }
+      @servers.write_closures(table, closed)
+      return @note_progress()
+    } catch Setback(setback) {
+      @wait(setback.reason)
+    }
+  }
+}
+
+pub fn Job.refuse_if_closed_by_another(self, table: Table, record: Record) {
+  if table.closed.any(closure => closure.site == @site and closure.by != record.id) {
+    fail error.other("{@site} was closed by someone else, and {@file.path} isn't their record")
+  }
+}
+
+// Sends a plan's changes and waits an interval, or else waits for whatever is in the way.
+pub fn Job.follow(edit self, seen: Snapshot, plan: Plan) {
+  if plan.changes.is_empty() {
+    obstacle = plan.obstacles.first() else panic("a plan with work left moves or says why not")
+    return @wait("{obstacle}")
+  }
+
+  if not seen.allows(plan.changes, @pace) { panic("the planner proposed an unsafe step") }
+
+  // Even a write that wasn't confirmed may have moved viewers.
+  @servers.write_weights(seen.table, plan.changes) catch Setback(setback) {
+    return @wait(setback.reason, @pace.interval)
+  }
+
+  Console.line(describe_step(@site, seen.table, plan.changes))
+  sleep(@pace.interval)
+  @note_progress()
+}
+
+fn describe_step(site: Str, table: Table, changes: Changes) -> LogLine {
+  var was = 0, now = 0
+  for name, region in table.regions {
+    was += region.share(site)
+    now += (changes.get(name) else region).share(site)
+  }
+
+  regions = system.unquoted_line(changes.size.with_noun("region", "regions"))
+  "Shifted {regions}: the weights of {site} went from {was} to {now} points in all."
+}
+
+pub fn Job.note_progress(edit self) {
+  @progress_at = Clock.monotonic()
+  @last_reason = ""
+}
+
+// Pauses before the next try, or gives up if nothing has moved for too long.
+pub fn Job.wait(edit self, reason: LogLine, pause: Duration = poll_interval) {
+  if Clock.monotonic() - @progress_at >= @patience {
+    fail error.other("gave up after {@patience} without progress: {reason}")
+  }
+
+  if reason.unquoted() != @last_reason {
+    Console.line("Waiting: {reason}.")
+    @last_reason = reason.unquoted()
+  }
+
+  sleep(min(pause, @pace.interval))
+}
+
+fn sleep(length: Duration) {
+  if tasks.sleep(length) is not :woke { fail error.other("the run was interrupted") }
+}

@@ -1,0 +1,117 @@
+// These tests run the real main against the fake network, on a simulated disk and clock.
+import server/scenarios {
+  Behavior, Peers, peer_address, read_file, run_command, set_peer, set_peer_behavior, start_command,
+  wait,
+}
+import ./network { Network }
+
+with scenarios
+with Peers = Network.new()
+
+fn with_network(story: fn()) {
+  settings: [Str] = [
+    "TRAFFIC_URL={peer_address("traffic")}",
+    "ROUTING_URL={peer_address("routing")}",
+    "ROUTING_TOKEN=placeholder-token",
+  ]
+  scenarios.run(main, autostart: false, settings: settings, story)
+}
+
+fn expect_failure(command: Str, message: Str) {
+  run = run_command(command)
+  expect run.exit_code == 1 and run.stderr.contains(message)
+  expect not run.stdout.contains("is empty")
+}
+
+fn drain_fra(options: Str = "") {
+  run = run_command("drain fra {options}")
+  expect run.exit_code == 0 and run.stdout.ends_with("Site fra is empty.\n")
+  expect Peers.points_at("fra") == 0 and Peers.load_at("fra") == 0
+}
+
+// ## Draining
+
+test "a drain empties the site a step at a time" {
+  with_network(() => {
+    drain_fra()
+    expect Peers.step_count == 12 and read_file("drains/fra.json") is not none
+  })
+}
+
+test "a drain waits for slow viewers and late measurements" {
+  with_network(() => {
+    Peers.drift = 5
+    Peers.lag = 90s
+    drain_fra("--step 100")
+  })
+}
+
+test "a drain stops short of a neighbor's capacity, and goes on once there's room" {
+  with_network(() => {
+    Peers.drift = each(0, 50)
+    Peers.sites["lon"].capacity = 1499
+    expect_failure("drain fra --patience 2m", "would be over its capacity")
+    expect Peers.points_at("fra") == 1
+
+    Peers.drift = 50
+    Peers.sites["lon"].capacity = 1500
+    drain_fra()
+  })
+}
+
+test "a site isn't empty while viewers linger, unless they're few enough" {
+  with_network(() => {
+    Peers.sites["fra"].load["elsewhere"] = 3
+    expect_failure("drain fra --residual 2 --patience 2m", "viewers linger at fra, with 3 Mbps")
+    expect run_command("drain fra --residual 3").exit_code == 0
+  })
+}
+
+test "nothing moves on old measurements, or without any" {
+  with_network(() => {
+    Peers.lag = 121s
+    expect_failure("drain fra --patience 2m", "too old")
+    set_peer("traffic", :status(503))
+    expect_failure("drain fra --patience 2m", "can't read the traffic")
+    expect Peers.step_count == 0
+  })
+}
+
+test "a drain that can't work is refused before it changes anything" {
+  with_network(() => {
+    expect_failure("drain far", "no region lists a site called far")
+    Peers.routing.regions["uk"].weights = Map.of_pairs([("fra", 100)])
+    expect_failure("drain fra", "region uk has no other open site")
+    Peers.routing.regions["uk"].weights["fra"] = 99
+    expect_failure("drain fra", "can't read the weights")
+    set_peer("routing", :status(401))
+    expect_failure("drain fra", "401")
+    expect Peers.routing.version == 1
+  })
+}
+
+test "a drain shuts out a second one, and stops if an engineer reopens the site" {
+  with_network(() => {
+    first = start_command("drain fra")
+    wait(45s)
+    expect_failure("drain fra", "another run")
+    expect_failure("drain fra --records elsewhere", "closed by someone else")
+
+    Peers.routing.closed = []
+    Peers.routing.version += 1
+    expect first.wait_for_exit(1m) == 1 and Peers.step_count == 2
+  })
+}
+
+test "a bad option or setting exits with 2" {
+  with_network(() => {
+    command = each(
+      "drain",
+      "drain fra --step 0",
+      "drain fra --interval 0s",
+      "drain fra --interval 1h",
+      "ROUTING_URL=nonsense drain fra",
+    )
+    expect run_command(command).exit_code == 2
+  })
+}

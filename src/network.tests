@@ -1,0 +1,147 @@
+// A fake delivery network behind both servers. It checks the rules at every write and every tick,
+// and uses none of the program's code to do it.
+import json { Json }
+import server/scenarios { FakeResponse, PeerRequest, Peers }
+
+pub data Entry is Json { weights: Map<Text, Int>, label: Text = "" }
+pub data Closed is Json { site: Text, by: Text }
+
+pub data Routing is Json {
+  version: Int = 1,
+  changed_at: Moment = Moment.epoch(),
+  closed: List<Closed> = [],
+  regions: Map<Text, Entry>,
+}
+
+pub data Pop is Json { capacity: Int, ramp: Int, load: Map<Text, Int> }
+data Report is Json { measured_at: Moment, sites: Map<Text, Pop> }
+data Edit is Json { regions: Map<Text, Entry> = Map(), closed: List<Closed>? = none }
+
+// Every region's demand is 1,000 Mbps, so a point of weight is 10.
+const point = 10
+const tick = 10s
+
+pub shared type Network {
+  pub routing: Routing,
+  pub sites: Map<Text, Pop>,  // as they really are
+  pub lag: Duration = 20s,    // how far the measurements are behind
+  pub drift: Int = 50,        // how many Mbps of a region follow the weights in a tick
+  pub step_count: Int = 0,
+  history: List<Report> = [],
+}
+
+// fra carries 900 Mbps, and the other two have 1,100 to spare.
+pub fn Network.new() -> Network {
+  Network {
+    routing: Routing {
+      regions: json.decode<Map<Text, Entry>>(`
+        {"de": {"weights": {"fra": 60, "ams": 40, "lon": 0}, "label": "by hand"},
+         "nl": {"weights": {"fra": 30, "ams": 60, "lon": 10}},
+         "uk": {"weights": {"lon": 100, "ams": 0}}}
+        `) catch _ {
+        panic("the regions are valid")
+      },
+    },
+    sites: json.decode<Map<Text, Pop>>(`
+      {"fra": {"capacity": 2000, "ramp": 400, "load": {"de": 600, "nl": 300, "uk": 0}},
+       "ams": {"capacity": 1500, "ramp": 400, "load": {"de": 400, "nl": 600, "uk": 0}},
+       "lon": {"capacity": 1700, "ramp": 400, "load": {"de": 0, "nl": 100, "uk": 1000}}}
+      `) catch _ {
+      panic("the sites are valid")
+    },
+  }
+}
+
+pub Network is Peers {
+  fn respond(edit self, request: PeerRequest) -> FakeResponse {
+    @advance(request.at)
+    is_signed_in = request.header("authorization") == "Bearer placeholder-token"
+    expect is_signed_in == (request.peer == "routing")
+
+    match request.route {
+      ["GET", "traffic"] => {
+        report = @history.last_where(each => each.measured_at <= request.at - @lag) else @history[0]
+        FakeResponse { body: json.encode(report) }
+      }
+      ["GET", "routing"] => FakeResponse { body: json.encode(@routing) }
+      ["PATCH", "routing"] => {
+        expected = request.header("if-match") else panic("every write is conditional")
+        if expected != "\"{@routing.version}\"" { return FakeResponse { status: 412 } }
+        @apply(json.decode<Edit>(request.body) catch _ { panic("a write is valid") }, request.at)
+        FakeResponse { status: 204 }
+      }
+      else => FakeResponse { status: 404 }
+    }
+  }
+}
+
+fn Network.apply(edit self, change: Edit, now: Moment) {
+  @routing.version += 1
+  if change.closed is some(closed) { @routing.closed = closed }
+  if change.regions.is_empty() { return }
+
+  for site, pop in @sites {
+    var gain = 0, due = 0
+    for name, was in @routing.regions {
+      share = (change.regions.get(name) else was).weights.get(site) else 0
+      gain += point * max(share - (was.weights.get(site) else 0), 0)
+      due += point * share
+    }
+
+    if gain == 0 { continue }
+    expect due <= pop.capacity
+    expect gain <= pop.ramp and 1m * gain <= (now - @routing.changed_at) * pop.ramp
+    expect not @routing.closed.any(closed => closed.site == site)
+  }
+
+  for name, entry in change.regions {
+    expect entry.weights.values().sum() == 100 and entry.weights.all((_, share) => share >= 0)
+    @routing.regions[name] = entry
+  }
+
+  @routing.changed_at = now
+  @step_count += 1
+}
+
+// Lets viewers follow the weights, a tick at a time.
+fn Network.advance(edit self, now: Moment) {
+  if @history.is_empty() {
+    @history.push(Report { measured_at: now - @lag, sites: @sites })
+  }
+
+  while @history.last() is some(latest) and latest.measured_at + tick <= now {
+    measured_at = latest.measured_at + tick
+    for name, entry in @routing.regions { drift_toward(edit @sites, name, entry, @drift) }
+    @history.push(Report { measured_at, sites: @sites })
+  }
+}
+
+fn drift_toward(edit sites: Map<Text, Pop>, region: Str, entry: Entry, most: Int) {
+  var left = most
+  for from, from_share in entry.weights {
+    for to, to_share in entry.weights {
+      surplus = sites[from].load[region] - from_share * point
+      moved = min(left, min(surplus, to_share * point - sites[to].load[region]))
+      if moved <= 0 { continue }
+      sites[from].load[region] -= moved
+      sites[to].load[region] += moved
+      left -= moved
+      expect sites[to].load.values().sum() <= sites[to].capacity
+    }
+  }
+}
+
+// An engineer's edit.
+pub fn Network.set_weights(edit self, region: Str, weights_json: Str, now: Moment) {
+  @advance(now)
+  weights = json.decode<Map<Text, Int>>(weights_json) catch _ { panic("the weights are valid") }
+  @routing.regions[region] = Entry { weights }
+  @routing.version += 1
+  @routing.changed_at = now
+}
+
+pub fn Network.load_at(self, site: Str) -> Int { @sites[site].load.values().sum() }
+
+pub fn Network.points_at(self, site: Str) -> Int {
+  @routing.regions.values().sum(entry => entry.weights.get(site) else 0)
+}
