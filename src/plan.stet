@@ -96,3 +96,58 @@ fn Plan.spread(
 
   if region != seen.table.regions[name] { @changes[name] = region }
 }
+
+// Moves each region up to a step's points back toward its baseline.
+pub fn restore_step(seen: Snapshot, pace: Pace, record: Record) -> Plan {
+  // **Hands off.** Only a region that's exactly as the drain last wrote it is changed.
+  claim every name, _ in result.changes {
+    seen.table.regions.get(name) is some(region) and record.owns(name, region)
+  }
+
+  var plan = Plan {}, budget = Budget(seen, pace)
+  for name, current in seen.table.regions {
+    if not record.owns(name, current) { continue }
+
+    baseline = record.baselines[name].region
+    var region = copy current
+    if move_back(edit region, baseline, name, seen, pace, edit budget) is some(obstacle) {
+      plan.obstacles.push(obstacle)
+    }
+
+    // The last step puts the old label back too, in case it's an earlier drain's.
+    if region.has_same_shares(baseline) {
+      plan.changes[name] = baseline
+    } else if not region.has_same_shares(current) {
+      record.sign(name, edit region)
+      plan.changes[name] = region
+    }
+  }
+
+  plan
+}
+
+fn move_back(
+  edit region: Region,
+  baseline: Region,
+  name: Str,
+  seen: Snapshot,
+  pace: Pace,
+  edit budget: Budget,
+) -> Obstacle? {
+  for _ in 0..pace.points {
+    if region.has_same_shares(baseline) { break }
+
+    choices = baseline.weights.keys()
+      .filter(site => region.share(site) < baseline.share(site) and not seen.table.is_closed(site))
+    if choices.is_empty() { return :no_destination(name) }
+
+    from = copy region.weights.keys().max_by(site => region.share(site) - baseline.share(site))
+      else panic("weights that total 100 name a site")
+    match budget.place(seen.traffic, name, region, choices) {
+      :at(to) => region.move_point(from, to)
+      :refused(to, shortage) => return :no_room(name, to, shortage)
+    }
+  }
+
+  none
+}

@@ -116,3 +116,51 @@ test "any drain step is safe and small, and only stalls if no single point could
     }
   }
 }
+
+// ## Restoring
+
+fn apply(edit seen: Snapshot, plan: Plan) {
+  for name, region in plan.changes { seen.table.regions[name] = region }
+  seen.table.version += 1
+}
+
+fn planned_restore(seen: Snapshot, record: Record) -> Plan {
+  plan = restore_step(seen, usual_pace, record)
+  expect seen.allows(plan.changes, usual_pace)
+  plan
+}
+
+test "restoring counts the viewers who never left only once" {
+  var seen = three_sites(site(9000, `{"de": 400}`), site(9000, `{}`)), record = new_record()
+  apply(edit seen, planned_drain(seen, "fra", edit record))
+
+  seen.traffic.sites["fra"].capacity = 599
+  expect planned_restore(seen, record) == Plan { obstacles: [:no_room("de", "fra", :capacity)] }
+  seen.traffic.sites["fra"].capacity = 600
+  expect planned_restore(seen, record).changes["de"] == record.baselines["de"].region
+}
+
+test "restoring any drain moves safely toward the old weights, and reaches them given room" (
+  sites: [DrawnSite; 3],
+  regions: [DrawnRegion; 3],
+) {
+  var seen = drawn_snapshot(sites, regions), record = new_record()
+  start = copy seen.table.regions
+  for _ in 0..3 { apply(edit seen, planned_drain(seen, "fra", edit record)) }
+
+  first = planned_restore(seen, record)
+  for name, region in first.changes {
+    was = seen.table.regions[name]
+    expect 1 <= region.share("fra") - was.share("fra") <= usual_pace.points
+    for name_of_site, share in region.weights {
+      ends = [was.share(name_of_site), start[name].share(name_of_site)]
+      expect min(ends[0], ends[1]) <= share <= max(ends[0], ends[1])
+    }
+  }
+
+  apply(edit seen, first)
+  seen.traffic.sites["fra"].capacity = 1_000_000
+  seen.traffic.sites["fra"].ramp = 1_000_000
+  for _ in 0..3 { apply(edit seen, planned_restore(seen, record)) }
+  expect seen.table.regions == start and planned_restore(seen, record) == Plan {}
+}

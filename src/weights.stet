@@ -13,6 +13,10 @@ pub Region is Json
 
 pub fn Region.share(self, site: Str) -> Share { @weights.get(site) else 0 }
 
+pub fn Region.has_same_shares(self, other: Region) -> Bool {
+  @weights.all((site, share) => share == other.share(site))
+}
+
 // Moves one point of weight between two sites.
 pub fn Region.move_point(edit self, from: Str, to: Str) {
   require from != to and @share(from) > 0 and @share(to) < 100
