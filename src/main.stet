@@ -5,6 +5,7 @@ import error
 import io
 import ./drain
 import ./job { Job }
+import ./restore
 import ./safety { Pace, Period, Points }
 import ./servers { Refusal, Servers, Setback }
 import ./traffic { Mbps }
@@ -22,6 +23,7 @@ data Options {
 
 type Command =
   | drain(site: Text, DrainOptions)  // shift a site's viewers elsewhere, and wait until it's empty
+  | restore(site: Text)              // reopen a drained site, and bring its weights back
 
 data DrainOptions {
   residual: Mbps = 0,  // call the site empty once it serves no more than this
@@ -38,6 +40,13 @@ fn run(options: Options, take servers: Servers) -> u8 {
       var job = Job(site, servers, records, pace, options.patience)
       drain.run(edit job, settings.residual)
       0
+    }
+    :restore(site) => {
+      var job = Job(site, servers, records, pace, options.patience)
+      match restore.run(edit job) {
+        :complete => 0
+        :partial => 3
+      }
     }
   }
 }

@@ -115,3 +115,95 @@ test "a bad option or setting exits with 2" {
     expect run_command(command).exit_code == 2
   })
 }
+
+// ## Restoring
+
+test "restoring brings back the old weights, as fast as the site can warm up" {
+  with_network(() => {
+    drain_fra("--step 100")
+    Peers.step_count = 0
+    run = run_command("restore fra --step 100")
+    expect run.exit_code == 0 and run.stdout.ends_with("Restored fra in 2 of 2 regions.\n")
+    expect Peers.is_as_new() and Peers.step_count == 5
+    expect read_file("drains/fra.json.done") is not none
+    expect_failure("restore fra", "nothing to restore")
+  })
+}
+
+test "restoring stops short of the site's capacity, and the drain can be taken up again" {
+  with_network(() => {
+    drain_fra()
+    Peers.sites["fra"].capacity = 509
+    expect_failure("restore fra --patience 2m", "fra would be over its capacity")
+    expect Peers.points_at("fra") == 50
+
+    drain_fra()
+    Peers.sites["fra"].capacity = 900
+    expect run_command("restore fra").exit_code == 0 and Peers.is_as_new()
+  })
+}
+
+test "a region that an engineer changed after the drain is left alone" {
+  with_network(() => {
+    drain_fra()
+    Peers.set_weights("nl", `{"fra": 0, "ams": 65, "lon": 35}`, Clock.now())
+    run = run_command("restore fra")
+    expect run.exit_code == 3
+    expect run.stdout.contains("changed it. Before the drain: fra=30 ams=60 lon=10\n")
+    expect Peers.weights_of("nl") == `{"fra":0,"ams":65,"lon":35}`
+    expect Peers.weights_of("de") == `{"fra":60,"ams":40,"lon":0}`
+  })
+}
+
+test "a region that an engineer changed during the drain goes back to their weights" {
+  with_network(() => {
+    drain = start_command("drain fra")
+    wait(45s)
+    Peers.set_weights("de", `{"fra": 45, "ams": 40, "lon": 15}`, Clock.now())
+    expect drain.wait_for_exit(1h) == 0
+
+    run = run_command("restore fra")
+    expect run.exit_code == 3 and run.stdout.contains("de has the weights that someone gave it")
+    expect Peers.weights_of("de") == `{"fra":45,"ams":40,"lon":15}`
+  })
+}
+
+test "a change that lands between a restoring step's read and its write survives" {
+  with_network(() => {
+    drain_fra()
+    set_peer_behavior("traffic", Behavior { delay: 4s })
+    restore = start_command("restore fra")
+    wait(2s)
+    Peers.set_weights("de", `{"fra": 1, "ams": 69, "lon": 30}`, Clock.now())
+    expect restore.wait_for_exit(1h) == 3
+    expect Peers.weights_of("de") == `{"fra":1,"ams":69,"lon":30}`
+  })
+}
+
+test "a region that's been removed isn't brought back" {
+  with_network(() => {
+    drain_fra()
+    _ = Peers.routing.regions.swap_remove("nl")
+    run = run_command("restore fra")
+    expect run.exit_code == 3 and run.stdout.contains("someone has removed it")
+    expect not Peers.routing.regions.has("nl")
+  })
+}
+
+test "two sites can be drained at once, and restored in either order" {
+  with_network(() => {
+    Peers.sites["lon"].capacity = 3000
+    (fra, ams) = (start_command("drain fra"), start_command("drain ams"))
+    expect fra.wait_for_exit(1h) == 0 and ams.wait_for_exit(1h) == 0
+    expect Peers.load_at("lon") == 3000
+
+    // Whichever drain got to de first has to wait for the other to be restored.
+    (first, second) = each(("fra", "ams"), ("ams", "fra"))
+    id = Peers.routing.closed.first_where(closed => closed.site == first)?.by else panic("closed")
+    is_on_top = Peers.routing.regions["de"].label.contains(id)
+    expect run_command("restore {first}").exit_code == if is_on_top { 0 } else { 3 }
+    expect run_command("restore {second}").exit_code == 0
+    if not is_on_top { expect run_command("restore {first}").exit_code == 0 }
+    expect Peers.is_as_new()
+  })
+}

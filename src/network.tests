@@ -145,3 +145,11 @@ pub fn Network.load_at(self, site: Str) -> Int { @sites[site].load.values().sum(
 pub fn Network.points_at(self, site: Str) -> Int {
   @routing.regions.values().sum(entry => entry.weights.get(site) else 0)
 }
+
+pub fn Network.weights_of(self, region: Str) -> Text {
+  json.encode(@routing.regions[region].weights)
+}
+
+pub fn Network.is_as_new(self) -> Bool {
+  @routing.regions == Network.new().routing.regions and @routing.closed.is_empty()
+}

@@ -4,7 +4,7 @@ import io
 import json
 import ./record { Record }
 
-pub type RecordFile { pub readonly path: Path, lock: io.Lock }
+pub type RecordFile { pub readonly path: Path, retired_path: Path, lock: io.Lock }
 
 pub fn RecordFile.open(folder: Path, site: Str) -> RecordFile {
   io.make_folders(folder)
@@ -13,7 +13,7 @@ pub fn RecordFile.open(folder: Path, site: Str) -> RecordFile {
     fail error.other("another run is already draining or restoring {site}")
   }
 
-  RecordFile { path: "{folder}/{name}.json", lock }
+  RecordFile { path: "{folder}/{name}.json", retired_path: "{folder}/{name}.json.done", lock }
 }
 
 pub fn RecordFile.load(self, routing_server: Str) -> Record? {
@@ -31,3 +31,6 @@ pub fn RecordFile.save(self, record: Record) {
 
   io.save(@path, json.pretty(json.encode(record)))
 }
+
+// Sets a finished record aside, where a person can still read it and the next drain won't.
+pub fn RecordFile.retire(self) { io.rename(@path, @retired_path) }

@@ -1,0 +1,71 @@
+// The command that brings a drained site's viewers back.
+import error
+import ./job { Job }
+import ./plan
+import ./record { Baseline, Record, last_drain }
+import ./weights { Table }
+
+// It's partial if some region was left without its old weights, because someone else changed it.
+pub type Outcome = complete | partial
+
+pub fn run(edit job: Job) -> Outcome {
+  record = job.file.load(job.servers.routing_address)
+    else fail error.other("there's nothing to restore, as {job.file.path} doesn't exist")
+
+  job.refuse_if_closed_by_another(job.servers.read_table(), record)
+  job.set_closed(record, false)
+  Console.line("Reopened {job.site}.")
+
+  loop {
+    seen = job.look()
+    if seen.table.is_closed(job.site) {
+      fail error.other("someone has closed {job.site} again, so restoring it has stopped")
+    }
+
+    if not seen.table.regions.any((name, region) => record.owns(name, region)) {
+      return finish(job, seen.table, record)
+    }
+
+    if seen.hold(job.pace) is some(hold) {
+      job.wait("{hold}")
+    } else {
+      job.follow(seen, plan.restore_step(seen, job.pace, record))
+    }
+  }
+}
+
+// Where a region stands once the drain has nothing more to undo in it.
+table Standing  | words: LogLine {
+  restored      | "has its old weights"
+  rebased       | "has the weights that someone gave it during the drain"
+  changed       | "was left alone, as someone has changed it"
+  removed       | "was left alone, as someone has removed it"
+  drained_again | "was left alone, as another drain has changed it. Restore that one, then this again"
+}
+
+fn standing(name: Str, baseline: Baseline, table: Table, record: Record) -> Standing {
+  region = table.regions.get(name) else return :removed
+  if region.has_same_shares(baseline.original) { return :restored }
+  if region.has_same_shares(baseline.region) { return :rebased }
+  if last_drain(region) is some(id) and id != record.id { :drained_again } else { :changed }
+}
+
+fn finish(job: Job, table: Table, record: Record) -> Outcome {
+  var restored = 0, is_record_needed = false
+  for name, baseline in record.baselines {
+    found = standing(name, baseline, table, record)
+    if found == :restored {
+      restored += 1
+    } else {
+      var line: LogLine = "Region {name} {found.words}. Before the drain:"
+      for site, share in baseline.original.weights { line.add(" {site}={share}") }
+      Console.line(line)
+    }
+
+    if found == :drained_again { is_record_needed = true }
+  }
+
+  Console.line("Restored {job.site} in {restored} of {record.baselines.size} regions.")
+  if not is_record_needed { job.file.retire() }
+  if restored == record.baselines.size { :complete } else { :partial }
+}
