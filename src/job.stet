@@ -5,7 +5,7 @@ import tasks
 import ./plan { Plan }
 import ./record { Record }
 import ./record_file { RecordFile }
-import ./safety { Pace, Period, Snapshot }
+import ./safety { Hold, Pace, Period, Snapshot }
 import ./servers { Servers, Setback }
 import ./weights { Changes, Closure, Table }
 
@@ -74,6 +74,9 @@ pub fn Job.follow(edit self, seen: Snapshot, plan: Plan) {
   }
 
   if not seen.allows(plan.changes, @pace) { panic("the planner proposed an unsafe step") }
+
+  // Saving the record may have taken a long time.
+  if Clock.now() - seen.traffic.measured_at > @pace.max_age { return @wait("{Hold.stale}") }
 
   // Even a write that wasn't confirmed may have moved viewers.
   @servers.write_weights(seen.table, plan.changes) catch Setback(setback) {

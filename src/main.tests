@@ -1,7 +1,7 @@
 // These tests run the real main against the fake network, on a simulated disk and clock.
 import server/scenarios {
-  Behavior, Peers, peer_address, read_file, run_command, set_peer, set_peer_behavior, start_command,
-  wait,
+  Behavior, Peers, peer_address, read_file, run_command, set_disk_fault, set_peer,
+  set_peer_behavior, start_command, wait,
 }
 import ./network { Network }
 
@@ -205,5 +205,82 @@ test "two sites can be drained at once, and restored in either order" {
     expect run_command("restore {second}").exit_code == 0
     if not is_on_top { expect run_command("restore {first}").exit_code == 0 }
     expect Peers.is_as_new()
+  })
+}
+
+// ## Failures
+
+// Runs restore unless an earlier run got as far as retiring the record, or never made one.
+fn finish_restoring() {
+  if read_file("drains/fra.json") is not none { expect run_command("restore fra").exit_code == 0 }
+}
+
+test "whatever fails during a drain, it can be finished and undone" {
+  set_time_limit(120s)
+  with_network(() => {
+    run = simulate(() => run_command("drain fra --step 100"))
+    if run.stdout.contains("is empty") { expect Peers.load_at("fra") == 0 }
+    if each(true, false) { drain_fra("--step 100") }
+    finish_restoring()
+    expect Peers.is_as_new()
+  })
+}
+
+test "whatever fails during a restore, it can be finished" {
+  set_time_limit(120s)
+  with_network(() => {
+    drain_fra("--step 100")
+    _ = simulate(() => run_command("restore fra --step 100"))
+    finish_restoring()
+    expect Peers.is_as_new()
+  })
+}
+
+test "a step that an engineer undoes isn't redone, even though its reply was lost" {
+  with_network(() => {
+    drain_fra()
+    drained = Peers.weights_of("de")
+    restore = start_command("restore fra")
+    wait(10s)
+    before = Peers.weights_of("de")
+    Peers.drops_write_replies = true
+    wait(30s)
+    expect Peers.weights_of("de") != before and before != drained
+
+    Peers.set_weights("de", before, Clock.now())
+    Peers.drops_write_replies = false
+    expect restore.wait_for_exit(1h) == 3 and Peers.weights_of("de") == before
+  })
+}
+
+test "a drain and a restore ride out flaky servers" {
+  with_network(() => {
+    for command in ["drain fra", "restore fra"] {
+      set_peer("routing", :ok)
+      run = start_command(command)
+      wait(10s)
+      set_peer("routing", :flaky(30))
+      set_peer("traffic", :flaky(30))
+      expect run.wait_for_exit(5h) == 0
+    }
+
+    expect Peers.is_as_new()
+  })
+}
+
+test "no weight changes if the record can't be saved" {
+  with_network(() => {
+    drain = start_command("drain fra")
+    wait(10s)
+    set_disk_fault(:full)
+    expect drain.wait_for_exit(1h) == 1 and Peers.step_count == 1
+  })
+}
+
+test "a step isn't sent if its measurement grew too old while the record was being saved" {
+  with_network(() => {
+    set_disk_fault(:slow(3m))
+    expect_failure("drain fra", "too old")
+    expect Peers.step_count == 0
   })
 }

@@ -26,6 +26,7 @@ pub shared type Network {
   pub sites: Map<Text, Pop>,  // as they really are
   pub lag: Duration = 20s,    // how far the measurements are behind
   pub drift: Int = 50,        // how many Mbps of a region follow the weights in a tick
+  pub drops_write_replies: Bool = false,
   pub step_count: Int = 0,
   history: List<Report> = [],
 }
@@ -68,7 +69,7 @@ pub Network is Peers {
         expected = request.header("if-match") else panic("every write is conditional")
         if expected != "\"{@routing.version}\"" { return FakeResponse { status: 412 } }
         @apply(json.decode<Edit>(request.body) catch _ { panic("a write is valid") }, request.at)
-        FakeResponse { status: 204 }
+        FakeResponse { status: if @drops_write_replies { 0 } else { 204 } }
       }
       else => FakeResponse { status: 404 }
     }
