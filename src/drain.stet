@@ -4,12 +4,22 @@ import uuid
 import ./job { Job }
 import ./plan
 import ./record { Record }
+import ./record_file { RecordFile }
 import ./safety { Pace, Snapshot }
 import ./traffic { Mbps }
 import ./weights { Table }
 
 // `residual` is how much lingering traffic still counts as empty.
 pub fn run(edit job: Job, residual: Mbps) {
+  // **Record first.** No region is changed until a record with its baseline has been saved.
+  claim before Job.follow(_, _, step) {
+    step.changes.is_empty()
+      or (last RecordFile.save(_, saved) returned _
+        and every name, _ in step.changes { saved.baselines.has(name) })
+  }
+
+  claim if succeeds { last is_empty returned true }
+
   address = job.servers.routing_address
   var record = job.file.load(address)
     else Record { id: "{uuid.v4(Random.bytes(16))}", routing_server: address }

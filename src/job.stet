@@ -68,6 +68,13 @@ pub fn Job.refuse_if_closed_by_another(self, table: Table, record: Record) {
 
 // Sends a plan's changes and waits an interval, or else waits for whatever is in the way.
 pub fn Job.follow(edit self, seen: Snapshot, plan: Plan) {
+  claim before Servers.write_weights(_, table, changes) {
+    identical(table, seen.table)
+      and identical(changes, plan.changes)
+      and not changes.is_empty()
+      and safety.is_safe_step(seen, changes, old @pace)
+  }
+
   if plan.changes.is_empty() {
     obstacle = plan.obstacles.first() else panic("a plan with work left moves or says why not")
     return @wait("{obstacle}")

@@ -10,6 +10,17 @@ import ./safety { Pace, Period, Points }
 import ./servers { Refusal, Servers, Setback }
 import ./traffic { Mbps }
 
+// Weights are only written by `Job.follow`, whose claim says that each step is safe.
+claim never uses Servers.write_weights except [Job.follow]
+claim never uses Job.follow except [drain.run, restore.run]
+
+claim never uses Http except [
+  Servers.read_table,
+  Servers.snapshot,
+  Servers.write_weights,
+  Servers.write_closures,
+]
+
 // Empties a video delivery site in measured steps, and later brings its viewers back. It needs
 // TRAFFIC_URL, ROUTING_URL and ROUTING_TOKEN in the environment.
 data Options {

@@ -30,6 +30,8 @@ pub fn destinations(table: Table, region: Region, site: Str) -> List<Text> {
 // Moves up to a step's points off `site` in every region. Each region that changes is adopted into
 // the record, which has to be saved before the changes are sent.
 pub fn drain_step(seen: Snapshot, site: Str, pace: Pace, edit record: Record) -> Plan {
+  claim every name, _ in result.changes { record.baselines.has(name) }
+
   var plan = Plan {}, budget = Budget(seen, pace)
   var confined = List<(Text, List<Text>)>(), flexible = List<(Text, List<Text>)>()
   for name, region in seen.table.regions {
@@ -57,12 +59,21 @@ pub fn drain_step(seen: Snapshot, site: Str, pace: Pace, edit record: Record) ->
     plan.spread(seen, name, site, choices, pace, edit budget)
   }
 
-  for name in plan.changes.keys() {
-    record.adopt(name, seen.table)
-    record.sign(name, edit plan.changes[name])
+  Plan { changes: adopt_and_sign(plan.changes, seen.table, edit record), obstacles: plan.obstacles }
+}
+
+fn adopt_and_sign(changes: Changes, table: Table, edit record: Record) -> Changes {
+  claim every name, _ in result { record.baselines.has(name) }
+
+  var signed = Changes()
+  for name, changed in changes {
+    var region = copy changed
+    record.adopt(name, table)
+    record.sign(name, edit region)
+    signed[name] = region
   }
 
-  plan
+  signed
 }
 
 // Another site whose drain has begun on this region and not finished it. Two drains that took turns

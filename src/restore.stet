@@ -3,12 +3,20 @@ import error
 import ./job { Job }
 import ./plan
 import ./record { Baseline, Record, last_drain }
+import ./record_file { RecordFile }
 import ./weights { Table }
 
 // It's partial if some region was left without its old weights, because someone else changed it.
 pub type Outcome = complete | partial
 
 pub fn run(edit job: Job) -> Outcome {
+  // **Hands off.** Every region that a step changes was last written by the recorded drain.
+  claim before Job.follow(_, seen, step) {
+    last RecordFile.load returned some(loaded) and every name, _ in step.changes {
+      seen.table.regions.get(name) is some(region) and loaded.owns(name, region)
+    }
+  }
+
   record = job.file.load(job.servers.routing_address)
     else fail error.other("there's nothing to restore, as {job.file.path} doesn't exist")
 
