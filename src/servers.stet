@@ -9,8 +9,8 @@ import ./weights { Changes, Closure, Table }
 
 pub type Servers { traffic: web.Client, routing: web.Client, pub readonly routing_address: Text }
 
-// Only reads are retried here. A write that has to wait is planned again from new readings.
-const read_retry = web.Retry { max_attempts: 3, time_limit: 30s }
+// A drain's labels can double the table's size, and it still has to be readable to be restored.
+const max_body = 1 << 30
 
 pub fn Servers.from_env() -> Servers {
   traffic_url = settings.url("TRAFFIC_URL") else fail error.other("TRAFFIC_URL isn't set")
@@ -36,15 +36,18 @@ pub fn Servers.snapshot(self) -> Snapshot {
 }
 
 fn Servers.read_traffic(self) -> Traffic {
-  web.Client { ..@traffic, retry: read_retry }.get_json<Traffic>("/traffic") catch e {
-    give_up("can't read the traffic", e)
-  }
+  read<Traffic>(@traffic, "/traffic") catch e { give_up("can't read the traffic", e) }
 }
 
 pub fn Servers.read_table(self) -> Table {
-  web.Client { ..@routing, retry: read_retry }.get_json<Table>("/routing") catch e {
-    give_up("can't read the weights", e)
-  }
+  read<Table>(@routing, "/routing") catch e { give_up("can't read the weights", e) }
+}
+
+fn read<T: Json + Owned>(api: web.Client, path: Url) -> T {
+  // Only reads are retried here. A write that has to wait is planned again from new readings.
+  retry = web.Retry { max_attempts: 3, time_limit: 30s }
+  call = web.Request { headers: [("cache-control", "no-cache")], max_body, decompress: true }
+  web.Client { ..api, retry }.request(path, call).parse_json<T>()
 }
 
 data Patch is Json { regions: Changes? = none, closed: List<Closure>? = none }
