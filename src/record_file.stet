@@ -7,9 +7,13 @@ import ./record { Record }
 pub type RecordFile { pub readonly path: Path, retired_path: Path, lock: io.Lock }
 
 pub fn RecordFile.open(folder: Path, site: Str) -> RecordFile {
+  // This has a call of its own so that the folder is synced, even if a run that failed made it.
   io.make_folders(folder)
   name = site.percent_encode()
-  lock = io.lock("{folder}/{name}.lock", 0s) catch io.Error { reason: :busy, .. } {
+
+  // The lock is on a folder, since a lock file could only be opened by the user who made it.
+  io.make_folders("{folder}/{name}.lock")
+  lock = io.lock("{folder}/{name}.lock/", 0s) catch io.Error { reason: :busy, .. } {
     fail error.other("another run is already draining or restoring {site}")
   }
 
