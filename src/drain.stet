@@ -45,9 +45,12 @@ pub fn run(edit job: Job, residual: Mbps) {
     if seen.hold(job.pace) is some(hold) {
       job.wait("{hold}")
     } else if seen.table.routes_to(job.site) {
-      step = plan.drain_step(seen, job.site, job.pace, edit record)
-      if not step.changes.is_empty() { job.file.save(record) }
-      job.follow(seen, step)
+      var updated = copy record
+      step = plan.drain_step(seen, job.site, job.pace, edit updated)
+      if not step.changes.is_empty() { job.file.save(updated) }
+
+      // A step that didn't happen mustn't settle what a region had before the drain.
+      if job.follow(seen, step) { record = updated }
     } else if seen.traffic.sites.get(job.site) is some(site) {
       load = site.total_load()
       if lowest_load is not some(lowest) or load < lowest {

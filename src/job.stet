@@ -66,8 +66,9 @@ pub fn Job.refuse_if_closed_by_another(self, table: Table, record: Record) {
   }
 }
 
-// Sends a plan's changes and waits an interval, or else waits for whatever is in the way.
-pub fn Job.follow(edit self, seen: Snapshot, plan: Plan) {
+// Sends a plan's changes and waits an interval, or else waits for whatever is in the way. Returns
+// whether the changes may have been made.
+pub fn Job.follow(edit self, seen: Snapshot, plan: Plan) -> Bool {
   claim before Servers.write_weights(_, table, changes) {
     identical(table, seen.table)
       and identical(changes, plan.changes)
@@ -77,22 +78,28 @@ pub fn Job.follow(edit self, seen: Snapshot, plan: Plan) {
 
   if plan.changes.is_empty() {
     obstacle = plan.obstacles.first() else panic("a plan with work left moves or says why not")
-    return @wait("{obstacle}")
+    @wait("{obstacle}")
+    return false
   }
 
   if not seen.allows(plan.changes, @pace) { panic("the planner proposed an unsafe step") }
 
   // Saving the record may have taken a long time.
-  if Clock.now() - seen.traffic.measured_at > @pace.max_age { return @wait("{Hold.stale}") }
+  if Clock.now() - seen.traffic.measured_at > @pace.max_age {
+    @wait("{Hold.stale}")
+    return false
+  }
 
   // Even a write that wasn't confirmed may have moved viewers.
   @servers.write_weights(seen.table, plan.changes) catch Setback(setback) {
-    return @wait(setback.reason, @pace.interval)
+    @wait(setback.reason, @pace.interval)
+    return not setback.is_conflict
   }
 
   Console.line(describe_step(@site, seen.table, plan.changes))
   sleep(@pace.interval)
   @note_progress()
+  true
 }
 
 fn describe_step(site: Str, table: Table, changes: Changes) -> LogLine {

@@ -180,6 +180,17 @@ test "a change that lands between a restoring step's read and its write survives
   })
 }
 
+test "a change that gets in just before the drain's first step is simply the old weights" {
+  with_network(() => {
+    set_peer_behavior("traffic", Behavior { delay: 4s })
+    drain = start_command("drain fra")
+    wait(2s)
+    Peers.set_weights("de", `{"fra": 55, "ams": 40, "lon": 5}`, Clock.now())
+    expect drain.wait_for_exit(1h) == 0 and run_command("restore fra").exit_code == 0
+    expect Peers.weights_of("de") == `{"fra":55,"ams":40,"lon":5}`
+  })
+}
+
 test "a region that's been removed isn't brought back" {
   with_network(() => {
     drain_fra()

@@ -37,7 +37,7 @@ pub fn run(edit job: Job) -> Outcome {
     if seen.hold(job.pace) is some(hold) {
       job.wait("{hold}")
     } else {
-      job.follow(seen, plan.restore_step(seen, job.pace, record))
+      _ = job.follow(seen, plan.restore_step(seen, job.pace, record))
     }
   }
 }

@@ -23,8 +23,9 @@ pub fn Servers.from_env() -> Servers {
   }
 }
 
-// A call that went wrong in a way that may pass. If it was a write, it may have been carried out.
-pub data Setback { reason: LogLine }
+// A call that went wrong in a way that may pass. If it was a write, it may have been carried out,
+// unless it was a conflict.
+pub data Setback { reason: LogLine, is_conflict: Bool = false }
 
 // A call that will keep being refused.
 pub data Refusal { reason: LogLine }
@@ -66,7 +67,7 @@ fn Servers.write(self, version: Int, patch: Patch) {
   call = web.Request { method: "PATCH", headers: [("if-match", tag)], body: :json(body) }
   _ = @routing.request("/routing", call) catch e {
     if e.code == "412" {
-      fail Setback { reason: "someone else has just changed the routing table" }
+      fail Setback { reason: "someone else has just changed the routing table", is_conflict: true }
     }
 
     give_up("the routing server didn't confirm the change", e)
