@@ -8,6 +8,8 @@
   would give it more. Otherwise an overloaded site could never be drained.
 - **What if an engineer changes a region halfway through a drain?** The drain goes on emptying the
   site, and restoring returns that region to the engineer's weights, not to the earlier ones.
+- **How often does anything else change the weights?** A step waits for an interval and a new
+  measurement after any change, by anyone. A table that never stands still that long blocks a drain.
 
 ## Rules that must always hold
 1. Each region's weights are whole numbers that total exactly 100.
@@ -17,3 +19,22 @@
 4. Restoring never overwrites an engineer's later change.
 5. No weight is changed before the record that can undo it is safely on disk.
 6. A site is only called empty when no region is routed to it and its viewers have left.
+
+## Other rules
+- Each point goes to the region's open site with the most spare capacity, and room is kept for
+  regions that have only one. Points aren't moved a second time, so in a tight network a drain may
+  stall where another arrangement would fit. It then says which region and site are in the way.
+- A step gives a site at most an interval's worth of its ramp, and never more than a minute's. A
+  region whose single point is more than that can't move there.
+- A drain is refused at the start if no region lists the site, or one has no other open site.
+- A run that gives up leaves the weights where they are. A drain's site stays closed.
+- Taking a site off the closed list stops its drain, and putting it back on stops its restoring.
+- A site that someone else closed, or a record made for another routing URL, is refused.
+- Two drains don't take turns in one region: the second waits for the first to finish there. If the
+  first is restored first, it leaves those regions and keeps its record, to be restored again later.
+- Restoring ends when the weights are back, without waiting for the viewers. The record is then
+  renamed to SITE.json.done, in place of any earlier one. Until then, a new drain carries it on.
+- After a run's first reading, it waits out a server that's down or makes no sense, for as long as
+  its patience lasts. A redirect, or a 4xx other than 408, 409, 412 or 429, ends it at once.
+- The three clocks have to agree to a few seconds. A measurement more than 5 s ahead isn't used.
+- A server's answer may be up to 1 GiB.
