@@ -29,6 +29,7 @@ pub shared type Network {
   pub drops_write_replies: Bool = false,
   pub step_count: Int = 0,
   history: List<Report> = [],
+  last_change: MonotonicTime? = none,  // Sites warm up in real time, whatever the clock is set to.
 }
 
 // fra carries 900 Mbps, and the other two have 1,100 to spare.
@@ -91,7 +92,8 @@ fn Network.apply(edit self, change: Edit, now: Moment) {
 
     if gain == 0 { continue }
     expect due <= pop.capacity
-    expect gain <= pop.ramp and 1m * gain <= (now - @routing.changed_at) * pop.ramp
+    expect gain <= pop.ramp
+    if @last_change is some(at) { expect 1m * gain <= (Clock.monotonic() - at) * pop.ramp }
     expect not @routing.closed.any(closed => closed.site == site)
   }
 
@@ -101,6 +103,7 @@ fn Network.apply(edit self, change: Edit, now: Moment) {
   }
 
   @routing.changed_at = now
+  @last_change = Clock.monotonic()
   @step_count += 1
 }
 
@@ -139,6 +142,7 @@ pub fn Network.set_weights(edit self, region: Str, weights_json: Str, now: Momen
   @routing.regions[region] = Entry { weights }
   @routing.version += 1
   @routing.changed_at = now
+  @last_change = Clock.monotonic()
 }
 
 pub fn Network.load_at(self, site: Str) -> Int { @sites[site].load.values().sum() }
