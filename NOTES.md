@@ -10,6 +10,10 @@
   site, and restoring returns that region to the engineer's weights, not to the earlier ones.
 - **How often does anything else change the weights?** A step waits for an interval and a new
   measurement after any change, by anyone. A table that never stands still that long blocks a drain.
+- **What does it mean when a measurement leaves a region out?** If no site reports a routed region,
+  we take its traffic as unknown, and nothing moves until one does. So the traffic server has to
+  report an idle region as 0. If some site does report it, it counts as 0 at the others, so that a
+  server can leave out zeros. One that drops a real figure at just some sites would go unnoticed.
 
 ## Rules that must always hold
 1. Each region's weights are whole numbers that total exactly 100.

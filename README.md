@@ -34,6 +34,8 @@ be interrupted and run again, and a half-done drain can be restored.
 ## The servers
 `GET /traffic` on the traffic server gives each site's capacity, its `ramp`, which is how much new
 traffic it can warm up to in a minute, and its load by region. All are whole Mbps, up to a billion.
+Every routed region has to be in some site's load, even as 0, or both commands wait until it is. It
+counts as 0 at the sites that leave it out.
 
     {"measured_at": "2027-01-07T09:00:00Z",
      "sites": {"fra": {"capacity": 2000, "ramp": 400, "load": {"de": 600}},
@@ -61,7 +63,7 @@ Proved:
 - No weights are written without passing the safety check, which runs on every step. If a step
   passes, each site that gains weight is open, is projected to stay within its capacity, and gains
   no more than its ramp allows. The measurement is recent, is later than the last change, and has
-  every site that has weight.
+  every site that has weight and every routed region.
 - A restoring step only changes regions whose label is the one that the record gives for their
   current weights. That an engineer's change breaks this match, and that the write is conditional
   on the version, are only tested.

@@ -77,6 +77,32 @@ test "nothing moves on old measurements, or without any" {
   })
 }
 
+test "a region that the measurements leave out isn't taken for an idle one" {
+  with_network(() => {
+    // de and nl would put 1,900 Mbps on ams, though nl alone fits there.
+    _ = Peers.routing.regions.swap_remove("uk")
+    Peers.sites["lon"].load["uk"] = 0
+    Peers.sites["lon"].capacity = 200
+    Peers.sites["ams"].capacity = 1100
+    Peers.left_out.add("de")
+    expect_failure("drain fra --patience 2m", "doesn't report region de at any site")
+    expect Peers.step_count == 0
+
+    Peers.left_out = Set()
+    expect_failure("drain fra --patience 2m", "would be over its capacity")
+    expect Peers.load_at("ams") == 1100 and Peers.load_at("lon") == 200
+  })
+}
+
+test "a site isn't called empty while a region that may linger there is left out" {
+  with_network(() => {
+    Peers.drift = 0
+    expect_failure("drain fra --step 100 --patience 2m", "viewers linger at fra, with 900 Mbps")
+    Peers.left_out = Set.of(["de", "nl"])
+    expect_failure("drain fra --patience 2m", "doesn't report region de at any site")
+  })
+}
+
 test "a drain that can't work is refused before it changes anything" {
   with_network(() => {
     expect_failure("drain far", "no region lists a site called far")

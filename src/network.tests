@@ -23,9 +23,10 @@ const tick = 10s
 
 pub shared type Network {
   pub routing: Routing,
-  pub sites: Map<Text, Pop>,  // as they really are
-  pub lag: Duration = 20s,    // how far the measurements are behind
-  pub drift: Int = 50,        // how many Mbps of a region follow the weights in a tick
+  pub sites: Map<Text, Pop>,        // as they really are
+  pub lag: Duration = 20s,          // how far the measurements are behind
+  pub drift: Int = 50,              // how many Mbps of a region follow the weights in a tick
+  pub left_out: Set<Text> = Set(),  // regions that the traffic server doesn't report
   pub drops_write_replies: Bool = false,
   pub step_count: Int = 0,
   history: List<Report> = [],
@@ -61,10 +62,7 @@ pub Network is Peers {
     expect is_signed_in == (request.peer == "routing")
 
     match request.route {
-      ["GET", "traffic"] => {
-        report = @history.last_where(each => each.measured_at <= request.at - @lag) else @history[0]
-        FakeResponse { body: json.encode(report) }
-      }
+      ["GET", "traffic"] => FakeResponse { body: json.encode(@report(request.at)) }
       ["GET", "routing"] => FakeResponse { body: json.encode(@routing) }
       ["PATCH", "routing"] => {
         expected = request.header("if-match") else panic("every write is conditional")
@@ -75,6 +73,13 @@ pub Network is Peers {
       else => FakeResponse { status: 404 }
     }
   }
+}
+
+fn Network.report(self, now: Moment) -> Report {
+  latest = @history.last_where(each => each.measured_at <= now - @lag) else @history[0]
+  var report = copy latest
+  for _, edit pop in report.sites { pop.load.retain((name, _) => not @left_out.has(name)) }
+  report
 }
 
 fn Network.apply(edit self, change: Edit, now: Moment) {

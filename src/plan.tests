@@ -16,11 +16,12 @@ fn drain_fra(seen: Snapshot) -> Plan {
   planned_drain(seen, "fra", edit record)
 }
 
-// de has 1,000 Mbps, so one of its points is 10.
+// de has 1,000 Mbps, so one of its points is 10. uk is idle, unless `lon` says otherwise.
 fn three_sites(ams: Site, lon: Site) -> Snapshot {
+  nyc = site(9000, `{"uk": 0}`)
   snapshot_of(
     [("de", `{"fra": 60, "ams": 40, "lon": 0}`), ("uk", `{"lon": 100}`)],
-    [("fra", site(1000, `{"de": 600}`)), ("ams", ams), ("lon", lon), ("nyc", site(9000, `{}`))],
+    [("fra", site(1000, `{"de": 600}`)), ("ams", ams), ("lon", lon), ("nyc", nyc)],
   )
 }
 

@@ -20,7 +20,13 @@ pub data Snapshot { table: Table, traffic: Traffic, taken_at: Moment }
 const clock_slack = 5s
 
 // Why a snapshot can't be acted on.
-pub type Hold = too_soon | stale | postdated | predates_change | unmeasured(site: Text)
+pub type Hold =
+  | too_soon
+  | stale
+  | postdated
+  | predates_change
+  | unmeasured(site: Text)
+  | unmeasured_region(region: Text)
 
 pub Hold is Shown {
   fn text(self) -> LogLine {
@@ -30,6 +36,7 @@ pub Hold is Shown {
       :postdated => "the latest measurement is dated in the future"
       :predates_change => "there's no measurement since the weights last changed"
       :unmeasured(site) => "the traffic server doesn't report {site}"
+      :unmeasured_region(region) => "the traffic server doesn't report region {region} at any site"
     }
   }
 }
@@ -50,6 +57,11 @@ pub fn Snapshot.hold(self, pace: Pace) -> Hold? {
     for site, share in region.weights {
       if share > 0 and not @traffic.sites.has(site) { return :unmeasured(site) }
     }
+  }
+
+  // A region that's left out everywhere would seem to cost nothing, wherever it was sent.
+  for name, _ in @table.regions {
+    if not @traffic.reports(name) { return :unmeasured_region(name) }
   }
 
   none
@@ -107,13 +119,17 @@ fn Snapshot.can_receive(self, site: Str, demands: Demands, changes: Changes, pac
 
 // ## The rules
 
-// The weights have stood for an interval, and have been measured since, recently and in full.
+// The weights have stood for an interval, and have been measured since, recently. The measurement
+// has every site that has weight, and a figure for every region at one site at least.
 pub spec fn is_dependable(seen: Snapshot, pace: Pace) -> Bool {
   seen.taken_at - seen.table.changed_at >= pace.interval
     and seen.traffic.measured_at > seen.table.changed_at
     and -5s <= seen.taken_at - seen.traffic.measured_at <= pace.max_age
-    and every _, region in seen.table.regions {
+    and (every _, region in seen.table.regions {
       every site, share in region.weights { share == 0 or seen.traffic.sites.has(site) }
+    })
+    and every name, _ in seen.table.regions {
+      any _, measured in seen.traffic.sites { measured.load.has(name) }
     }
 }
 

@@ -59,3 +59,13 @@ test "a site that has weight and isn't reported holds every step" {
   _ = seen.traffic.sites.swap_remove("fra")
   expect seen.hold(usual_pace) == :unmeasured("fra")
 }
+
+test "a region that no site reports holds every step, and a 0 at one site is a report" {
+  var seen = mid_drain()
+  seen.table.regions["uk"] = region(`{"ams": 100}`)
+  expect seen.hold(usual_pace) == :unmeasured_region("uk")
+  expect not seen.allows(ten_points(), usual_pace)
+
+  seen.traffic.sites["ams"].load["uk"] = 0
+  expect seen.allows(ten_points(), usual_pace)
+}
