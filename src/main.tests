@@ -181,6 +181,23 @@ test "a region that an engineer changed after the drain is left alone" {
   })
 }
 
+test "a region that an engineer copied from another, label and all, is left alone" {
+  with_network(() => {
+    Peers.set_weights("nl", `{"fra": 5, "ams": 85, "lon": 10}`, Clock.now())
+    drain_fra()
+    Peers.sites["ams"].capacity = 2000
+    Peers.sites["lon"].capacity = 2000
+    (weights, label) = (Peers.weights_of("de"), copy Peers.routing.regions["de"].label)
+    expect Peers.weights_of("nl") != weights
+    Peers.set_weights("nl", weights, Clock.now())
+    Peers.routing.regions["nl"].label = label
+
+    expect run_command("restore fra").exit_code == 3
+    expect Peers.weights_of("nl") == weights
+    expect Peers.weights_of("de") == `{"fra":60,"ams":40,"lon":0}`
+  })
+}
+
 test "a region that an engineer changed during the drain goes back to their weights" {
   with_network(() => {
     drain = start_command("drain fra")

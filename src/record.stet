@@ -10,6 +10,8 @@ pub data Baseline {
   version: Int,      // of the table that `region` was read from
   region: Region,    // as someone else last left it, which is what restoring goes back to
   original: Region,  // as the drain first found it, which is only reported
+  // This is false in an earlier release's record, whose labels are still in the routing table.
+  label_names_region: Bool = false,
 }
 
 pub data Record { id: Text, routing_server: Text, baselines: Map<Text, Baseline> = Map() }
@@ -19,9 +21,11 @@ pub Record is Json { is_saved = true }
 const label_prefix = "sitedrain"
 
 // A label quotes the weights, so it stops matching even if an engineer's edit keeps it. It names
-// the baseline, so an old copy of the record can't restore a region either.
-pub fn Record.label(self, baseline: Baseline, region: Region) -> Text {
-  "{label_prefix} {@id} from version {baseline.version}: {region.weights_text()}"
+// the region, so it doesn't match in another that it's copied to, and it names the baseline, so an
+// old copy of the record can't restore a region either.
+fn Record.label(self, name: Str, baseline: Baseline, region: Region) -> Text {
+  place = if baseline.label_names_region { "in {name.percent_encode()} " } else { "" }
+  "{label_prefix} {@id} {place}from version {baseline.version}: {region.weights_text()}"
 }
 
 // The id of the drain that wrote these weights, if one did.
@@ -32,7 +36,7 @@ pub fn last_drain(region: Region) -> Str? {
 
 // Whether the region is exactly as this drain last wrote it.
 pub fn Record.owns(self, name: Str, region: Region) -> Bool {
-  @baselines.get(name) is some(baseline) and region.label == @label(baseline, region)
+  @baselines.get(name) is some(baseline) and region.label == @label(name, baseline, region)
 }
 
 // Prepares to change a region. If someone else wrote it last, their weights become the baseline.
@@ -49,12 +53,12 @@ pub fn Record.adopt(edit self, name: Str, table: Table) {
   if @owns(name, region) { return }
 
   original = copy (@baselines.get(name)?.original else region)
-  @baselines[name] = Baseline { version: table.version, region, original }
+  @baselines[name] = Baseline { version: table.version, region, original, label_names_region: true }
 }
 
 // Labels new weights for a region that has been adopted.
 pub fn Record.sign(self, name: Str, edit region: Region) {
   require @baselines.has(name)
 
-  region.label = @label(@baselines[name], region)
+  region.label = @label(name, @baselines[name], region)
 }

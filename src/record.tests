@@ -40,3 +40,28 @@ test "a change during the drain becomes the baseline, and an old copy of the rec
   expect record.baselines["de"].original == region(`{"fra": 60, "ams": 40}`)
   expect record.owns("de", table.regions["de"]) and not old_copy.owns("de", table.regions["de"])
 }
+
+test "a label doesn't match in another region, even one with the same baseline" {
+  other = each("nl", "de ", "d%65", "")
+  var table = table_of([("de", `{"fra": 60, "ams": 40}`), (other, `{"fra": 60, "ams": 40}`)])
+  var record = Record { id: "d1", routing_server: "" }
+  record.adopt(other, table)
+  take_a_step(edit record, edit table)
+  expect record.owns("de", table.regions["de"]) and not record.owns(other, table.regions["de"])
+}
+
+test "a drain that began before labels named their regions is still recognized" {
+  var record = json.decode_saved<Record>(`
+    {"id": "d1", "routing_server": "",
+     "baselines": {"de": {"version": 1,
+                          "region": {"weights": {"fra": 60, "ams": 40}},
+                          "original": {"weights": {"fra": 60, "ams": 40}}}}}
+    `)
+  var table = table_of([("de", `{"fra": 59, "ams": 41}`)])
+  table.regions["de"].label = `sitedrain d1 from version 1: {"ams":41,"fra":59}`
+  expect record.owns("de", table.regions["de"])
+
+  take_a_step(edit record, edit table)
+  expect record.owns("de", table.regions["de"]) and last_drain(table.regions["de"]) == "d1"
+  expect record.baselines["de"].region == region(`{"fra": 60, "ams": 40}`)
+}
