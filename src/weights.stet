@@ -32,7 +32,31 @@ pub fn Region.move_point(edit self, from: Str, to: Str) {
 
 // The weights as JSON, in a form that doesn't depend on the order that a server listed them in.
 pub fn Region.weights_text(self) -> Text {
-  json.encode(Map.of(@weights.keys().sorted(), site => (site, @share(site))))
+  claim json.spells(result, @sorted_weights())
+
+  json.encode(@sorted_weights())
+}
+
+fn Region.sorted_weights(self) -> Map<Text, Share> {
+  claim result == @weights
+
+  Map.of(@weights.keys().sorted(), site => (site, @share(site)))
+}
+
+// Different weights are never written alike.
+pub proof fn text_tells_weights(a: Region, b: Region, site: Text) {
+  claim if a.weights_text() == b.weights_text() { a.weights.get(site) == b.weights.get(site) }
+
+  if a.weights_text() == b.weights_text() {
+    prove json.spells(a.weights_text(), a.sorted_weights())
+    prove json.spells(b.weights_text(), b.sorted_weights())
+    spells_one_map(a.weights_text(), a.sorted_weights(), b.sorted_weights(), site)
+  }
+}
+
+proof fn spells_one_map(text: [u8], a: Map<Text, Share>, b: Map<Text, Share>, site: Text) {
+  require json.spells(text, a) and json.spells(text, b)
+  claim a.get(site) == b.get(site)
 }
 
 // A site that no drain may send viewers to, and the id of the drain that closed it.
