@@ -18,6 +18,9 @@ pub fn run(edit job: Job, residual: Mbps) {
         and every name, _ in step.changes { saved.baselines.has(name) })
   }
 
+  // Each step is planned from the latest reading, whose version its write names.
+  claim before Job.follow(_, seen, _) { last Job.look returned latest and identical(latest, seen) }
+
   claim if succeeds { last is_empty returned true }
 
   address = job.servers.routing_address

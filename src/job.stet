@@ -46,6 +46,13 @@ pub fn Job.look(edit self) -> Snapshot {
 // Closes or reopens the site. This writes even if there's nothing to change, since a new version
 // also stops any write that an earlier run left in flight.
 pub fn Job.set_closed(edit self, record: Record, is_closed: Bool) {
+  // The write names the version that was just read, and leaves every other closed site closed.
+  claim before Servers.write_closures(_, table, closed) {
+    last Servers.read_table returned latest
+      and identical(latest, table)
+      and every closure in table.closed { closure.site == old @site or closed.has(closure) }
+  }
+
   loop {
     {
       table = @servers.read_table()

@@ -17,6 +17,9 @@ pub fn run(edit job: Job) -> Outcome {
     }
   }
 
+  // Each step is planned from the latest reading, whose version its write names.
+  claim before Job.follow(_, seen, _) { last Job.look returned latest and identical(latest, seen) }
+
   record = job.file.load(job.servers.routing_address)
     else fail error.other("there's nothing to restore, as {job.file.path} doesn't exist")
 

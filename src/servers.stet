@@ -31,6 +31,9 @@ pub data Setback { reason: LogLine, is_conflict: Bool = false }
 pub data Refusal { reason: LogLine }
 
 pub fn Servers.snapshot(self) -> Snapshot {
+  claim before web.Client.request(_, _, call) { call.method == "GET" }
+  claim never uses Http except [web.Client.request]
+
   table = @read_table()
   traffic = @read_traffic()
   Snapshot { table, traffic, taken_at: Clock.now() }
@@ -41,6 +44,9 @@ fn Servers.read_traffic(self) -> Traffic {
 }
 
 pub fn Servers.read_table(self) -> Table {
+  claim before web.Client.request(_, _, call) { call.method == "GET" }
+  claim never uses Http except [web.Client.request]
+
   read<Table>(@routing, "/routing") catch e { give_up("can't read the weights", e) }
 }
 
@@ -55,10 +61,25 @@ data Patch is Json { regions: Changes? = none, closed: List<Closure>? = none }
 
 // Both writes take effect only if the routing table is still `table`.
 pub fn Servers.write_weights(self, table: Table, changes: Changes) {
+  // **No lost update.** What's sent is exactly `changes`, on condition of `table`'s version.
+  claim before web.Client.request(_, _, call) {
+    is_conditional_patch(call, table.version, Patch { regions: changes })
+  }
+
+  claim web.Client.request.calls.size <= 1
+  claim never uses Http except [web.Client.request]
+
   @write(table.version, Patch { regions: changes })
 }
 
 pub fn Servers.write_closures(self, table: Table, closed: [Closure]) {
+  // Closing or reopening a site changes no region.
+  claim before web.Client.request(_, _, call) {
+    is_conditional_patch(call, table.version, Patch { closed: copy closed })
+  }
+
+  claim never uses Http except [web.Client.request]
+
   @write(table.version, Patch { closed: copy closed })
 }
 
@@ -72,6 +93,15 @@ fn Servers.write(self, version: Int, patch: Patch) {
 
     give_up("the routing server didn't confirm the change", e)
   }
+}
+
+spec fn is_conditional_patch(call: web.Request, version: Int, patch: Patch) -> Bool {
+  call.method == "PATCH"
+    and call.headers is [(header, tag)]
+    and header == "if-match"
+    and tag == "\"{version}\""
+    and call.body is :json(body)
+    and json.spells(body, patch)
 }
 
 fn give_up(what: LogLine, e: error.Error) -> never {
