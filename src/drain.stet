@@ -3,23 +3,30 @@ import error
 import uuid
 import ./job { Job }
 import ./plan
-import ./record { Record }
+import ./record { Record, can_undo }
 import ./record_file { RecordFile }
 import ./safety { Pace, Snapshot }
+import ./servers { Servers }
 import ./traffic { Mbps }
 import ./weights { Table }
 
 // `residual` is how much lingering traffic still counts as empty.
 pub fn run(edit job: Job, residual: Mbps) {
-  // **Record first.** No region is changed until a record with its baseline has been saved.
-  claim before Job.follow(_, _, step) {
-    step.changes.is_empty()
-      or (last RecordFile.save(_, saved) returned _
-        and every name, _ in step.changes { saved.baselines.has(name) })
+  // **No baseline is forgotten.** The first step starts from the record that was on disk, if there
+  // was one, and each later step from what the one before it left.
+  claim before take_step(_, _, record) {
+    (last take_step(_, _, left) returned _ and identical(record, left))
+      or (take_step never called and is_as_loaded(record))
+  }
+
+  // Nothing is saved over it but that same record, or the one that goes with the latest plan.
+  claim before RecordFile.save(_, record) {
+    (plan.drain_step never called and is_as_loaded(record))
+      or (last plan.drain_step(_, _, _, planned) returned _ and identical(record, planned))
   }
 
   // Each step is planned from the latest reading, whose version its write names.
-  claim before Job.follow(_, seen, _) { last Job.look returned latest and identical(latest, seen) }
+  claim before take_step(_, seen, _) { last Job.look returned latest and identical(latest, seen) }
 
   claim if succeeds { last is_empty returned true }
 
@@ -48,12 +55,7 @@ pub fn run(edit job: Job, residual: Mbps) {
     if seen.hold(job.pace) is some(hold) {
       job.wait("{hold}")
     } else if seen.table.routes_to(job.site) {
-      var updated = copy record
-      step = plan.drain_step(seen, job.site, job.pace, edit updated)
-      if not step.changes.is_empty() { job.file.save(updated) }
-
-      // A step that didn't happen mustn't settle what a region had before the drain.
-      if job.follow(seen, step) { record = updated }
+      take_step(edit job, seen, edit record)
     } else if seen.traffic.sites.get(job.site) is some(site) {
       load = site.total_load()
       if lowest_load is not some(lowest) or load < lowest {
@@ -68,6 +70,35 @@ pub fn run(edit job: Job, residual: Mbps) {
   }
 
   Console.line("Site {job.site} is empty.")
+}
+
+fn take_step(edit job: Job, seen: Snapshot, edit record: Record) {
+  // **Record first.** No region is changed until a record that can undo the change has been saved.
+  claim before Servers.write_weights(_, table, changes) {
+    identical(table, seen.table)
+      and last RecordFile.save(file, saved) returned _
+      and file.path == old job.file.path
+      and can_undo(saved, old record, table, changes)
+  }
+
+  // The next step starts from that record, unless this one is known not to have happened.
+  claim if succeeds {
+    (last Job.follow returned false and identical(record, old record))
+      or (last Job.follow returned true
+        and last RecordFile.save(_, saved) returned _
+        and identical(record, saved))
+  }
+
+  var updated = copy record
+  step = plan.drain_step(seen, job.site, job.pace, edit updated)
+  if not step.changes.is_empty() { job.file.save(updated) }
+
+  // A step that didn't happen mustn't settle what a region had before the drain.
+  if job.follow(seen, step) { record = updated }
+}
+
+spec fn is_as_loaded(record: Record) -> Bool {
+  last RecordFile.load returned found and (found is none or identical(found, some(record)))
 }
 
 fn refuse_if_hopeless(table: Table, site: Str) {

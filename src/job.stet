@@ -83,6 +83,13 @@ pub fn Job.follow(edit self, seen: Snapshot, plan: Plan) -> Bool {
       and safety.is_safe_step(seen, changes, old @pace)
   }
 
+  // It returns false just when nothing was sent, or the routing server refused it as a conflict.
+  claim if succeeds {
+    result
+      == (Servers.write_weights called
+        and not Servers.write_weights failed Setback { is_conflict: true, .. })
+  }
+
   if plan.changes.is_empty() {
     obstacle = plan.obstacles.first() else panic("a plan with work left moves or says why not")
     @wait("{obstacle}")

@@ -5,6 +5,7 @@ import error
 import io
 import ./drain
 import ./job { Job }
+import ./record_file { RecordFile }
 import ./restore
 import ./safety { Pace, Period, Points }
 import ./servers { Refusal, Servers, Setback }
@@ -12,7 +13,13 @@ import ./traffic { Mbps }
 
 // Weights are only written by `Job.follow`, whose claim says that each step is safe.
 claim never uses Servers.write_weights except [Job.follow]
-claim never uses Job.follow except [drain.run, restore.run]
+claim never uses Job.follow except [drain.take_step, restore.run]
+claim never uses drain.take_step except [drain.run]
+
+// Only a drain saves a record, and only restoring sets one aside.
+claim never uses files except [RecordFile.open, RecordFile.load, RecordFile.save, RecordFile.retire]
+claim never uses RecordFile.save except [drain.run]
+claim never uses RecordFile.retire except [restore.run]
 
 claim never uses Http except [
   Servers.read_table,

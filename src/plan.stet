@@ -1,6 +1,6 @@
 // Proposes the next step. Nothing here calls a server, and src/safety checks what it proposes.
 import ./budget { Budget, Shortage }
-import ./record { Record }
+import ./record { Record, can_undo }
 import ./safety { Pace, Snapshot }
 import ./weights { Changes, Region, Table }
 
@@ -30,7 +30,7 @@ pub fn destinations(table: Table, region: Region, site: Str) -> List<Text> {
 // Moves up to a step's points off `site` in every region. Each region that changes is adopted into
 // the record, which has to be saved before the changes are sent.
 pub fn drain_step(seen: Snapshot, site: Str, pace: Pace, edit record: Record) -> Plan {
-  claim every name, _ in result.changes { record.baselines.has(name) }
+  claim can_undo(record, old record, seen.table, result.changes)
 
   var plan = Plan {}, budget = Budget(seen, pace)
   var confined = List<(Text, List<Text>)>(), flexible = List<(Text, List<Text>)>()
@@ -63,10 +63,13 @@ pub fn drain_step(seen: Snapshot, site: Str, pace: Pace, edit record: Record) ->
 }
 
 fn adopt_and_sign(changes: Changes, table: Table, edit record: Record) -> Changes {
-  claim every name, _ in result { record.baselines.has(name) }
+  claim can_undo(record, old record, table, result)
 
   var signed = Changes()
   for name, changed in changes {
+    invariant can_undo(record, old record, table, signed)
+    invariant every done, _ in signed { not _rest.has(done) }
+
     var region = copy changed
     record.adopt(name, table)
     record.sign(name, edit region)

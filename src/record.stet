@@ -4,7 +4,7 @@
 // each step leaves a label on the regions that it writes. So after a crash or a lost reply, the
 // routing table itself says whether a region's last change was the drain's or someone else's.
 import json { Json }
-import ./weights { Region, Table }
+import ./weights { Changes, Region, Table }
 
 pub data Baseline {
   version: Int,      // of the table that `region` was read from
@@ -42,11 +42,11 @@ pub fn Record.owns(self, name: Str, region: Region) -> Bool {
 // Prepares to change a region. If someone else wrote it last, their weights become the baseline.
 pub fn Record.adopt(edit self, name: Str, table: Table) {
   require table.regions.has(name)
-  claim @baselines.has(name)
-  claim if (old self).owns(name, table.regions[name]) {
-    identical(self, old self)
-  } else {
-    identical(@baselines[name].region, table.regions[name])
+  claim has_baseline_for(self, old self, name, table)
+  claim if (old self).owns(name, table.regions[name]) { identical(self, old self) }
+  claim @id == old @id and @routing_server == old @routing_server
+  claim every other: Text {
+    other == name or identical(@baselines.get(other), (old self).baselines.get(other))
   }
 
   region = table.regions[name]
@@ -59,8 +59,34 @@ pub fn Record.adopt(edit self, name: Str, table: Table) {
 // Labels new weights for a region that has been adopted.
 pub fn Record.sign(self, name: Str, edit region: Region) {
   require @baselines.has(name)
+  claim @owns(name, region) and identical(region.weights, old region.weights)
 
   region.label = @label(name, @baselines[name], region)
+}
+
+// The record holds the weights to go back to. If the drain wrote the region last, those are the
+// ones that it `had` already. Otherwise they're the ones in the table.
+pub spec fn has_baseline_for(record: Record, had: Record, name: Str, table: Table) -> Bool {
+  current = table.regions.get(name) else return false
+  baseline = record.baselines.get(name) else return false
+  if had.owns(name, current) {
+    identical(had.baselines.get(name), some(baseline))
+  } else {
+    identical(baseline.region, current) and baseline.version == table.version
+  }
+}
+
+// The record can undo these changes, since it has their baselines and will know them for its own.
+// In every other region, it can still undo whatever it could before.
+pub spec fn can_undo(record: Record, had: Record, table: Table, changes: Changes) -> Bool {
+  record.id == had.id
+    and record.routing_server == had.routing_server
+    and (every name, changed in changes {
+      has_baseline_for(record, had, name, table) and record.owns(name, changed)
+    })
+    and every name: Text {
+      changes.has(name) or identical(record.baselines.get(name), had.baselines.get(name))
+    }
 }
 
 // ## What `owns` means

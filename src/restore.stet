@@ -20,6 +20,13 @@ pub fn run(edit job: Job) -> Outcome {
   // Each step is planned from the latest reading, whose version its write names.
   claim before Job.follow(_, seen, _) { last Job.look returned latest and identical(latest, seen) }
 
+  // The record is kept for as long as the routing table has a region that it could restore.
+  claim before RecordFile.retire(_) {
+    last RecordFile.load returned some(loaded)
+      and last Job.look returned seen
+      and every name, region in seen.table.regions { not loaded.owns(name, region) }
+  }
+
   record = job.file.load(job.servers.routing_address)
     else fail error.other("there's nothing to restore, as {job.file.path} doesn't exist")
 

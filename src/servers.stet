@@ -66,7 +66,12 @@ pub fn Servers.write_weights(self, table: Table, changes: Changes) {
     is_conditional_patch(call, table.version, Patch { regions: changes })
   }
 
+  // It's sent once, and is only called a conflict if the server refused that version.
   claim web.Client.request.calls.size <= 1
+  claim if fails Setback(setback) and setback.is_conflict {
+    any web.Client.request(_, _, _) failed e { e.code == "412" }
+  }
+
   claim never uses Http except [web.Client.request]
 
   @write(table.version, Patch { regions: changes })
