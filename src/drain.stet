@@ -28,7 +28,17 @@ pub fn run(edit job: Job, residual: Mbps) {
   // Each step is planned from the latest reading, whose version its write names.
   claim before take_step(_, seen, _) { last Job.look returned latest and identical(latest, seen) }
 
-  claim if succeeds { last is_empty returned true }
+  // **Really empty.** The last reading shows this job's site empty, to within this residual.
+  claim if succeeds {
+    last Job.look returned seen and shows_empty(seen, old job.site, old job.pace, residual)
+  }
+
+  // It says so only then.
+  claim before announce_empty(site) {
+    site == old job.site
+      and last Job.look returned seen
+      and shows_empty(seen, site, old job.pace, residual)
+  }
 
   address = job.servers.routing_address
   var record = job.file.load(address)
@@ -69,8 +79,10 @@ pub fn run(edit job: Job, residual: Mbps) {
     }
   }
 
-  Console.line("Site {job.site} is empty.")
+  announce_empty(job.site)
 }
+
+fn announce_empty(site: Str) { Console.line("Site {site} is empty.") }
 
 fn take_step(edit job: Job, seen: Snapshot, edit record: Record) {
   // **Record first.** No region is changed until a record that can undo the change has been saved.
@@ -114,13 +126,16 @@ fn refuse_if_hopeless(table: Table, site: Str) {
 }
 
 fn is_empty(seen: Snapshot, site: Str, pace: Pace, residual: Mbps) -> Bool {
-  // **Really empty.** A site that isn't reported, or only in an old measurement, doesn't count.
-  claim result
-    == (safety.is_dependable(seen, pace)
-      and (every _, region in seen.table.regions { (region.weights.get(site) else 0) == 0 })
-      and seen.traffic.sites.get(site) is some(measured)
-      and measured.load.values().sum() <= residual)
+  claim result == shows_empty(seen, site, pace, residual)
 
   measured = seen.traffic.sites.get(site) else return false
   seen.hold(pace) is none and not seen.table.routes_to(site) and measured.total_load() <= residual
+}
+
+// A site that isn't reported, or only in an old measurement, doesn't count.
+spec fn shows_empty(seen: Snapshot, site: Str, pace: Pace, residual: Mbps) -> Bool {
+  safety.is_dependable(seen, pace)
+    and (every _, region in seen.table.regions { (region.weights.get(site) else 0) == 0 })
+    and seen.traffic.sites.get(site) is some(measured)
+    and measured.load.values().sum() <= residual
 }

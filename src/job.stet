@@ -35,6 +35,10 @@ pub fn Job.new(
 
 // Reads both servers, and waits out any trouble that may pass.
 pub fn Job.look(edit self) -> Snapshot {
+  claim if succeeds {
+    last Servers.snapshot returned seen and identical(result, seen)
+  }
+
   loop {
     return @servers.snapshot() catch Setback(setback) {
       @wait(setback.reason)

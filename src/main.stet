@@ -14,6 +14,7 @@ import ./traffic { Mbps }
 // Weights are only written by `Job.follow`, whose claim says that each step is safe.
 claim never uses Servers.write_weights except [Job.follow]
 claim never uses Job.follow except [drain.take_step, restore.run]
+claim never uses drain.announce_empty except [drain.run]
 claim never uses drain.take_step except [drain.run]
 
 // Only a drain saves a record, and only restoring sets one aside.
@@ -51,6 +52,20 @@ Options is cli.Cli { records as "--records FOLDER", command as "COMMAND" }
 DrainOptions is cli.Cli { residual as "--residual MBPS" }
 
 fn run(options: Options, take servers: Servers) -> u8 {
+  // Each command runs on the site, and at the pace, that the command line gave.
+  claim before drain.run(job, residual) {
+    options.command is :drain(site, settings)
+      and is_job_for(job, site, options)
+      and residual == settings.residual
+  }
+
+  claim before restore.run(job) {
+    options.command is :restore(site) and is_job_for(job, site, options)
+  }
+
+  // A drain's exit code is only given once it has succeeded.
+  claim if succeeds and options.command is :drain(_, _) { drain.run returned _ }
+
   records: Path = if options.records is some(folder) { folder.path() } else { "drains" }
   pace = Pace { points: options.step, interval: options.interval, max_age: options.max_age }
   match options.command {
@@ -67,6 +82,13 @@ fn run(options: Options, take servers: Servers) -> u8 {
       }
     }
   }
+}
+
+spec fn is_job_for(job: Job, site: Str, options: Options) -> Bool {
+  job.site == site
+    and job.pace.points == options.step
+    and job.pace.interval == options.interval
+    and job.pace.max_age == options.max_age
 }
 
 fn main() -> u8 {

@@ -31,6 +31,13 @@ pub data Setback { reason: LogLine, is_conflict: Bool = false }
 pub data Refusal { reason: LogLine }
 
 pub fn Servers.snapshot(self) -> Snapshot {
+  // Both readings are new, and their age is judged by the clock once they've both arrived.
+  claim if succeeds {
+    (last Servers.read_table returned table and identical(result.table, table))
+      and (last Servers.read_traffic returned traffic and identical(result.traffic, traffic))
+      and after Servers.read_traffic returned _ { Clock.now returned result.taken_at }
+  }
+
   claim before web.Client.request(_, _, call) { call.method == "GET" }
   claim never uses Http except [web.Client.request]
 
