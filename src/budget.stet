@@ -41,6 +41,7 @@ pub fn Budget.place(
   choices: [Text],
 ) -> Placement {
   require not choices.is_empty()
+  claim if result is :at(site) { choices.has(site) }
 
   point = @demands[name]
   var refusal: Placement? = none

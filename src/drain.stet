@@ -93,6 +93,11 @@ fn take_step(edit job: Job, seen: Snapshot, edit record: Record) {
       and can_undo(saved, old record, table, changes)
   }
 
+  // **A little at a time, and only off this site.**
+  claim before Servers.write_weights(_, table, changes) {
+    plan.is_drain_step(table, changes, old job.site, old job.pace.points)
+  }
+
   // The next step starts from that record, unless this one is known not to have happened.
   claim if succeeds {
     (last Job.follow returned false and identical(record, old record))

@@ -30,11 +30,16 @@ pub fn destinations(table: Table, region: Region, site: Str) -> List<Text> {
 // Moves up to a step's points off `site` in every region. Each region that changes is adopted into
 // the record, which has to be saved before the changes are sent.
 pub fn drain_step(seen: Snapshot, site: Str, pace: Pace, edit record: Record) -> Plan {
+  claim is_drain_step(seen.table, result.changes, site, pace.points)
   claim can_undo(record, old record, seen.table, result.changes)
 
   var plan = Plan {}, budget = Budget(seen, pace)
   var confined = List<(Text, List<Text>)>(), flexible = List<(Text, List<Text>)>()
   for name, region in seen.table.regions {
+    invariant plan.changes.is_empty()
+    invariant every (each, sites) in confined { lists_all(seen.table, each, sites) }
+    invariant every (each, sites) in flexible { lists_all(seen.table, each, sites) }
+
     if region.share(site) == 0 { continue }
     choices = destinations(seen.table, region, site)
     if unfinished_drain(seen.table, region, site) is some(other) {
@@ -49,13 +54,20 @@ pub fn drain_step(seen: Snapshot, site: Str, pace: Pace, edit record: Record) ->
   }
 
   // Regions with one place to go move first, and the others leave room for the rest of them.
-  for (name, choices) in confined { plan.spread(seen, name, site, choices, pace, edit budget) }
+  for (name, choices) in confined {
+    invariant is_drain_step(seen.table, plan.changes, site, pace.points)
+
+    plan.spread(seen, name, site, choices, pace, edit budget)
+  }
+
   for (name, choices) in confined {
     left = (plan.changes.get(name) else seen.table.regions[name]).share(site)
     budget.reserve(name, left, choices[0])
   }
 
   for (name, choices) in flexible.sorted_by(((_, choices)) => choices.size) {
+    invariant is_drain_step(seen.table, plan.changes, site, pace.points)
+
     plan.spread(seen, name, site, choices, pace, edit budget)
   }
 
@@ -64,6 +76,9 @@ pub fn drain_step(seen: Snapshot, site: Str, pace: Pace, edit record: Record) ->
 
 fn adopt_and_sign(changes: Changes, table: Table, edit record: Record) -> Changes {
   claim can_undo(record, old record, table, result)
+  claim every name, region in result {
+    changes.get(name) is some(changed) and identical(region.weights, changed.weights)
+  }
 
   var signed = Changes()
   for name, changed in changes {
@@ -97,8 +112,18 @@ fn Plan.spread(
   pace: Pace,
   edit budget: Budget,
 ) {
+  proved require lists_all(seen.table, name, choices)
+  proved require is_drain_step(seen.table, @changes, site, pace.points)
+  claim is_drain_step(seen.table, @changes, site, pace.points)
+
   var region = copy seen.table.regions[name]
-  for _ in 0..min(pace.points, region.share(site)) {
+  spec was = seen.table.regions[name]
+  for moved in 0..min(pace.points, region.share(site)) {
+    invariant weight(region, site) == weight(was, site) - moved
+    invariant moved > 0 or identical(region, was)
+    invariant every other: Text { other == site or weight(region, other) >= weight(was, other) }
+    invariant every other: Text { region.weights.has(other) == was.weights.has(other) }
+
     match budget.place(seen.traffic, name, region, choices) {
       :at(to) => region.move_point(site, to)
       :refused(to, shortage) => {
@@ -164,4 +189,23 @@ fn move_back(
   }
 
   none
+}
+
+// ## The rules
+
+spec fn weight(region: Region, site: Str) -> Int { region.weights.get(site) else 0 }
+
+// In each region that changes, `site` loses from 1 to `points` points, and no other site loses any.
+// Since weights total 100, no more than that moves. The region lists the same sites as before.
+pub spec fn is_drain_step(table: Table, changes: Changes, site: Str, points: Int) -> Bool {
+  every name, now in changes {
+    table.regions.get(name) is some(was)
+      and 1 <= weight(was, site) - weight(now, site) <= points
+      and (every other: Text { other == site or weight(now, other) >= weight(was, other) })
+      and every other: Text { now.weights.has(other) == was.weights.has(other) }
+  }
+}
+
+spec fn lists_all(table: Table, name: Str, sites: [Text]) -> Bool {
+  table.regions.get(name) is some(region) and every site in sites { region.weights.has(site) }
 }

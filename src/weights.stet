@@ -25,6 +25,10 @@ pub fn Region.move_point(edit self, from: Str, to: Str) {
     other == from or other == to or @share(other) == (old self).share(other)
   }
 
+  claim every site: Text {
+    @weights.has(site) == (site == to or (old @weights).has(site))
+  }
+
   (left, gained) = (@share(from) - 1, @share(to) + 1)
   @weights[from] = left
   @weights[to] = gained
