@@ -2,7 +2,7 @@
 import ./budget { Budget, Shortage }
 import ./record { Record, can_undo }
 import ./safety { Pace, Snapshot }
-import ./weights { Changes, Region, Table }
+import ./weights { Changes, Region, Table, points_moved, weight }
 
 // Why a region didn't move as far as the pace allows.
 pub type Obstacle =
@@ -143,8 +143,12 @@ pub fn restore_step(seen: Snapshot, pace: Pace, record: Record) -> Plan {
     seen.table.regions.get(name) is some(region) and record.owns(name, region)
   }
 
+  claim is_restoring_step(seen.table, result.changes, record, pace.points)
+
   var plan = Plan {}, budget = Budget(seen, pace)
   for name, current in seen.table.regions {
+    invariant is_restoring_step(seen.table, plan.changes, record, pace.points)
+
     if not record.owns(name, current) { continue }
 
     baseline = record.baselines[name].region
@@ -173,7 +177,11 @@ fn move_back(
   pace: Pace,
   edit budget: Budget,
 ) -> Obstacle? {
-  for _ in 0..pace.points {
+  claim moves_toward(old region, region, baseline, pace.points)
+
+  for moved in 0..pace.points {
+    invariant moves_toward(old region, region, baseline, moved)
+
     if region.has_same_shares(baseline) { break }
 
     choices = baseline.weights.keys()
@@ -182,8 +190,18 @@ fn move_back(
 
     from = copy region.weights.keys().max_by(site => region.share(site) - baseline.share(site))
       else panic("weights that total 100 name a site")
+    prove weight(region, from) > weight(baseline, from) by {
+      if weight(region, from) <= weight(baseline, from) {
+        weights.no_surplus_no_deficit(region, baseline)
+      }
+    }
+
     match budget.place(seen.traffic, name, region, choices) {
-      :at(to) => region.move_point(from, to)
+      :at(to) => {
+        spec before = region
+        region.move_point(from, to)
+        proof weights.one_more_point(old region, before, region, from)
+      }
       :refused(to, shortage) => return :no_room(name, to, shortage)
     }
   }
@@ -193,8 +211,6 @@ fn move_back(
 
 // ## The rules
 
-spec fn weight(region: Region, site: Str) -> Int { region.weights.get(site) else 0 }
-
 // In each region that changes, `site` loses from 1 to `points` points, and no other site loses any.
 // Since weights total 100, no more than that moves. The region lists the same sites as before.
 pub spec fn is_drain_step(table: Table, changes: Changes, site: Str, points: Int) -> Bool {
@@ -203,6 +219,25 @@ pub spec fn is_drain_step(table: Table, changes: Changes, site: Str, points: Int
       and 1 <= weight(was, site) - weight(now, site) <= points
       and (every other: Text { other == site or weight(now, other) >= weight(was, other) })
       and every other: Text { now.weights.has(other) == was.weights.has(other) }
+  }
+}
+
+// Each region that changes moves toward its baseline. It's still the drain's to restore afterwards,
+// unless it has got there.
+pub spec fn is_restoring_step(table: Table, changes: Changes, record: Record, points: Int) -> Bool {
+  every name, now in changes {
+    table.regions.get(name) is some(was)
+      and record.baselines.get(name) is some(baseline)
+      and moves_toward(was, now, baseline.region, points)
+      and (identical(now, baseline.region) or record.owns(name, now))
+  }
+}
+
+// At most `points` points move, and no site's weight moves away from the goal's, or past it.
+spec fn moves_toward(was: Region, now: Region, goal: Region, points: Int) -> Bool {
+  points_moved(was, now) <= points and every site: Text {
+    weight(was, site) <= weight(now, site) <= weight(goal, site)
+      or weight(was, site) >= weight(now, site) >= weight(goal, site)
   }
 }
 

@@ -17,6 +17,12 @@ pub fn run(edit job: Job) -> Outcome {
     }
   }
 
+  // **A little at a time, and only back toward the recorded weights.**
+  claim before Job.follow(_, seen, step) {
+    last RecordFile.load returned some(loaded)
+      and plan.is_restoring_step(seen.table, step.changes, loaded, old job.pace.points)
+  }
+
   // Each step is planned from the latest reading, whose version its write names.
   claim before Job.follow(_, seen, _) { last Job.look returned latest and identical(latest, seen) }
 

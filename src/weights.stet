@@ -1,6 +1,8 @@
 // The routing table: each region's shares among the sites.
 import json { Json }
 
+part proofs/weights
+
 pub type Share = Int where 0 <= it <= 100
 
 // The sites that `weights` lists, even with 0, are the ones that can serve the region. The label is
@@ -14,6 +16,14 @@ pub Region is Json
 pub fn Region.share(self, site: Str) -> Share { @weights.get(site) else 0 }
 
 pub fn Region.has_same_shares(self, other: Region) -> Bool {
+  claim result == every site: Text { weight(self, site) == weight(other, site) }
+
+  prove if @weights.all((site, share) => share == other.share(site)) {
+    every site: Text { weight(self, site) == weight(other, site) }
+  } by {
+    no_surplus_no_deficit(self, other)
+  }
+
   @weights.all((site, share) => share == other.share(site))
 }
 
@@ -47,22 +57,6 @@ fn Region.sorted_weights(self) -> Map<Text, Share> {
   Map.of(@weights.keys().sorted(), site => (site, @share(site)))
 }
 
-// Different weights are never written alike.
-pub proof fn text_tells_weights(a: Region, b: Region, site: Text) {
-  claim if a.weights_text() == b.weights_text() { a.weights.get(site) == b.weights.get(site) }
-
-  if a.weights_text() == b.weights_text() {
-    prove json.spells(a.weights_text(), a.sorted_weights())
-    prove json.spells(b.weights_text(), b.sorted_weights())
-    spells_one_map(a.weights_text(), a.sorted_weights(), b.sorted_weights(), site)
-  }
-}
-
-proof fn spells_one_map(text: [u8], a: Map<Text, Share>, b: Map<Text, Share>, site: Text) {
-  require json.spells(text, a) and json.spells(text, b)
-  claim a.get(site) == b.get(site)
-}
-
 // A site that no drain may send viewers to, and the id of the drain that closed it.
 pub data Closure is Json { site: Text, by: Text }
 
@@ -80,4 +74,13 @@ pub fn Table.is_closed(self, site: Str) -> Bool { @closed.any(closure => closure
 
 pub fn Table.routes_to(self, site: Str) -> Bool {
   @regions.any((_, region) => region.share(site) > 0)
+}
+
+// ## The terms that claims use
+
+pub spec fn weight(region: Region, site: Str) -> Int { region.weights.get(site) else 0 }
+
+// How many points change sites on the way from `was` to `now`.
+pub spec fn points_moved(was: Region, now: Region) -> Int {
+  was.weights.keys().sum(site => max(weight(was, site) - weight(now, site), 0))
 }
