@@ -59,6 +59,35 @@ test "a drain stops short of a neighbor's capacity, and goes on once there's roo
   })
 }
 
+test "a small region moves into room that one point of a large region wouldn't fit" {
+  with_network(() => {
+    Peers.sites["fra"].capacity = 1830
+    Peers.sites["ams"].capacity = 1260 + 29
+    Peers.sites["lon"].capacity = 1010 + 1
+    Peers.set_demand("de", 3000, Clock.now())
+    Peers.set_demand("nl", 100, Clock.now())
+    wait(1m)
+
+    expect_failure("drain fra --patience 2m", "region de can't move")
+    expect Peers.weights_of("de") == `{"fra":60,"ams":40,"lon":0}`
+    expect Peers.weights_of("nl") == `{"fra":0,"ams":89,"lon":11}`
+  })
+}
+
+test "a drain stops when a neighbor's own demand takes up its room, and goes on when that falls" {
+  with_network(() => {
+    drain = start_command("drain fra")
+    wait(45s)
+    Peers.set_demand("uk", 1400, Clock.now())
+    wait(20m)
+    expect Peers.points_at("fra") == 20
+    expect Peers.load_at("ams") == 1500 and Peers.load_at("lon") == 1700
+
+    Peers.set_demand("uk", 1000, Clock.now())
+    expect drain.wait_for_exit(1h) == 0 and Peers.load_at("fra") == 0
+  })
+}
+
 test "a site isn't empty while viewers linger, unless they're few enough" {
   with_network(() => {
     Peers.sites["fra"].load["elsewhere"] = 3
@@ -166,6 +195,21 @@ test "restoring stops short of the site's capacity, and the drain can be taken u
     drain_fra()
     Peers.sites["fra"].capacity = 900
     expect run_command("restore fra").exit_code == 0 and Peers.is_as_new()
+  })
+}
+
+test "restoring stops at the site's capacity if a region has grown in the meantime" {
+  with_network(() => {
+    drain_fra()
+    Peers.sites["fra"].capacity = 900
+    restore = start_command("restore fra")
+    wait(45s)
+    Peers.set_demand("de", 2000, Clock.now())
+    wait(20m)
+    expect Peers.load_at("fra") == 900 and Peers.points_at("fra") == 60
+
+    Peers.set_demand("de", 1000, Clock.now())
+    expect restore.wait_for_exit(1h) == 0 and Peers.is_as_new()
   })
 }
 

@@ -17,8 +17,6 @@ pub data Pop is Json { capacity: Int, ramp: Int, load: Map<Text, Int> }
 data Report is Json { measured_at: Moment, sites: Map<Text, Pop> }
 data Edit is Json { regions: Map<Text, Entry> = Map(), closed: List<Closed>? = none }
 
-// Every region's demand is 1,000 Mbps, so a point of weight is 10.
-const point = 10
 const tick = 10s
 
 pub shared type Network {
@@ -30,10 +28,14 @@ pub shared type Network {
   pub drops_write_replies: Bool = false,
   pub step_count: Int = 0,
   history: List<Report> = [],
+  last_served: Report? = none,  // with nothing left out
+  // The sites that something other than the program may have overloaded, and when that was. A site
+  // is the program's responsibility again once it sends viewers there on a later measurement.
+  excused: Map<Text, Moment> = Map(),
   last_change: MonotonicTime? = none,  // Sites warm up in real time, whatever the clock is set to.
 }
 
-// fra carries 900 Mbps, and the other two have 1,100 to spare.
+// Each region has 1,000 Mbps. fra carries 900, and the other two have 1,100 to spare.
 pub fn Network.new() -> Network {
   Network {
     routing: Routing {
@@ -75,9 +77,10 @@ pub Network is Peers {
   }
 }
 
-fn Network.report(self, now: Moment) -> Report {
+fn Network.report(edit self, now: Moment) -> Report {
   latest = @history.last_where(each => each.measured_at <= now - @lag) else @history[0]
   var report = copy latest
+  @last_served = copy report
   for _, edit pop in report.sites { pop.load.retain((name, _) => not @left_out.has(name)) }
   report
 }
@@ -87,16 +90,22 @@ fn Network.apply(edit self, change: Edit, now: Moment) {
   if change.closed is some(closed) { @routing.closed = closed }
   if change.regions.is_empty() { return }
 
+  // Nobody can know of a change in demand until it's been measured.
+  measured = copy @last_served else panic("a step follows a measurement")
   for site, pop in @sites {
-    var gain = 0, due = 0
+    var gain = 0, has_gained = false, most = copy measured.sites[site].load
     for name, was in @routing.regions {
+      point = point_of(measured.sites, name)
       share = (change.regions.get(name) else was).weights.get(site) else 0
-      gain += point * max(share - (was.weights.get(site) else 0), 0)
-      due += point * share
+      points = max(share - (was.weights.get(site) else 0), 0)
+      gain += point * points
+      has_gained = has_gained or points > 0
+      most[name] = max(most[name], point * share)
     }
 
-    if gain == 0 { continue }
-    expect due <= pop.capacity
+    if not has_gained { continue }
+    if @excused.get(site) is some(at) and at < measured.measured_at { @excused.swap_remove(site) }
+    expect most.values().sum() <= pop.capacity
     expect gain <= pop.ramp
     if @last_change is some(at) { expect 1m * gain <= (Clock.monotonic() - at) * pop.ramp }
     expect not @routing.closed.any(closed => closed.site == site)
@@ -120,12 +129,24 @@ fn Network.advance(edit self, now: Moment) {
 
   while @history.last() is some(latest) and latest.measured_at + tick <= now {
     measured_at = latest.measured_at + tick
-    for name, entry in @routing.regions { drift_toward(edit @sites, name, entry, @drift) }
+    for name, entry in @routing.regions { drift_toward(edit @sites, name, entry, @drift, @excused) }
     @history.push(Report { measured_at, sites: @sites })
   }
 }
 
-fn drift_toward(edit sites: Map<Text, Pop>, region: Str, entry: Entry, most: Int) {
+// A region's demand is always whole hundreds of Mbps, so a point of its weight is whole too.
+fn point_of(sites: Map<Text, Pop>, region: Str) -> Int {
+  sites.values().sum(pop => pop.load[region]) / 100
+}
+
+fn drift_toward(
+  edit sites: Map<Text, Pop>,
+  region: Str,
+  entry: Entry,
+  most: Int,
+  excused: Map<Text, Moment>,
+) {
+  point = point_of(sites, region)
   var left = most
   for from, from_share in entry.weights {
     for to, to_share in entry.weights {
@@ -135,9 +156,35 @@ fn drift_toward(edit sites: Map<Text, Pop>, region: Str, entry: Entry, most: Int
       sites[from].load[region] -= moved
       sites[to].load[region] += moved
       left -= moved
-      expect sites[to].load.values().sum() <= sites[to].capacity
+      expect excused.has(to) or sites[to].load.values().sum() <= sites[to].capacity
     }
   }
+}
+
+// Viewers come or go all at once, at each site in proportion to those it has.
+pub fn Network.set_demand(edit self, region: Str, mbps: Int, now: Moment) {
+  require mbps % 100 == 0
+
+  @advance(now)
+  was = point_of(@sites, region) * 100
+  if mbps > was { @excuse_all(now) }
+
+  shares = copy @routing.regions[region].weights
+  for site, edit pop in @sites {
+    pop.load[region] = if was == 0 {
+      mbps / 100 * (shares.get(site) else 0)
+    } else {
+      pop.load[region] * mbps / was
+    }
+  }
+
+  rounded_off = mbps - @sites.values().sum(pop => pop.load[region])
+  busiest = copy @sites.keys().max_by(site => @sites[site].load[region]) else panic("a site exists")
+  @sites[busiest].load[region] += rounded_off
+}
+
+fn Network.excuse_all(edit self, now: Moment) {
+  for site in @sites.keys() { @excused[site] = now }
 }
 
 // An engineer's edit.
