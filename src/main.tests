@@ -3,6 +3,7 @@ import server/scenarios {
   Behavior, Peers, peer_address, read_file, run_command, set_disk_fault, set_peer,
   set_peer_behavior, start_command, wait,
 }
+import ./drawn { Story }
 import ./network { Network }
 
 with scenarios
@@ -303,6 +304,57 @@ test "two sites can be drained at once, and restored in either order" {
     expect run_command("restore {second}").exit_code == 0
     if not is_on_top { expect run_command("restore {first}").exit_code == 0 }
     expect Peers.is_as_new()
+  })
+}
+
+// ## Any network
+
+fn set_up(story: Story) {
+  Peers.routing = story.routing()
+  Peers.sites = story.pops()
+  Peers.lag = Duration.from_seconds(story.lag)
+  Peers.drift = story.drift
+  Peers.omits_zeros = story.omits_zeros
+  Peers.excuse_all(Clock.now())  // A site may start out over its capacity, or on its way there.
+}
+
+test "any network is drained and restored safely, whatever changes meanwhile" (story: Story) {
+  set_time_limit(120s)
+  with_network(() => {
+    set_up(story)
+    fra = copy Peers.sites["fra"]
+    options = "--step {story.step} --patience 24h"
+
+    Peers.script = story.script(story.while_draining)
+    drain_fra(options)
+    var originals = Map<Text, Map<Text, Int>>()
+    for move in copy Peers.moves {
+      expect 1 <= move.was["fra"] - move.now["fra"] <= story.step
+      expect move.was.all((site, share) => site == "fra" or move.now[site] >= share)
+      _ = originals.get_or_insert(move.region, move.was)
+    }
+
+    // Any room that fra was given for the drain's sake is taken away again.
+    Peers.sites["fra"].capacity = fra.capacity
+    Peers.sites["fra"].ramp = fra.ramp
+    wait(2m)
+    Peers.moves = []
+    Peers.script = story.script(story.while_restoring)
+    run = run_command("restore fra {options}")
+    for move in copy Peers.moves {
+      expect not move.is_first  // That would overwrite a person's change.
+      expect 1 <= move.now["fra"] - move.was["fra"] <= story.step
+      for site, share in move.now {
+        ends = [move.was[site], move.by_hand[site]]
+        expect min(ends[0], ends[1]) <= share <= max(ends[0], ends[1])
+      }
+    }
+
+    regions = copy Peers.routing.regions
+    for name, entry in regions { expect entry.weights == Peers.by_hand(name) }
+    is_complete = originals.all((name, weights) => regions[name].weights == weights)
+    expect run.exit_code == if is_complete { 0 } else { 3 }
+    expect Peers.routing.closed.is_empty()
   })
 }
 

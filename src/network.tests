@@ -17,14 +17,35 @@ pub data Pop is Json { capacity: Int, ramp: Int, load: Map<Text, Int> }
 data Report is Json { measured_at: Moment, sites: Map<Text, Pop> }
 data Edit is Json { regions: Map<Text, Entry> = Map(), closed: List<Closed>? = none }
 
+// Something that the program has no say in.
+pub type Happening =
+  | demand(region: Text, mbps: Int)
+  | by_hand(region: Text, weights: Map<Text, Int>, keeps_label: Bool)
+  | leave_out(region: Text)
+  | report_all
+  | make_room
+
+// A change that the program made to a region, and the weights that a person had last given it.
+pub data Move {
+  region: Text,
+  was: Map<Text, Int>,
+  now: Map<Text, Int>,
+  by_hand: Map<Text, Int>,
+  is_first: Bool,
+}
+
 const tick = 10s
 
 pub shared type Network {
   pub routing: Routing,
-  pub sites: Map<Text, Pop>,        // as they really are
-  pub lag: Duration = 20s,          // how far the measurements are behind
-  pub drift: Int = 50,              // how many Mbps of a region follow the weights in a tick
+  pub sites: Map<Text, Pop>,  // as they really are
+  pub lag: Duration = 20s,  // how far the measurements are behind
+  pub drift: Int = 50,  // how many Mbps of a region follow the weights in a tick
   pub left_out: Set<Text> = Set(),  // regions that the traffic server doesn't report
+  pub omits_zeros: Bool = false,  // except that an idle region is still reported
+  pub script: List<(Int, Happening)> = [],  // each with the readings to wait for after the last
+  pub moves: List<Move> = [],
+  moved_from: Map<Text, Map<Text, Int>> = Map(),  // for each region that the program wrote last
   pub drops_write_replies: Bool = false,
   pub step_count: Int = 0,
   history: List<Report> = [],
@@ -65,7 +86,10 @@ pub Network is Peers {
 
     match request.route {
       ["GET", "traffic"] => FakeResponse { body: json.encode(@report(request.at)) }
-      ["GET", "routing"] => FakeResponse { body: json.encode(@routing) }
+      ["GET", "routing"] => {
+        @follow_script(request.at)
+        FakeResponse { body: json.encode(@routing) }
+      }
       ["PATCH", "routing"] => {
         expected = request.header("if-match") else panic("every write is conditional")
         if expected != "\"{@routing.version}\"" { return FakeResponse { status: 412 } }
@@ -81,8 +105,35 @@ fn Network.report(edit self, now: Moment) -> Report {
   latest = @history.last_where(each => each.measured_at <= now - @lag) else @history[0]
   var report = copy latest
   @last_served = copy report
-  for _, edit pop in report.sites { pop.load.retain((name, _) => not @left_out.has(name)) }
+  busy = @routing.regions.keys().filter(name => point_of(report.sites, name) > 0)
+  for _, edit pop in report.sites {
+    pop.load.retain((name, _) => not @left_out.has(name))
+    if @omits_zeros {
+      pop.load.retain((name, mbps) => mbps > 0 or not busy.has(name))
+    }
+  }
+
   report
+}
+
+fn Network.follow_script(edit self, now: Moment) {
+  while not @script.is_empty() and @script[0].0 == 0 {
+    match @script.remove(0).1 {
+      :demand(region, mbps) => @set_demand(region, mbps, now)
+      :by_hand(region, weights, keeps_label) => {
+        // Putting back both the label and the weights of the program's own write is no change.
+        is_news = @moved_from.has(region) and weights != @routing.regions[region].weights
+        label = if keeps_label and is_news { copy @routing.regions[region].label } else { "" }
+        @set_entry(region, Entry { weights, label }, now)
+        @excuse_all(now)
+      }
+      :leave_out(region) => { @left_out.add(region) }
+      :report_all => @left_out = Set()
+      :make_room => for _, edit pop in @sites { (pop.capacity, pop.ramp) = (100_000, 100_000) }
+    }
+  }
+
+  if not @script.is_empty() { @script[0].0 -= 1 }
 }
 
 fn Network.apply(edit self, change: Edit, now: Moment) {
@@ -113,6 +164,9 @@ fn Network.apply(edit self, change: Edit, now: Moment) {
 
   for name, entry in change.regions {
     expect entry.weights.values().sum() == 100 and entry.weights.all((_, share) => share >= 0)
+    (was, is_first) = (copy @routing.regions[name].weights, not @moved_from.has(name))
+    by_hand = copy @moved_from.get_or_insert(name, was)
+    @moves.push(Move { region: name, was, now: entry.weights, by_hand, is_first })
     @routing.regions[name] = entry
   }
 
@@ -183,18 +237,28 @@ pub fn Network.set_demand(edit self, region: Str, mbps: Int, now: Moment) {
   @sites[busiest].load[region] += rounded_off
 }
 
-fn Network.excuse_all(edit self, now: Moment) {
+pub fn Network.excuse_all(edit self, now: Moment) {
   for site in @sites.keys() { @excused[site] = now }
 }
 
 // An engineer's edit.
 pub fn Network.set_weights(edit self, region: Str, weights_json: Str, now: Moment) {
-  @advance(now)
   weights = json.decode<Map<Text, Int>>(weights_json) catch _ { panic("the weights are valid") }
-  @routing.regions[region] = Entry { weights }
+  @set_entry(region, Entry { weights }, now)
+}
+
+fn Network.set_entry(edit self, region: Str, take entry: Entry, now: Moment) {
+  @advance(now)
+  @routing.regions[region] = entry
+  @moved_from.swap_remove(region)
   @routing.version += 1
   @routing.changed_at = now
   @last_change = Clock.monotonic()
+}
+
+// The weights that a person last gave the region.
+pub fn Network.by_hand(self, region: Str) -> Map<Text, Int> {
+  copy (@moved_from.get(region) else @routing.regions[region].weights)
 }
 
 pub fn Network.load_at(self, site: Str) -> Int { @sites[site].load.values().sum() }
