@@ -72,7 +72,9 @@ pub spec fn has_baseline_for(record: Record, had: Record, name: Str, table: Tabl
   if had.owns(name, current) {
     identical(had.baselines.get(name), some(baseline))
   } else {
-    identical(baseline.region, current) and baseline.version == table.version
+    identical(baseline.region, current)
+      and baseline.version == table.version
+      and baseline.label_names_region
   }
 }
 
