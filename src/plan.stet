@@ -36,7 +36,6 @@ pub fn drain_step(seen: Snapshot, site: Str, pace: Pace, edit record: Record) ->
   var plan = Plan {}, budget = Budget(seen, pace)
   var confined = List<(Text, List<Text>)>(), flexible = List<(Text, List<Text>)>()
   for name, region in seen.table.regions {
-    invariant plan.changes.is_empty()
     invariant every (each, sites) in confined { lists_all(seen.table, each, sites) }
     invariant every (each, sites) in flexible { lists_all(seen.table, each, sites) }
 
@@ -54,11 +53,7 @@ pub fn drain_step(seen: Snapshot, site: Str, pace: Pace, edit record: Record) ->
   }
 
   // Regions with one place to go move first, and the others leave room for the rest of them.
-  for (name, choices) in confined {
-    invariant is_drain_step(seen.table, plan.changes, site, pace.points)
-
-    plan.spread(seen, name, site, choices, pace, edit budget)
-  }
+  for (name, choices) in confined { plan.spread(seen, name, site, choices, pace, edit budget) }
 
   for (name, choices) in confined {
     left = (plan.changes.get(name) else seen.table.regions[name]).share(site)

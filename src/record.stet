@@ -106,7 +106,6 @@ pub proof fn changed_weights_are_not_owned(
   claim not (record.owns(name, written) and record.owns(name, edited))
 
   if record.owns(name, written) and record.owns(name, edited) {
-    prove written.weights_text() == edited.weights_text()
     weights.text_tells_weights(written, edited, site)
   }
 }
@@ -129,16 +128,11 @@ pub proof fn copied_labels_are_not_owned(
   claim not (record.owns(name, written) and record.owns(other, edited))
 
   if record.owns(name, written) and record.owns(other, edited) {
+    // Both labels go on with "in " and an encoded name, which has no space in it.
     start = "sitedrain {record.id} "
     rest = written.label.bytes[start.size..]
-    prove rest.starts_with("in " + name.bytes.url_coded() + " ")
-    prove rest.starts_with("in " + other.bytes.url_coded() + " ") or rest.starts_with("from")
     prove rest[0] == 'i'
-    url_coded_plain(name.bytes)
-    url_coded_plain(other.bytes)
     first_word(rest[3..], name.bytes.url_coded(), other.bytes.url_coded())
-    prove name.bytes.url_coded().percent_decoded(false) == some(name.bytes)
-    prove other.bytes.url_coded().percent_decoded(false) == some(other.bytes)
   }
 }
 
@@ -146,7 +140,4 @@ proof fn first_word(text: [u8], a: [u8], b: [u8]) {
   require not a.has(' ') and text.starts_with(a + " ")
   require not b.has(' ') and text.starts_with(b + " ")
   claim a == b
-
-  prove text[a.size] == ' ' and text[b.size] == ' '
-  prove a.size == b.size
 }

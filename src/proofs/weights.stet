@@ -6,8 +6,6 @@ pub proof fn text_tells_weights(a: Region, b: Region, site: Text) {
   claim if a.weights_text() == b.weights_text() { a.weights.get(site) == b.weights.get(site) }
 
   if a.weights_text() == b.weights_text() {
-    prove json.spells(a.weights_text(), a.sorted_weights())
-    prove json.spells(b.weights_text(), b.sorted_weights())
     spells_one_map(a.weights_text(), a.sorted_weights(), b.sorted_weights(), site)
   }
 }
