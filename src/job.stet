@@ -29,6 +29,13 @@ pub fn Job.new(
   pace: Pace,
   patience: Period,
 ) -> Job {
+  // Its record is the one for its own site.
+  claim if succeeds {
+    any RecordFile.open(folder, name) returned opened {
+      folder == records and name == result.site and result.file.path == opened.path
+    }
+  }
+
   file = RecordFile.open(records, site)
   Job { site, servers, file, pace, patience, progress_at: Clock.monotonic() }
 }
