@@ -75,6 +75,7 @@ pub fn Servers.write_weights(self, table: Table, changes: Changes) {
 
   // It's sent once, and is only called a conflict if the server refused that version.
   claim web.Client.request.calls.size <= 1
+  claim if succeeds { web.Client.request returned _ }
   claim if fails Setback(setback) and setback.is_conflict {
     any web.Client.request(_, _, _) failed e { e.code == "412" }
   }
