@@ -14,15 +14,21 @@
   we take its traffic as unknown, and nothing moves until one does. So the traffic server has to
   report an idle region as 0. If some site does report it, it counts as 0 at the others, so that a
   server can leave out zeros. One that drops a real figure at just some sites would go unnoticed.
+- **Is rolling a region back to one of the drain's own writes an engineer's change?** If the edit
+  puts back that write's label as well as its weights, we can't tell, and restoring carries on from
+  there. Clearing the label prevents that. Telling them apart would take a version on each region.
 
 ## Rules that must always hold
 1. Each region's weights are whole numbers that total exactly 100.
 2. No step sends viewers to a site whose projected load would then be over its capacity. The
-   projection counts viewers who linger there, and shifts that the measurements don't show yet.
+   projection counts viewers who linger there, and shifts that the measurements don't show yet. A
+   region that the measurements leave out is never taken to have no traffic.
 3. No site is sent new traffic faster than it can warm up, and a closed site is sent none.
 4. Restoring never overwrites an engineer's later change.
 5. No weight is changed before the record that can undo it is safely on disk.
 6. A site is only called empty when no region is routed to it and its viewers have left.
+7. A step moves at most `--step` points in a region. A drain only takes weight off its own site, and
+   restoring only moves toward the old weights.
 
 ## Other rules
 - Each point goes to the region's open site with the most spare capacity, and room is kept for

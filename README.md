@@ -58,21 +58,56 @@ region's whole traffic times the site's weight. So it counts both the viewers wh
 who have yet to arrive. It supposes that each region's traffic stays as it was measured.
 
 ## What's proved, and what's tested
-Proved:
-- Every region that's read or written has whole-number weights that total 100.
-- No weights are written without passing the safety check, which runs on every step. If a step
-  passes, each site that gains weight is open, is projected to stay within its capacity, and gains
-  no more than its ramp allows. The measurement is recent, is later than the last change, and has
-  every site that has weight and every routed region.
-- A restoring step only changes regions whose label is the one that the record gives for their
-  current weights. That an engineer's change breaks this match, and that the write is conditional
-  on the version, are only tested.
-- A drain changes no region until a record with an entry for that region has been saved.
-- A drain only succeeds once it has seen that no region is routed to the site, and such a
-  measurement shows no more than the residual there.
+The proofs are about what one run reads, saves and sends. They take the servers' answers as true.
 
-Only tested: that the planner's steps are small, make progress and pass the check (if one didn't,
-the program would stop without sending it), that restoring reaches the old weights, the HTTP calls,
-and the messages. Tests run the program against a fake network with slow viewers and late
-measurements, through kills, power cuts, lost replies and two drains at once. A script runs the
-built program on 20,000 regions and 200 sites, where a step takes a few seconds.
+**Weights total 100.** A region is checked when it's read, and every change is proved to keep its
+weights whole and their total 100.
+
+**Capacity and warm-up** are checked at run time, on every step. It's proved that no weights are
+written without passing that check, and what passing means:
+- Each site that gains weight is open, is projected to stay within its capacity, and gains no more
+  than its ramp allows.
+- The measurement was recent when it was read, and is later than the last change. It has every site
+  that has weight, and a figure for every routed region at one site or more.
+
+The projection can't see demand that rises after the measurement, or a figure that's left out at
+only some sites. It's only tested that the measurement's age is checked again after the record is
+saved, and that the planner's steps pass the check. One that didn't would end the run, unsent.
+
+**Steps are small.** It's proved that a step moves at most `--step` points in a region, that a drain
+takes weight only off its own site, and that restoring only moves each weight toward the recorded
+one, and never past it. It's only tested that steps make progress, and that restoring gets there.
+
+**An engineer's change is left alone.** It's proved that:
+- Restoring only changes regions that the record recognizes as the drain's own.
+- A region stops being recognized if its weights are changed under the same label, if its label no
+  longer names the drain, or if it's given another region's label. That last case doesn't cover
+  regions that were drained by a release whose labels didn't name the region.
+- Each write sends exactly its step, with `If-Match` on the version that the step was planned from,
+  which is the latest one read. No other call sends weights.
+
+The routing server has to honor `If-Match`. An edit that puts back one of the drain's own writes,
+with both its weights and its label, can't be told from the drain's. It's only tested that an old
+copy of the record doesn't recognize a region that has been given a newer baseline.
+
+**The record comes first.** It's proved that a drain changes no region until a record has been
+synced to SITE.json, in a form that reads back, and that this record:
+- Holds the region's weights as they were just read, or, if the drain wrote the region last, the
+  ones that it held already.
+- Will recognize the new weights as the drain's own.
+- Keeps every other entry, from the file that was loaded and from each step that may have been made.
+
+It's also proved that restoring only sets the record aside after a reading in which it recognizes no
+region. The lock against a second run, and recovery after a crash, are only tested.
+
+**Empty means empty.** It's proved that a drain only says that the site is empty, and only succeeds,
+if its last reading shows no region routed to the site that the command line named, and no more than
+`--residual` there, in a measurement that meets the conditions above.
+
+**The tests** run the whole program against a fake network with slow viewers and late measurements,
+which checks each write and each site's real load. They cover kills, power cuts, lost replies and
+two drains at once on one fixed network. They also drain and restore generated networks of four
+sites and up to four regions of unequal size, in which demand changes, engineers edit weights and
+regions go unreported during the run. Parsing the options and the servers' answers, the messages'
+words and restoring's exit code are only tested. A script runs the built program on 20,000 regions
+and 200 sites, where a step takes a few seconds.
