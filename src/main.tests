@@ -393,13 +393,21 @@ test "a step that an engineer undoes isn't redone, even though its reply was los
     restore = start_command("restore fra")
     wait(10s)
     before = Peers.weights_of("de")
-    Peers.drops_write_replies = true
+    Peers.fates = [:reply_lost]
     wait(30s)
     expect Peers.weights_of("de") != before and before != drained
 
     Peers.set_weights("de", before, Clock.now())
-    Peers.drops_write_replies = false
     expect restore.wait_for_exit(1h) == 3 and Peers.weights_of("de") == before
+  })
+}
+
+test "a first step that was made is undone, even though the answer to it was a conflict" {
+  with_network(() => {
+    Peers.fates = [:sent_twice]
+    drain_fra()
+    expect run_command("restore fra").exit_code == 0
+    expect Peers.weights_of("de") == `{"fra":60,"ams":40,"lon":0}` and Peers.is_as_new()
   })
 }
 

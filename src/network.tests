@@ -34,6 +34,13 @@ pub data Move {
   is_first: Bool,
 }
 
+// What becomes of a step on its way to the routing server and back.
+pub table Fate | is_made: Bool | status: u16 {
+  confirmed    | true          | 204
+  reply_lost   | true          | 0
+  sent_twice   | true          | 412  // by a gateway, which passes on the second answer
+}
+
 const tick = 10s
 
 pub shared type Network {
@@ -46,7 +53,7 @@ pub shared type Network {
   pub script: List<(Int, Happening)> = [],  // each with the readings to wait for after the last
   pub moves: List<Move> = [],
   moved_from: Map<Text, Map<Text, Int>> = Map(),  // for each region that the program wrote last
-  pub drops_write_replies: Bool = false,
+  pub fates: List<Fate> = [],  // of the next steps, after which they're all confirmed
   pub step_count: Int = 0,
   history: List<Report> = [],
   last_served: Report? = none,  // with nothing left out
@@ -93,8 +100,11 @@ pub Network is Peers {
       ["PATCH", "routing"] => {
         expected = request.header("if-match") else panic("every write is conditional")
         if expected != "\"{@routing.version}\"" { return FakeResponse { status: 412 } }
-        @apply(json.decode<Edit>(request.body) catch _ { panic("a write is valid") }, request.at)
-        FakeResponse { status: if @drops_write_replies { 0 } else { 204 } }
+        change = json.decode<Edit>(request.body) catch _ { panic("a write is valid") }
+        is_fated = not change.regions.is_empty() and not @fates.is_empty()
+        fate = if is_fated { @fates.remove(0) } else { Fate.confirmed }
+        if fate.is_made { @apply(change, request.at) }
+        FakeResponse { status: fate.status }
       }
       else => FakeResponse { status: 404 }
     }
