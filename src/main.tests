@@ -4,7 +4,7 @@ import server/scenarios {
   set_peer_behavior, start_command, wait,
 }
 import ./drawn { Story }
-import ./network { Network }
+import ./network { Fate, Network }
 
 with scenarios
 with Peers = Network.new()
@@ -408,6 +408,16 @@ test "a first step that was made is undone, even though the answer to it was a c
     drain_fra()
     expect run_command("restore fra").exit_code == 0
     expect Peers.weights_of("de") == `{"fra":60,"ams":40,"lon":0}` and Peers.is_as_new()
+  })
+}
+
+test "whatever becomes of each step, the old weights come back" {
+  with_network(() => {
+    fates: List<Fate> = [each(Fate.all), each(Fate.all), each(Fate.all)]
+    Peers.fates = fates
+    drain_fra("--step 20")
+    Peers.fates = fates
+    expect run_command("restore fra --step 20").exit_code == 0 and Peers.is_as_new()
   })
 }
 

@@ -39,6 +39,10 @@ pub table Fate | is_made: Bool | status: u16 {
   confirmed    | true          | 204
   reply_lost   | true          | 0
   sent_twice   | true          | 412  // by a gateway, which passes on the second answer
+  failed_late  | true          | 504
+  failed_early | false         | 504
+  turned_away  | false         | 429
+  conflict     | false         | 412
 }
 
 const tick = 10s
