@@ -94,11 +94,14 @@ pub fn Job.follow(edit self, seen: Snapshot, plan: Plan) -> Bool {
       and safety.is_safe_step(seen, changes, old @pace)
   }
 
-  // It returns false just when nothing was sent, or the routing server refused it as a conflict.
+  // It returns false just when nothing was sent, or the routing server called it a conflict and
+  // then showed none of it.
   claim if succeeds {
-    result
-      == (Servers.write_weights called
-        and not Servers.write_weights failed Setback { is_conflict: true, .. })
+    (not result)
+      == (Servers.write_weights never called
+        or (Servers.write_weights failed Setback { is_conflict: true, .. }
+          and last Servers.read_table returned table
+          and every name, region in plan.changes { table.regions.get(name) != region }))
   }
 
   if plan.changes.is_empty() {
@@ -117,14 +120,21 @@ pub fn Job.follow(edit self, seen: Snapshot, plan: Plan) -> Bool {
 
   // Even a write that wasn't confirmed may have moved viewers.
   @servers.write_weights(seen.table, plan.changes) catch Setback(setback) {
+    // The conflict may be with the write itself, if a gateway sent it twice.
+    may_be_made = not setback.is_conflict or @may_show(plan.changes)
     @wait(setback.reason, @pace.interval)
-    return not setback.is_conflict
+    return may_be_made
   }
 
   Console.line(describe_step(@site, seen.table, plan.changes))
   sleep(@pace.interval)
   @note_progress()
   true
+}
+
+fn Job.may_show(self, changes: Changes) -> Bool {
+  table = @servers.read_table() catch Setback(_) { return true }
+  table.shows_any(changes)
 }
 
 fn describe_step(site: Str, table: Table, changes: Changes) -> LogLine {

@@ -23,8 +23,8 @@ pub fn Servers.from_env() -> Servers {
   }
 }
 
-// A call that went wrong in a way that may pass. If it was a write, it may have been carried out,
-// unless it was a conflict.
+// A call that went wrong in a way that may pass. If it was a write, it may have been carried out.
+// After a conflict it can't be any more, so the routing table says whether it was.
 pub data Setback { reason: LogLine, is_conflict: Bool = false }
 
 // A call that will keep being refused.

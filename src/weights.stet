@@ -76,6 +76,10 @@ pub fn Table.routes_to(self, site: Str) -> Bool {
   @regions.any((_, region) => region.share(site) > 0)
 }
 
+pub fn Table.shows_any(self, changes: Changes) -> Bool {
+  changes.any((name, region) => @regions.get(name) == region)
+}
+
 // ## The terms that claims use
 
 pub spec fn weight(region: Region, site: Str) -> Int { region.weights.get(site) else 0 }
