@@ -289,6 +289,8 @@ test "a region that's been removed isn't brought back" {
   })
 }
 
+// ## Overlapping drains
+
 test "two sites can be drained at once, and restored in either order" {
   with_network(() => {
     Peers.sites["lon"].capacity = 3000
@@ -304,6 +306,46 @@ test "two sites can be drained at once, and restored in either order" {
     expect run_command("restore {second}").exit_code == 0
     if not is_on_top { expect run_command("restore {first}").exit_code == 0 }
     expect Peers.is_as_new()
+  })
+}
+
+// Interrupts a command once it has had time for one step.
+fn run_one_step(command: Str) {
+  wait(1m)
+  run = start_command(command)
+  wait(10s)
+  run.signal(:kill)
+  _ = run.wait_for_exit(1s)
+}
+
+test "a region isn't taken for restored when another drain has happened on its old weights" {
+  with_network(() => {
+    Peers.script = [(0, :make_room)]
+    Peers.set_weights("de", `{"fra": 100, "ams": 0}`, Clock.now())
+    Peers.set_weights("nl", `{"fra": 0, "ams": 0, "lon": 100}`, Clock.now())
+    drain_fra()
+    run_one_step("restore fra")
+    expect run_command("drain ams").exit_code == 0
+    expect Peers.weights_of("de") == `{"fra":100,"ams":0}`
+
+    expect run_command("restore fra").exit_code == 3
+    expect run_command("restore ams").exit_code == 0
+    expect run_command("restore fra").exit_code == 0
+    expect Peers.weights_of("de") == `{"fra":100,"ams":0}`
+  })
+}
+
+test "a site that's drained again, over another drain, still gets its first weights back" {
+  with_network(() => {
+    Peers.script = [(0, :make_room)]
+    drain_fra()
+    run_one_step("restore fra")
+    expect run_command("drain ams").exit_code == 0
+    drain_fra()
+
+    expect run_command("restore fra").exit_code == 3
+    expect run_command("restore ams").exit_code == 0
+    expect run_command("restore fra").exit_code == 0 and Peers.is_as_new()
   })
 }
 
