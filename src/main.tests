@@ -349,6 +349,59 @@ test "a site that's drained again, over another drain, still gets its first weig
   })
 }
 
+type SiteName = fra | ams | lon
+
+// A site is drained if it's open, and restored if it's closed.
+data Turn { site: SiteName, is_interrupted: Bool }
+
+fn expect_undone(turns: [Turn], is_one_pair: Bool) {
+  with_network(() => {
+    Peers.script = [(0, :make_room)]
+    Peers.drift = 1000
+    if is_one_pair {
+      Peers.set_weights("de", `{"fra": 100, "ams": 0}`, Clock.now())
+      Peers.routing.regions.retain((name, _) => name == "de")
+    }
+
+    start = copy Peers.routing.regions
+    for turn in turns {
+      is_closed = Peers.routing.closed.any(closed => closed.site == turn.site.name)
+      command = "{if is_closed { "restore" } else { "drain" }} {turn.site.name}"
+      if turn.is_interrupted {
+        run_one_step("{command} --step 20")
+      } else {
+        _ = run_command("{command} --step 50 --patience 2m")  // It may be refused, or have to wait.
+      }
+    }
+
+    // Each round undoes at least the latest drain in each region.
+    for _ in turns {
+      for site in SiteName.all { _ = run_command("restore {site.name} --step 100") }
+    }
+
+    expect Peers.routing.regions == start and Peers.routing.closed.is_empty()
+    expect SiteName.all.all(site => read_file("drains/{site.name}.json") is none)
+  })
+}
+
+fn each_turn() -> Turn {
+  Turn { site: each(SiteName.all), is_interrupted: each(false, true) }
+}
+
+test "after a drain and any three commands, restoring every site brings back the first weights" {
+  set_time_limit(120s)
+  first = Turn { site: :fra, is_interrupted: false }
+  expect_undone([first, each_turn(), each_turn(), each_turn()], each(false, true))
+}
+
+test "after a long series of commands, restoring every site brings back the first weights" (
+  turns: [Turn; 10],
+  is_one_pair: Bool,
+) {
+  set_time_limit(120s)
+  expect_undone(turns, is_one_pair)
+}
+
 // ## Any network
 
 fn set_up(story: Story) {
