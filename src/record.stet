@@ -39,6 +39,12 @@ pub fn Record.owns(self, name: Str, region: Region) -> Bool {
   @baselines.get(name) is some(baseline) and region.label == @label(name, baseline, region)
 }
 
+// Whether another drain has written the region since this one found it.
+pub fn Record.is_covered(self, name: Str, region: Region) -> Bool {
+  baseline = @baselines.get(name) else return false
+  region != baseline.region and last_drain(region) is some(id) and id != @id
+}
+
 // Prepares to change a region. If someone else wrote it last, their weights become the baseline.
 pub fn Record.adopt(edit self, name: Str, table: Table) {
   require table.regions.has(name)

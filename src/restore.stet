@@ -2,7 +2,7 @@
 import error
 import ./job { Job }
 import ./plan
-import ./record { Baseline, Record, last_drain }
+import ./record { Baseline, Record }
 import ./record_file { RecordFile }
 import ./weights { Table }
 
@@ -69,9 +69,11 @@ table Standing  | words: LogLine {
 
 fn standing(name: Str, baseline: Baseline, table: Table, record: Record) -> Standing {
   region = table.regions.get(name) else return :removed
+
+  // Whatever its weights are now, restoring the other drain may bring this one's back.
+  if record.is_covered(name, region) { return :drained_again }
   if region.has_same_shares(baseline.original) { return :restored }
-  if region.has_same_shares(baseline.region) { return :rebased }
-  if last_drain(region) is some(id) and id != record.id { :drained_again } else { :changed }
+  if region.has_same_shares(baseline.region) { :rebased } else { :changed }
 }
 
 fn finish(job: Job, table: Table, record: Record) -> Outcome {
