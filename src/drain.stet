@@ -90,7 +90,7 @@ fn take_step(edit job: Job, seen: Snapshot, edit record: Record) {
     identical(table, seen.table)
       and last RecordFile.save(file, saved) returned _
       and file.path == old job.file.path
-      and can_undo(saved, old record, table, changes)
+      and can_undo(saved, (old record).unearthed(table), table, changes)
   }
 
   // **A little at a time, and only off this site.**
@@ -106,7 +106,7 @@ fn take_step(edit job: Job, seen: Snapshot, edit record: Record) {
         and identical(record, saved))
   }
 
-  var updated = copy record
+  var updated = record.unearthed(seen.table)
   step = plan.drain_step(seen, job.site, job.pace, edit updated)
   if not step.changes.is_empty() { job.file.save(updated) }
 

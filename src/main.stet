@@ -13,14 +13,15 @@ import ./traffic { Mbps }
 
 // Weights are only written by `Job.follow`, whose claim says that each step is safe.
 claim never uses Servers.write_weights except [Job.follow]
-claim never uses Job.follow except [drain.take_step, restore.run]
+claim never uses Job.follow except [drain.take_step, restore.take_turn]
 claim never uses drain.announce_empty except [drain.run]
 claim never uses drain.take_step except [drain.run]
+claim never uses restore.take_turn except [restore.run]
 
 // Only a drain saves a record, and only restoring sets one aside.
 claim never uses files except [RecordFile.open, RecordFile.load, RecordFile.save, RecordFile.retire]
 claim never uses RecordFile.save except [drain.run]
-claim never uses RecordFile.retire except [restore.run]
+claim never uses RecordFile.retire except [restore.take_turn]
 
 claim never uses Http except [
   Servers.read_table,

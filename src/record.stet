@@ -14,7 +14,14 @@ pub data Baseline {
   label_names_region: Bool = false,
 }
 
-pub data Record { id: Text, routing_server: Text, baselines: Map<Text, Baseline> = Map() }
+pub data Record {
+  id: Text,
+  routing_server: Text,
+  baselines: Map<Text, Baseline> = Map(),
+  // A region's earlier baselines, oldest first, if it was drained again on top of another drain.
+  // Restoring that one brings back what this one wrote under it.
+  buried: Map<Text, List<Baseline>> = Map(),
+}
 
 pub Record is Json { is_saved = true }
 
@@ -36,13 +43,49 @@ pub fn last_drain(region: Region) -> Str? {
 
 // Whether the region is exactly as this drain last wrote it.
 pub fn Record.owns(self, name: Str, region: Region) -> Bool {
-  @baselines.get(name) is some(baseline) and region.label == @label(name, baseline, region)
+  @baselines.get(name) is some(baseline) and @wrote(name, baseline, region)
 }
 
-// Whether another drain has written the region since this one found it.
+fn Record.wrote(self, name: Str, baseline: Baseline, region: Region) -> Bool {
+  region.label == @label(name, baseline, region)
+}
+
+// Whether another drain has written the region since this one last found it.
 pub fn Record.is_covered(self, name: Str, region: Region) -> Bool {
   baseline = @baselines.get(name) else return false
-  region != baseline.region and last_drain(region) is some(id) and id != @id
+  region != baseline.region and @is_another_drains(region)
+}
+
+// Whether restoring another drain may give this one more to undo in the region.
+pub fn Record.waits_for_another(self, name: Str, region: Region) -> Bool {
+  baseline = @baselines.get(name) else return false
+  has_buried = @buried.get(name) is some(earlier) and not earlier.is_empty()
+  @is_another_drains(region) and (has_buried or region != baseline.region)
+}
+
+fn Record.is_another_drains(self, region: Region) -> Bool {
+  last_drain(region) is some(id) and id != @id
+}
+
+// Goes back to a buried baseline in each region where what was written from it is on top again.
+pub fn Record.unearthed(self, table: Table) -> Record {
+  claim result.id == @id and result.routing_server == @routing_server
+  claim every name: Text {
+    has_same_entry(result, self, name)
+      or (table.regions.get(name) is some(region)
+        and result.owns(name, region)
+        and is_unearthed(result, self, name))
+  }
+
+  var record = copy self
+  for name, earlier in @buried {
+    region = table.regions.get(name) else continue
+    at = earlier.find_last_where(baseline => @wrote(name, baseline, region)) else continue
+    record.baselines[name] = earlier[at]
+    record.buried[name] = copy earlier[..at]
+  }
+
+  record
 }
 
 // Prepares to change a region. If someone else wrote it last, their weights become the baseline.
@@ -51,12 +94,12 @@ pub fn Record.adopt(edit self, name: Str, table: Table) {
   claim has_baseline_for(self, old self, name, table)
   claim if (old self).owns(name, table.regions[name]) { identical(self, old self) }
   claim @id == old @id and @routing_server == old @routing_server
-  claim every other: Text {
-    other == name or identical(@baselines.get(other), (old self).baselines.get(other))
-  }
+  claim every other: Text { other == name or has_same_entry(self, old self, other) }
 
   region = table.regions[name]
   if @owns(name, region) { return }
+
+  if @is_covered(name, region) { @buried.get_or_insert(name, []).push(@baselines[name]) }
 
   original = copy (@baselines.get(name)?.original else region)
   @baselines[name] = Baseline { version: table.version, region, original, label_names_region: true }
@@ -71,17 +114,43 @@ pub fn Record.sign(self, name: Str, edit region: Region) {
 }
 
 // The record holds the weights to go back to. If the drain wrote the region last, those are the
-// ones that it `had` already. Otherwise they're the ones in the table.
+// ones that it `had` already. Otherwise they're the ones in the table, and if another drain wrote
+// those, the ones that it had are kept beneath them.
 pub spec fn has_baseline_for(record: Record, had: Record, name: Str, table: Table) -> Bool {
   current = table.regions.get(name) else return false
   baseline = record.baselines.get(name) else return false
   if had.owns(name, current) {
-    identical(had.baselines.get(name), some(baseline))
+    has_same_entry(record, had, name)
   } else {
     identical(baseline.region, current)
       and baseline.version == table.version
       and baseline.label_names_region
+      and identical(
+        buried_of(record, name),
+        if had.is_covered(name, current) { stack_of(had, name) } else { buried_of(had, name) },
+      )
   }
+}
+
+spec fn buried_of(record: Record, name: Str) -> [Baseline] { record.buried.get(name) else [] }
+
+// All of a region's baselines, oldest first.
+spec fn stack_of(record: Record, name: Str) -> [Baseline] {
+  latest = record.baselines.get(name) else return buried_of(record, name)
+  buried_of(record, name) + [latest]
+}
+
+spec fn has_same_entry(record: Record, had: Record, name: Str) -> Bool {
+  identical(record.baselines.get(name), had.baselines.get(name))
+    and identical(record.buried.get(name), had.buried.get(name))
+}
+
+// The region's baseline is one that was buried, and all those beneath that one are still there.
+spec fn is_unearthed(record: Record, had: Record, name: Str) -> Bool {
+  depth = buried_of(record, name).size
+  depth < buried_of(had, name).size
+    and identical(buried_of(record, name), buried_of(had, name)[..depth])
+    and identical(record.baselines.get(name), some(buried_of(had, name)[depth]))
 }
 
 // The record can undo these changes, since it has their baselines and will know them for its own.
@@ -92,9 +161,7 @@ pub spec fn can_undo(record: Record, had: Record, table: Table, changes: Changes
     and (every name, changed in changes {
       has_baseline_for(record, had, name, table) and record.owns(name, changed)
     })
-    and every name: Text {
-      changes.has(name) or identical(record.baselines.get(name), had.baselines.get(name))
-    }
+    and every name: Text { changes.has(name) or has_same_entry(record, had, name) }
 }
 
 // ## What `owns` means

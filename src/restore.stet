@@ -4,36 +4,25 @@ import ./job { Job }
 import ./plan
 import ./record { Baseline, Record }
 import ./record_file { RecordFile }
+import ./safety { Snapshot }
 import ./weights { Table }
 
 // It's partial if some region was left without its old weights, because someone else changed it.
 pub type Outcome = complete | partial
 
 pub fn run(edit job: Job) -> Outcome {
-  // **Hands off.** Every region that a step changes was last written by the recorded drain.
-  claim before Job.follow(_, seen, step) {
-    last RecordFile.load returned some(loaded) and every name, _ in step.changes {
-      seen.table.regions.get(name) is some(region) and loaded.owns(name, region)
-    }
-  }
-
-  // **A little at a time, and only back toward the recorded weights.**
-  claim before Job.follow(_, seen, step) {
-    last RecordFile.load returned some(loaded)
-      and plan.is_restoring_step(seen.table, step.changes, loaded, old job.pace.points)
+  // The first turn starts from the record on disk, and each later one from what the last one left.
+  claim before take_turn(_, _, record) {
+    (last take_turn(_, _, left) returned _ and identical(record, left))
+      or (take_turn never called
+        and last RecordFile.load returned some(loaded)
+        and identical(record, loaded))
   }
 
   // Each step is planned from the latest reading, whose version its write names.
-  claim before Job.follow(_, seen, _) { last Job.look returned latest and identical(latest, seen) }
+  claim before take_turn(_, seen, _) { last Job.look returned latest and identical(latest, seen) }
 
-  // The record is kept for as long as the routing table has a region that it could restore.
-  claim before RecordFile.retire(_) {
-    last RecordFile.load returned some(loaded)
-      and last Job.look returned seen
-      and every name, region in seen.table.regions { not loaded.owns(name, region) }
-  }
-
-  record = job.file.load(job.servers.routing_address)
+  var record = job.file.load(job.servers.routing_address)
     else fail error.other("there's nothing to restore, as {job.file.path} doesn't exist")
 
   job.refuse_if_closed_by_another(job.servers.read_table(), record)
@@ -46,16 +35,49 @@ pub fn run(edit job: Job) -> Outcome {
       fail error.other("someone has closed {job.site} again, so restoring it has stopped")
     }
 
-    if not seen.table.regions.any((name, region) => record.owns(name, region)) {
-      return finish(job, seen.table, record)
-    }
+    if take_turn(edit job, seen, edit record) is some(outcome) { return outcome }
+  }
+}
 
-    if seen.hold(job.pace) is some(hold) {
-      job.wait("{hold}")
-    } else {
-      _ = job.follow(seen, plan.restore_step(seen, job.pace, record))
+// Takes a step, waits or finishes.
+fn take_turn(edit job: Job, seen: Snapshot, edit record: Record) -> Outcome? {
+  // **Hands off.** Every region that a step changes was last written by the recorded drain.
+  claim before Job.follow(_, given, step) {
+    identical(given, seen) and every name, _ in step.changes {
+      seen.table.regions.get(name) is some(region)
+        and (old record).unearthed(seen.table).owns(name, region)
     }
   }
+
+  // **A little at a time, and only back toward the recorded weights.**
+  claim before Job.follow(_, _, step) {
+    current = (old record).unearthed(seen.table)
+    plan.is_restoring_step(seen.table, step.changes, current, old job.pace.points)
+  }
+
+  // The record is kept for as long as the routing table has a region that it could restore, now or
+  // after another drain has been restored.
+  claim before RecordFile.retire(_) {
+    current = (old record).unearthed(seen.table)
+    every name, region in seen.table.regions {
+      not current.owns(name, region) and not current.waits_for_another(name, region)
+    }
+  }
+
+  claim identical(record, (old record).unearthed(seen.table))
+
+  record = record.unearthed(seen.table)
+  if not seen.table.regions.any((name, region) => record.owns(name, region)) {
+    return finish(job, seen.table, record)
+  }
+
+  if seen.hold(job.pace) is some(hold) {
+    job.wait("{hold}")
+  } else {
+    _ = job.follow(seen, plan.restore_step(seen, job.pace, record))
+  }
+
+  none
 }
 
 // Where a region stands once the drain has nothing more to undo in it.
@@ -71,13 +93,13 @@ fn standing(name: Str, baseline: Baseline, table: Table, record: Record) -> Stan
   region = table.regions.get(name) else return :removed
 
   // Whatever its weights are now, restoring the other drain may bring this one's back.
-  if record.is_covered(name, region) { return :drained_again }
+  if record.waits_for_another(name, region) { return :drained_again }
   if region.has_same_shares(baseline.original) { return :restored }
   if region.has_same_shares(baseline.region) { :rebased } else { :changed }
 }
 
 fn finish(job: Job, table: Table, record: Record) -> Outcome {
-  var restored = 0, is_record_needed = false
+  var restored = 0
   for name, baseline in record.baselines {
     found = standing(name, baseline, table, record)
     if found == :restored {
@@ -87,11 +109,10 @@ fn finish(job: Job, table: Table, record: Record) -> Outcome {
       for site, share in baseline.original.weights { line.add(" {site}={share}") }
       Console.line(line)
     }
-
-    if found == :drained_again { is_record_needed = true }
   }
 
   Console.line("Restored {job.site} in {restored} of {record.baselines.size} regions.")
+  is_record_needed = table.regions.any((name, region) => record.waits_for_another(name, region))
   if not is_record_needed { job.file.retire() }
   if restored == record.baselines.size { :complete } else { :partial }
 }
