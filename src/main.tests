@@ -243,6 +243,38 @@ test "a region that an engineer copied from another, label and all, is left alon
   })
 }
 
+test "a restoring step that an engineer rolls back, label and all, isn't redone" {
+  with_network(() => {
+    drain_fra()
+    restore = start_command("restore fra")
+    wait(each(10s, 45s, 160s))  // The last of those is just after nl's final step.
+    is_interrupted = each(false, true)
+    if is_interrupted { restore.signal(:kill) }
+
+    Peers.roll_back("nl", 1, Clock.now())
+    rolled_back = Peers.weights_of("nl")
+    exit_code = restore.wait_for_exit(1h)
+    expect Peers.weights_of("nl") == rolled_back
+    if is_interrupted {
+      expect run_command("restore fra").exit_code == 3
+    } else {
+      expect exit_code == 3
+    }
+
+    expect Peers.weights_of("nl") == rolled_back
+    expect Peers.weights_of("de") == `{"fra":60,"ams":40,"lon":0}`
+  })
+}
+
+test "a region that an engineer rolled back to an earlier step of the drain is left alone" {
+  with_network(() => {
+    drain_fra()
+    Peers.roll_back("de", each(1, 6), Clock.now())
+    rolled_back = Peers.weights_of("de")
+    expect run_command("restore fra").exit_code == 3 and Peers.weights_of("de") == rolled_back
+  })
+}
+
 test "a region that an engineer changed during the drain goes back to their weights" {
   with_network(() => {
     drain = start_command("drain fra")

@@ -57,6 +57,7 @@ pub shared type Network {
   pub script: List<(Int, Happening)> = [],  // each with the readings to wait for after the last
   pub moves: List<Move> = [],
   moved_from: Map<Text, Map<Text, Int>> = Map(),  // for each region that the program wrote last
+  replaced: Map<Text, List<Entry>> = Map(),  // what each of the program's writes took the place of
   pub fates: List<Fate> = [],  // of the next steps, after which they're all confirmed
   pub step_count: Int = 0,
   history: List<Report> = [],
@@ -181,6 +182,7 @@ fn Network.apply(edit self, change: Edit, now: Moment) {
     (was, is_first) = (copy @routing.regions[name].weights, not @moved_from.has(name))
     by_hand = copy @moved_from.get_or_insert(name, was)
     @moves.push(Move { region: name, was, now: entry.weights, by_hand, is_first })
+    @replaced.get_or_insert(name, []).push(@routing.regions[name])
     @routing.regions[name] = entry
   }
 
@@ -259,6 +261,12 @@ pub fn Network.excuse_all(edit self, now: Moment) {
 pub fn Network.set_weights(edit self, region: Str, weights_json: Str, now: Moment) {
   weights = json.decode<Map<Text, Int>>(weights_json) catch _ { panic("the weights are valid") }
   @set_entry(region, Entry { weights }, now)
+}
+
+// An engineer undoes the program's latest steps in a region, and puts back the label too.
+pub fn Network.roll_back(edit self, region: Str, steps: Int, now: Moment) {
+  earlier = copy @replaced.get(region) else return
+  @set_entry(region, earlier[max(earlier.size - steps, 0)], now)
 }
 
 fn Network.set_entry(edit self, region: Str, take entry: Entry, now: Moment) {
