@@ -26,7 +26,12 @@ data DrawnRegion {
 
 data DrawnSite { headroom: Headroom, ramp: Ramp }
 
-type Change = demand(Hundreds) | edit_weights(Split, keeps_label: Bool) | leave_out | report_again
+type Change =
+  | demand(Hundreds)
+  | edit_weights(Split, keeps_label: Bool)
+  | roll_back(steps: Pick)
+  | leave_out
+  | report_again
 
 // It comes this many readings of the routing table after the one before.
 data Event { readings: Pick, region: Pick, change: Change }
@@ -96,6 +101,7 @@ pub fn Story.script(self, events: Events) -> List<(Int, Happening)> {
     happening: Happening = match event.change {
       :demand(hundreds) => :demand("r{n}", hundreds * 100)
       :edit_weights(split, keeps_label) => :by_hand("r{n}", @regions[n].shares(split), keeps_label)
+      :roll_back(steps) => :roll_back("r{n}", steps + 1)
       :leave_out => :leave_out("r{n}")
       :report_again => :report_all
     }

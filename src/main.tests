@@ -275,6 +275,17 @@ test "a region that an engineer rolled back to an earlier step of the drain is l
   })
 }
 
+test "whenever a region is rolled back, and however far, it ends with the engineer's weights" {
+  with_network(() => {
+    Peers.script = [(0, :make_room), (each(0..16), :roll_back(each("de", "nl"), each(1..7)))]
+    drain_fra("--step 20")
+    Peers.moves = []
+    _ = run_command("restore fra --step 20")
+    expect Peers.moves.all(move => not move.is_first)
+    for name, entry in copy Peers.routing.regions { expect entry.weights == Peers.by_hand(name) }
+  })
+}
+
 test "a region that an engineer changed during the drain goes back to their weights" {
   with_network(() => {
     drain = start_command("drain fra")

@@ -21,6 +21,7 @@ data Edit is Json { regions: Map<Text, Entry> = Map(), closed: List<Closed>? = n
 pub type Happening =
   | demand(region: Text, mbps: Int)
   | by_hand(region: Text, weights: Map<Text, Int>, keeps_label: Bool)
+  | roll_back(region: Text, steps: Int)
   | leave_out(region: Text)
   | report_all
   | make_room
@@ -136,10 +137,14 @@ fn Network.follow_script(edit self, now: Moment) {
     match @script.remove(0).1 {
       :demand(region, mbps) => @set_demand(region, mbps, now)
       :by_hand(region, weights, keeps_label) => {
-        // Putting back both the label and the weights of the program's own write is no change.
+        // Writing both the label and the weights that the region has already is no change.
         is_news = @moved_from.has(region) and weights != @routing.regions[region].weights
         label = if keeps_label and is_news { copy @routing.regions[region].label } else { "" }
         @set_entry(region, Entry { weights, label }, now)
+        @excuse_all(now)
+      }
+      :roll_back(region, steps) => {
+        @roll_back(region, steps, now)
         @excuse_all(now)
       }
       :leave_out(region) => { @left_out.add(region) }
