@@ -19,10 +19,12 @@ pub fn run(edit job: Job, residual: Mbps) {
       or (take_step never called and is_as_loaded(record))
   }
 
-  // Nothing is saved over it but that same record, or the one that goes with the latest plan.
+  // Nothing is saved over it but that same record, or the one that goes with the latest plan,
+  // before or after its step is confirmed.
   claim before RecordFile.save(_, record) {
     (plan.drain_step never called and is_as_loaded(record))
       or (last plan.drain_step(_, _, _, planned) returned _ and identical(record, planned))
+      or (last Record.confirm(confirmed, _, _) returned _ and identical(record, confirmed))
   }
 
   // Each step is planned from the latest reading, whose version its write names.
@@ -98,10 +100,20 @@ fn take_step(edit job: Job, seen: Snapshot, edit record: Record) {
     plan.is_drain_step(table, changes, old job.site, old job.pace.points)
   }
 
+  // A step is settled just when it's confirmed, in the record that was saved for it.
+  claim if succeeds { (Job.settle called) == (last Job.follow returned :confirmed) }
+  claim before Job.settle(_, table, changes, given) {
+    identical(table, seen.table)
+      and last Job.follow(_, _, step) returned :confirmed
+      and identical(changes, step.changes)
+      and last RecordFile.save(_, saved) returned _
+      and identical(given, saved)
+  }
+
   // The next step starts from that record, unless this one is known not to have happened.
   claim if succeeds {
-    (last Job.follow returned false and identical(record, old record))
-      or (last Job.follow returned true
+    (last Job.follow returned :unmade and identical(record, old record))
+      or (last Job.follow returned :unconfirmed | :confirmed
         and last RecordFile.save(_, saved) returned _
         and identical(record, saved))
   }
@@ -111,7 +123,9 @@ fn take_step(edit job: Job, seen: Snapshot, edit record: Record) {
   if not step.changes.is_empty() { job.file.save(updated) }
 
   // A step that didn't happen mustn't settle what a region had before the drain.
-  if job.follow(seen, step) { record = updated }
+  sent = job.follow(seen, step)
+  if sent != :unmade { record = updated }
+  if sent == :confirmed { job.settle(seen.table, step.changes, edit record) }
 }
 
 spec fn is_as_loaded(record: Record) -> Bool {

@@ -84,9 +84,11 @@ pub fn Job.refuse_if_closed_by_another(self, table: Table, record: Record) {
   }
 }
 
-// Sends a plan's changes and waits an interval, or else waits for whatever is in the way. Returns
-// whether the changes may have been made.
-pub fn Job.follow(edit self, seen: Snapshot, plan: Plan) -> Bool {
+// What's known of a step. One that's unconfirmed may have been made, or may yet be.
+pub type Sent = unmade | unconfirmed | confirmed
+
+// Sends a plan's changes. Unless they're confirmed, it then waits for whatever is in the way.
+pub fn Job.follow(edit self, seen: Snapshot, plan: Plan) -> Sent {
   claim before Servers.write_weights(_, table, changes) {
     identical(table, seen.table)
       and identical(changes, plan.changes)
@@ -94,10 +96,12 @@ pub fn Job.follow(edit self, seen: Snapshot, plan: Plan) -> Bool {
       and safety.is_safe_step(seen, changes, old @pace)
   }
 
-  // It returns false just when nothing was sent, or the routing server called it a conflict and
+  claim if succeeds { (result == :confirmed) == (Servers.write_weights returned _) }
+
+  // A step is unmade just when nothing was sent, or the routing server called it a conflict and
   // then showed none of it.
   claim if succeeds {
-    (not result)
+    (result == :unmade)
       == (Servers.write_weights never called
         or (Servers.write_weights failed Setback { is_conflict: true, .. }
           and last Servers.read_table returned table
@@ -107,7 +111,7 @@ pub fn Job.follow(edit self, seen: Snapshot, plan: Plan) -> Bool {
   if plan.changes.is_empty() {
     obstacle = plan.obstacles.first() else panic("a plan with work left moves or says why not")
     @wait("{obstacle}")
-    return false
+    return :unmade
   }
 
   if not seen.allows(plan.changes, @pace) { panic("the planner proposed an unsafe step") }
@@ -115,7 +119,7 @@ pub fn Job.follow(edit self, seen: Snapshot, plan: Plan) -> Bool {
   // Saving the record may have taken a long time.
   if Clock.now() - seen.traffic.measured_at > @pace.max_age {
     @wait("{Hold.stale}")
-    return false
+    return :unmade
   }
 
   // Even a write that wasn't confirmed may have moved viewers.
@@ -123,13 +127,32 @@ pub fn Job.follow(edit self, seen: Snapshot, plan: Plan) -> Bool {
     // The conflict may be with the write itself, if a gateway sent it twice.
     may_be_made = not setback.is_conflict or @may_show(plan.changes)
     @wait(setback.reason, @pace.interval)
-    return may_be_made
+    return if may_be_made { :unconfirmed } else { :unmade }
   }
 
   Console.line(describe_step(@site, seen.table, plan.changes))
+  :confirmed
+}
+
+// Records a confirmed step, and waits an interval. That's when an engineer is likeliest to stop the
+// run and roll the step back, so the record is saved first.
+pub fn Job.settle(edit self, table: Table, changes: Changes, edit record: Record) {
+  claim before Record.confirm(had, given, made) {
+    identical(had, old record) and identical(given, table) and identical(made, changes)
+  }
+
+  claim before RecordFile.save(_, saved) {
+    last Record.confirm(confirmed, _, _) returned _ and identical(saved, confirmed)
+  }
+
+  claim if succeeds {
+    last RecordFile.save(_, saved) returned _ and identical(record, saved)
+  }
+
+  record.confirm(table, changes)
+  @file.save(record)
   sleep(@pace.interval)
   @note_progress()
-  true
 }
 
 fn Job.may_show(self, changes: Changes) -> Bool {

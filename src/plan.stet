@@ -1,6 +1,6 @@
 // Proposes the next step. Nothing here calls a server, and src/safety checks what it proposes.
 import ./budget { Budget, Shortage }
-import ./record { Record, can_undo }
+import ./record { Record, can_undo, is_next_write }
 import ./safety { Pace, Snapshot }
 import ./weights { Changes, Region, Table, points_moved, weight }
 
@@ -82,7 +82,7 @@ fn adopt_and_sign(changes: Changes, table: Table, edit record: Record) -> Change
 
     var region = copy changed
     record.adopt(name, table)
-    record.sign(name, edit region)
+    record.sign(name, table, edit region)
     signed[name] = region
   }
 
@@ -156,7 +156,7 @@ pub fn restore_step(seen: Snapshot, pace: Pace, record: Record) -> Plan {
     if region.has_same_shares(baseline) {
       plan.changes[name] = baseline
     } else if not region.has_same_shares(current) {
-      record.sign(name, edit region)
+      record.sign(name, seen.table, edit region)
       plan.changes[name] = region
     }
   }
@@ -224,7 +224,7 @@ pub spec fn is_restoring_step(table: Table, changes: Changes, record: Record, po
     table.regions.get(name) is some(was)
       and record.baselines.get(name) is some(baseline)
       and moves_toward(was, now, baseline.region, points)
-      and (identical(now, baseline.region) or record.owns(name, now))
+      and (identical(now, baseline.region) or is_next_write(record, name, table, now))
   }
 }
 

@@ -1,8 +1,8 @@
 // What a drain has to remember so that it can be undone.
 //
-// The record holds each region as the drain found it, and nothing about the steps since. Instead,
-// each step leaves a label on the regions that it writes. So after a crash or a lost reply, the
-// routing table itself says whether a region's last change was the drain's or someone else's.
+// The record holds each region as the drain found it, and each step leaves a numbered label on the
+// regions that it writes. So after a crash or a lost reply, the routing table itself says whether a
+// region's last change was the drain's or someone else's.
 import json { Json }
 import ./weights { Changes, Region, Table }
 
@@ -12,6 +12,8 @@ pub data Baseline {
   original: Region,  // as the drain first found it, which is only reported
   // This is false in an earlier release's record, whose labels are still in the routing table.
   label_names_region: Bool = false,
+  // An earlier step's label can only be there because someone put it back.
+  confirmed_step: Int = 0,
 }
 
 pub data Record {
@@ -27,12 +29,31 @@ pub Record is Json { is_saved = true }
 
 const label_prefix = "sitedrain"
 
-// A label quotes the weights, so it stops matching even if an engineer's edit keeps it. It names
-// the region, so it doesn't match in another that it's copied to, and it names the baseline, so an
-// old copy of the record can't restore a region either.
-fn Record.label(self, name: Str, baseline: Baseline, region: Region) -> Text {
+// A label names the region, so it doesn't match in another that it's copied to, and it names the
+// baseline, so an old copy of the record can't restore a region either.
+fn Record.label_start(self, name: Str, baseline: Baseline) -> Text {
   place = if baseline.label_names_region { "in {name.percent_encode()} " } else { "" }
-  "{label_prefix} {@id} {place}from version {baseline.version}: {region.weights_text()}"
+  "{label_prefix} {@id} {place}from version {baseline.version}"
+}
+
+// It also quotes the weights, so it stops matching even if an engineer's edit keeps it. An earlier
+// release's labels have no number, and count as step 0.
+fn label(start: Str, step: Int, region: Region) -> Text {
+  claim if step > 0 { step_in(result, start) == step }
+
+  number = if step == 0 { "" } else { " step {step}" }
+  text = "{start}{number}: {region.weights_text()}"
+  if step > 0 {
+    proof number_reads_back(step, 0)
+    proof step_reads_back(text, start, step, region.weights_text())
+  }
+
+  text
+}
+
+fn step_in(label: Str, start: Str) -> Int {
+  rest = label.strip_prefix("{start} step ") else return 0
+  rest.cut(':').0.parse_digits(10) else 0
 }
 
 // The id of the drain that wrote these weights, if one did.
@@ -47,7 +68,9 @@ pub fn Record.owns(self, name: Str, region: Region) -> Bool {
 }
 
 fn Record.wrote(self, name: Str, baseline: Baseline, region: Region) -> Bool {
-  region.label == @label(name, baseline, region)
+  start = @label_start(name, baseline)
+  step = step_in(region.label, start)
+  step >= baseline.confirmed_step and region.label == label(start, step, region)
 }
 
 // Whether another drain has written the region since this one last found it.
@@ -106,11 +129,51 @@ pub fn Record.adopt(edit self, name: Str, table: Table) {
 }
 
 // Labels new weights for a region that has been adopted.
-pub fn Record.sign(self, name: Str, edit region: Region) {
+pub fn Record.sign(self, name: Str, table: Table, edit region: Region) {
   require @baselines.has(name)
-  claim @owns(name, region) and identical(region.weights, old region.weights)
+  claim is_next_write(self, name, table, region) and identical(region.weights, old region.weights)
 
-  region.label = @label(name, @baselines[name], region)
+  region.label = label(@label_start(name, @baselines[name]), @next_step(name, table), region)
+}
+
+fn Record.next_step(self, name: Str, table: Table) -> Int {
+  (baseline, was) = (@baselines[name], table.regions[name])
+  max(step_in(was.label, @label_start(name, baseline)), baseline.confirmed_step) + 1
+}
+
+// Notes that a step has been made from this table.
+pub fn Record.confirm(edit self, table: Table, changes: Changes) {
+  // **A rollback is noticed.** What the step replaced is no longer the drain's own.
+  claim every name, _ in changes {
+    table.regions.get(name) is some(was) and not @owns(name, was)
+  }
+
+  // What it wrote still is.
+  claim every name, now in changes {
+    if is_next_write(old self, name, table, now) { @owns(name, now) }
+  }
+
+  // Only the step numbers change, and only in those regions.
+  claim @id == old @id
+    and @routing_server == old @routing_server
+    and identical(@buried, old @buried)
+  claim every name: Text {
+    identical(@baselines.get(name), (old @baselines).get(name))
+      or (changes.has(name)
+        and @baselines.get(name) is some(now)
+        and (old @baselines).get(name) is some(had)
+        and identical(now, Baseline { ..had, confirmed_step: now.confirmed_step }))
+  }
+
+  for name, _ in changes {
+    invariant every each, _ in _rest { identical(@baselines.get(each), (old @baselines).get(each)) }
+    invariant every each, now in changes {
+      if is_next_write(old self, each, table, now) { @owns(each, now) }
+    }
+
+    step = @next_step(name, table)
+    @baselines[name].confirmed_step = step
+  }
 }
 
 // The record holds the weights to go back to. If the drain wrote the region last, those are the
@@ -130,6 +193,15 @@ pub spec fn has_baseline_for(record: Record, had: Record, name: Str, table: Tabl
         if had.is_covered(name, current) { stack_of(had, name) } else { buried_of(had, name) },
       )
   }
+}
+
+// The record knows `now` for its own, and for a later step than the one in the table.
+pub spec fn is_next_write(record: Record, name: Str, table: Table, now: Region) -> Bool {
+  was = table.regions.get(name) else return false
+  baseline = record.baselines.get(name) else return false
+  start = record.label_start(name, baseline)
+  record.owns(name, now)
+    and step_in(now.label, start) > max(step_in(was.label, start), baseline.confirmed_step)
 }
 
 spec fn buried_of(record: Record, name: Str) -> [Baseline] { record.buried.get(name) else [] }
@@ -159,7 +231,7 @@ pub spec fn can_undo(record: Record, had: Record, table: Table, changes: Changes
   record.id == had.id
     and record.routing_server == had.routing_server
     and (every name, changed in changes {
-      has_baseline_for(record, had, name, table) and record.owns(name, changed)
+      has_baseline_for(record, had, name, table) and is_next_write(record, name, table, changed)
     })
     and every name: Text { changes.has(name) or has_same_entry(record, had, name) }
 }
@@ -213,4 +285,16 @@ proof fn first_word(text: [u8], a: [u8], b: [u8]) {
   require not a.has(' ') and text.starts_with(a + " ")
   require not b.has(' ') and text.starts_with(b + " ")
   claim a == b
+}
+
+proof fn step_reads_back(text: Text, start: Str, step: Int, weights: Text) {
+  require 0 < step <= Int.max_value() and text == "{start} step {step}: {weights}"
+  claim step_in(text, start) == step
+
+  number_reads_back(step, 0)
+  rest = text.bytes[start.size + 6..]
+  prove rest == decimal(step) + ": " + weights.bytes
+  prove not decimal(step).has(':')
+  prove rest[decimal(step).size] == ':'
+  prove rest.cut(':').0 == decimal(step)
 }

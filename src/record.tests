@@ -10,8 +10,11 @@ fn after_a_step() -> (Record, Table) {
 
 fn take_a_step(edit record: Record, edit table: Table) {
   record.adopt("de", table)
-  table.regions["de"].move_point("fra", "ams")
-  record.sign("de", edit table.regions["de"])
+  var moved = copy table.regions["de"]
+  moved.move_point("fra", "ams")
+  record.sign("de", table, edit moved)
+  record.confirm(table, Map.of_pairs([("de", moved)]))
+  table.regions["de"] = moved
   table.version += 1
 }
 
@@ -59,9 +62,11 @@ test "a drain that began before labels named their regions is still recognized" 
     `)
   var table = table_of([("de", `{"fra": 59, "ams": 41}`)])
   table.regions["de"].label = `sitedrain d1 from version 1: {"ams":41,"fra":59}`
-  expect record.owns("de", table.regions["de"])
+  unnumbered = copy table.regions["de"]
+  expect record.owns("de", unnumbered)
 
   take_a_step(edit record, edit table)
+  expect not record.owns("de", unnumbered)
   expect record.owns("de", table.regions["de"]) and last_drain(table.regions["de"]) == "d1"
   expect record.baselines["de"].region == region(`{"fra": 60, "ams": 40}`)
 }

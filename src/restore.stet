@@ -64,7 +64,19 @@ fn take_turn(edit job: Job, seen: Snapshot, edit record: Record) -> Outcome? {
     }
   }
 
-  claim identical(record, (old record).unearthed(seen.table))
+  // A step is settled just when it's confirmed, and nothing else changes the record.
+  claim before Job.settle(_, table, changes, given) {
+    identical(table, seen.table)
+      and last Job.follow(_, _, step) returned :confirmed
+      and identical(changes, step.changes)
+      and identical(given, (old record).unearthed(seen.table))
+  }
+
+  claim if succeeds { (Job.settle called) == (last Job.follow returned :confirmed) }
+  claim if succeeds {
+    (last Job.settle(_, _, _, left) returned _ and identical(record, left))
+      or (Job.settle never called and identical(record, (old record).unearthed(seen.table)))
+  }
 
   record = record.unearthed(seen.table)
   if not seen.table.regions.any((name, region) => record.owns(name, region)) {
@@ -74,7 +86,8 @@ fn take_turn(edit job: Job, seen: Snapshot, edit record: Record) -> Outcome? {
   if seen.hold(job.pace) is some(hold) {
     job.wait("{hold}")
   } else {
-    _ = job.follow(seen, plan.restore_step(seen, job.pace, record))
+    step = plan.restore_step(seen, job.pace, record)
+    if job.follow(seen, step) == :confirmed { job.settle(seen.table, step.changes, edit record) }
   }
 
   none
