@@ -559,6 +559,29 @@ test "whatever becomes of each step, the old weights come back" {
   })
 }
 
+test "steps that are made count as progress, even though none is confirmed" {
+  with_network(() => {
+    Peers.fates = List.filled(12, Fate.failed_late)
+    drain_fra("--patience 2m")
+  })
+}
+
+test "viewers who leave count as progress, even though the site was emptier before" {
+  with_network(() => {
+    Peers.script = [(0, :make_room)]
+    Peers.drift = 10
+    drain = start_command("drain fra --step 100 --patience 2m")
+    wait(9m)
+    expect 0 < Peers.load_at("fra") < 100
+
+    // Someone sends de back there, and all its viewers arrive before the drain's next step.
+    Peers.set_weights("de", `{"fra": 60, "ams": 40, "lon": 0}`, Clock.now())
+    Peers.set_demand("de", 0, Clock.now())
+    Peers.set_demand("de", 1000, Clock.now())
+    expect drain.wait_for_exit(1h) == 0 and Peers.load_at("fra") == 0
+  })
+}
+
 test "a drain and a restore ride out flaky servers" {
   with_network(() => {
     for command in ["drain fra", "restore fra"] {
