@@ -582,6 +582,23 @@ test "viewers who leave count as progress, even though the site was emptier befo
   })
 }
 
+test "a run with little patience finishes if its steps are made, and gives up if they aren't" {
+  with_network(() => {
+    fate = each(Fate.all)
+    sent_back: Map<Text, Int> = Map.of_pairs([("fra", 60), ("ams", 40), ("lon", 0)])
+    Peers.script = [(0, :make_room), (each(3, 12, 18, 24), :by_hand("de", sent_back, false))]
+    Peers.drift = 5
+    Peers.fates = List.filled(100, fate)
+    if not fate.is_made {
+      return expect_failure("drain fra --patience 2m", "without progress")
+    }
+
+    drain_fra("--step 10 --patience 2m")
+    _ = run_command("restore fra --step 10 --patience 2m")
+    expect Peers.points_at("fra") == 90
+  })
+}
+
 test "a drain and a restore ride out flaky servers" {
   with_network(() => {
     for command in ["drain fra", "restore fra"] {
