@@ -54,7 +54,7 @@ pub fn run(edit job: Job, residual: Mbps) {
   job.set_closed(record, true)
   Console.line("Closed {job.site}. Its record is {job.file.path}.")
 
-  var lowest_load: Int? = none
+  var lowest_load: Int? = none  // since a region was last routed to the site
   loop {
     seen = job.look()
     job.refuse_if_closed_by_another(seen.table, record)
@@ -63,6 +63,7 @@ pub fn run(edit job: Job, residual: Mbps) {
     }
 
     if is_empty(seen, job.site, job.pace, residual) { break }
+    if seen.table.routes_to(job.site) { lowest_load = none }
 
     if seen.hold(job.pace) is some(hold) {
       job.wait("{hold}")

@@ -18,6 +18,7 @@ pub type Job {
   patience: Period,
   progress_at: MonotonicTime,
   last_reason: Text = "",
+  unconfirmed: Changes = Map(),  // the latest such step, which is progress once a reading shows it
 }
 
 const poll_interval = 5s
@@ -47,10 +48,13 @@ pub fn Job.look(edit self) -> Snapshot {
   }
 
   loop {
-    return @servers.snapshot() catch Setback(setback) {
+    seen = @servers.snapshot() catch Setback(setback) {
       @wait(setback.reason)
       continue
     }
+
+    if seen.table.shows_any(@unconfirmed) { @note_progress() }
+    return seen
   }
 }
 
@@ -126,6 +130,7 @@ pub fn Job.follow(edit self, seen: Snapshot, plan: Plan) -> Sent {
   @servers.write_weights(seen.table, plan.changes) catch Setback(setback) {
     // The conflict may be with the write itself, if a gateway sent it twice.
     may_be_made = not setback.is_conflict or @may_show(plan.changes)
+    if may_be_made { @unconfirmed = plan.changes }
     @wait(setback.reason, @pace.interval)
     return if may_be_made { :unconfirmed } else { :unmade }
   }
@@ -174,6 +179,7 @@ fn describe_step(site: Str, table: Table, changes: Changes) -> LogLine {
 pub fn Job.note_progress(edit self) {
   @progress_at = Clock.monotonic()
   @last_reason = ""
+  @unconfirmed = Map()
 }
 
 // Pauses before the next try, or gives up if nothing has moved for too long.
