@@ -1,10 +1,10 @@
 // These tests run the real main against the fake network, on a simulated disk and clock.
 import server/scenarios {
-  Behavior, Peers, peer_address, read_file, run_command, set_disk_fault, set_peer,
+  Behavior, HostProcess, Peers, peer_address, read_file, run_command, set_disk_fault, set_peer,
   set_peer_behavior, start_command, wait,
 }
 import ./drawn { Story }
-import ./network { Fate, Network }
+import ./network { Entry, Fate, Network }
 
 with scenarios
 with Peers = Network.new()
@@ -397,6 +397,21 @@ type SiteName = fra | ams | lon
 // A site is drained if it's open, and restored if it's closed.
 data Turn { site: SiteName, is_interrupted: Bool }
 
+fn Turn.command(self) -> Text {
+  is_closed = Peers.routing.closed.any(closed => closed.site == @site.name)
+  "{if is_closed { "restore" } else { "drain" }} {@site.name}"
+}
+
+// Each round undoes at least the latest drain in each region.
+fn expect_restores_to(start: Map<Text, Entry>, rounds: Int) {
+  for _ in 0..rounds {
+    for site in SiteName.all { _ = run_command("restore {site.name} --step 100") }
+  }
+
+  expect Peers.routing.regions == start and Peers.routing.closed.is_empty()
+  expect SiteName.all.all(site => read_file("drains/{site.name}.json") is none)
+}
+
 fn expect_undone(turns: [Turn], is_one_pair: Bool) {
   with_network(() => {
     Peers.script = [(0, :make_room)]
@@ -408,8 +423,7 @@ fn expect_undone(turns: [Turn], is_one_pair: Bool) {
 
     start = copy Peers.routing.regions
     for turn in turns {
-      is_closed = Peers.routing.closed.any(closed => closed.site == turn.site.name)
-      command = "{if is_closed { "restore" } else { "drain" }} {turn.site.name}"
+      command = turn.command()
       if turn.is_interrupted {
         run_one_step("{command} --step 20")
       } else {
@@ -417,13 +431,7 @@ fn expect_undone(turns: [Turn], is_one_pair: Bool) {
       }
     }
 
-    // Each round undoes at least the latest drain in each region.
-    for _ in turns {
-      for site in SiteName.all { _ = run_command("restore {site.name} --step 100") }
-    }
-
-    expect Peers.routing.regions == start and Peers.routing.closed.is_empty()
-    expect SiteName.all.all(site => read_file("drains/{site.name}.json") is none)
+    expect_restores_to(start, rounds: turns.size)
   })
 }
 
@@ -493,6 +501,32 @@ test "any network is drained and restored safely, whatever changes meanwhile" (s
     is_complete = originals.all((name, weights) => regions[name].weights == weights)
     expect run.exit_code == if is_complete { 0 } else { 3 }
     expect Peers.routing.closed.is_empty()
+  })
+}
+
+type Pause = Int where 0 <= it <= 120  // seconds
+
+test "any network comes back from runs that overlap, are killed and lose their replies" (
+  story: Story,
+  turns: [(Turn, Pause); 10],
+  fates: [Fate; 12],
+) {
+  set_time_limit(120s)
+  with_network(() => {
+    set_up(story)
+    Peers.script = story.script([])
+    Peers.fates = copy fates[..]
+    start = copy Peers.routing.regions
+    var runs = List<HostProcess>()
+    for (turn, pause) in turns {
+      run = start_command("{turn.command()} --step {max(story.step, 10)} --patience 3m")
+      wait(Duration.from_seconds(pause))
+      if turn.is_interrupted { run.signal(:kill) }
+      runs.push(run)
+    }
+
+    for run in runs { expect run.wait_for_exit(24h) is some(code) and code != 101 }
+    expect_restores_to(start, rounds: turns.size)
   })
 }
 
