@@ -41,14 +41,12 @@ fn Record.label_start(self, name: Str, baseline: Baseline) -> Text {
 fn label(start: Str, step: Int, region: Region) -> Text {
   claim if step > 0 { step_in(result, start) == step }
 
-  number = if step == 0 { "" } else { " step {step}" }
-  text = "{start}{number}: {region.weights_text()}"
   if step > 0 {
     proof number_reads_back(step, 0)
-    proof step_reads_back(text, start, step, region.weights_text())
   }
 
-  text
+  number = if step == 0 { "" } else { " step {step}" }
+  "{start}{number}: {region.weights_text()}"
 }
 
 fn step_in(label: Str, start: Str) -> Int {
@@ -285,16 +283,4 @@ proof fn first_word(text: [u8], a: [u8], b: [u8]) {
   require not a.has(' ') and text.starts_with(a + " ")
   require not b.has(' ') and text.starts_with(b + " ")
   claim a == b
-}
-
-proof fn step_reads_back(text: Text, start: Str, step: Int, weights: Text) {
-  require 0 < step <= Int.max_value() and text == "{start} step {step}: {weights}"
-  claim step_in(text, start) == step
-
-  number_reads_back(step, 0)
-  rest = text.bytes[start.size + 6..]
-  prove rest == decimal(step) + ": " + weights.bytes
-  prove not decimal(step).has(':')
-  prove rest[decimal(step).size] == ':'
-  prove rest.cut(':').0 == decimal(step)
 }
