@@ -146,8 +146,10 @@ pub fn Job.settle(edit self, table: Table, changes: Changes, edit record: Record
     identical(had, old record) and identical(given, table) and identical(made, changes)
   }
 
-  claim before RecordFile.save(_, saved) {
-    last Record.confirm(confirmed, _, _) returned _ and identical(saved, confirmed)
+  claim before RecordFile.save(file, saved) {
+    file.path == old @file.path
+      and last Record.confirm(confirmed, _, _) returned _
+      and identical(saved, confirmed)
   }
 
   claim if succeeds {
