@@ -13,10 +13,22 @@
 - **What does it mean when a measurement leaves a region out?** If no site reports a routed region,
   we take its traffic as unknown, and nothing moves until one does. So the traffic server has to
   report an idle region as 0. If some site does report it, it counts as 0 at the others, so that a
-  server can leave out zeros. One that drops a real figure at just some sites would go unnoticed.
-- **Is rolling a region back to one of the drain's own writes an engineer's change?** If the edit
-  puts back that write's label as well as its weights, we can't tell, and restoring carries on from
-  there. Clearing the label prevents that. Telling them apart would take a version on each region.
+  server can leave out zeros. So if it drops a real figure at just one site, a drain can call that
+  site empty while it's full, or overload it. Should the server have to send its zeros, so that we
+  can wait for a figure at every site that a region lists?
+- **Is a ramp an average, or a limit on every minute?** We take it as a rate, and send an interval's
+  worth at once. With `--interval 50s`, a site with a ramp of 120 Mbps is sent 200 within 50 s.
+  Steps also go on while earlier ones' viewers have yet to arrive. A limit would make drains slower.
+- **Should a drain rearrange other regions to make room?** It doesn't, so in a tight network it may
+  stall where another arrangement would fit. It then says which region and site are in the way.
+- **Should a site be filled right to its capacity?** It is, with no margin for demand that rises.
+- **Can the routing URL's query choose a table?** We suppose not, and leave it out of the record, as
+  it may hold a secret. So `?env=staging` and `?env=prod` share a record, unless `--records`
+  differs.
+- **What if an engineer rolls back a step that was never confirmed?** If its reply was lost, or the
+  run was killed before recording it, and the old label is put back too, it looks like a step that
+  wasn't made, and restoring carries on. Clearing the label prevents that. Telling them apart would
+  take a version on each region.
 
 ## Rules that must always hold
 1. Each region's weights are whole numbers that total exactly 100.
@@ -24,27 +36,31 @@
    projection counts viewers who linger there, and shifts that the measurements don't show yet. A
    region that the measurements leave out is never taken to have no traffic.
 3. No site is sent new traffic faster than it can warm up, and a closed site is sent none.
-4. Restoring never overwrites an engineer's later change.
+4. Restoring never overwrites an engineer's later change. Rolling back a step is one.
 5. No weight is changed before the record that can undo it is safely on disk.
 6. A site is only called empty when no region is routed to it and its viewers have left.
 7. A step moves at most `--step` points in a region. A drain only takes weight off its own site, and
    restoring only moves toward the old weights.
+8. However drains overlap, restoring them all brings back every region that no engineer changed.
 
 ## Other rules
 - Each point goes to the region's open site with the most spare capacity, and room is kept for
-  regions that have only one. Points aren't moved a second time, so in a tight network a drain may
-  stall where another arrangement would fit. It then says which region and site are in the way.
+  regions that have only one. Points aren't moved a second time.
 - A step gives a site at most an interval's worth of its ramp, and never more than a minute's. A
   region whose single point is more than that can't move there.
 - A drain is refused at the start if no region lists the site, or one has no other open site.
+- Progress is a step that's been made, or a new low in the site's load once nothing is routed to it.
+- Both commands save the record after each step, and stop if they can't.
 - A run that gives up leaves the weights where they are. A drain's site stays closed.
 - Taking a site off the closed list stops its drain, and putting it back on stops its restoring.
-- A site that someone else closed, or a record made for another routing URL, is refused.
+- A site that someone else closed, or a record made for another routing host or path, is refused.
 - Two drains don't take turns in one region: the second waits for the first to finish there. If the
   first is restored first, it leaves those regions and keeps its record, to be restored again later.
+  That goes even for a region that the second happened to leave at its first weights. A site that's
+  drained again in the meantime has to be restored both before the other one and after it.
 - Restoring ends when the weights are back, without waiting for the viewers. The record is then
   renamed to SITE.json.done, in place of any earlier one. Until then, a new drain carries it on.
 - After a run's first reading, it waits out a server that's down or makes no sense, for as long as
   its patience lasts. A redirect, or a 4xx other than 408, 409, 412 or 429, ends it at once.
 - The three clocks have to agree to a few seconds. A measurement more than 5 s ahead isn't used.
-- A server's answer may be up to 1 GiB.
+- A server's answer may be up to 1 GiB, and has to arrive within 10 s.

@@ -66,7 +66,7 @@ weights whole and their total 100.
 **Capacity and warm-up** are checked at run time, on every step. It's proved that no weights are
 written without passing that check, and what passing means:
 - Each site that gains weight is open, is projected to stay within its capacity, and gains no more
-  than its ramp allows.
+  in that step than an interval's worth of its ramp.
 - The measurement was recent when it was read, and is later than the last change. It has every site
   that has weight, and a figure for every routed region at one site or more.
 
@@ -83,31 +83,37 @@ one, and never past it. It's only tested that steps make progress, and that rest
 - A region stops being recognized if its weights are changed under the same label, if its label no
   longer names the drain, or if it's given another region's label. That last case doesn't cover
   regions that were drained by a release whose labels didn't name the region.
+- Once a step is confirmed, the record stops recognizing what that step replaced, so a rollback is
+  left alone too, even with its label.
 - Each write sends exactly its step, with `If-Match` on the version that the step was planned from,
   which is the latest one read. No other call sends weights.
 
-The routing server has to honor `If-Match`. An edit that puts back one of the drain's own writes,
-with both its weights and its label, can't be told from the drain's. It's only tested that an old
-copy of the record doesn't recognize a region that has been given a newer baseline.
+The routing server has to honor `If-Match`. A rollback that keeps the label isn't noticed if the
+step that it undoes was never confirmed and recorded. It's only tested that a rollback of several
+steps is noticed, and that an old copy of the record doesn't recognize a region that has a newer
+baseline.
 
 **The record comes first.** It's proved that a drain changes no region until a record has been
 synced to SITE.json, in a form that reads back, and that this record:
 - Holds the region's weights as they were just read, or, if the drain wrote the region last, the
-  ones that it held already.
+  ones that it held already. If another drain wrote it last, it holds both.
 - Will recognize the new weights as the drain's own.
 - Keeps every other entry, from the file that was loaded and from each step that may have been made.
+  A step that's answered with a conflict only counts as unmade if a new reading shows none of it.
 
 It's also proved that restoring only sets the record aside after a reading in which it recognizes no
-region. The lock against a second run, and recovery after a crash, are only tested.
+region, and finds none that another drain has changed since. Telling another drain's label, taking
+up the earlier weights again once that drain is restored, the lock against a second run, and
+recovery after a crash are only tested.
 
 **Empty means empty.** It's proved that a drain only says that the site is empty, and only succeeds,
 if its last reading shows no region routed to the site that the command line named, and no more than
 `--residual` there, in a measurement that meets the conditions above.
 
 **The tests** run the whole program against a fake network with slow viewers and late measurements,
-which checks each write and each site's real load. They cover kills, power cuts, lost replies and
-two drains at once on one fixed network. They also drain and restore generated networks of four
-sites and up to four regions of unequal size, in which demand changes, engineers edit weights and
-regions go unreported during the run. Parsing the options and the servers' answers, the messages'
-words and restoring's exit code are only tested. A script runs the built program on 20,000 regions
-and 200 sites, where a step takes a few seconds.
+which checks each write and each site's real load. They cover power cuts, rollbacks and every answer
+that a step can get on one fixed network. They also use generated networks of four sites and up to
+four regions of unequal size. There demand changes, engineers edit weights and regions go
+unreported, or runs overlap, are killed and lose their replies. Parsing the options and the servers'
+answers, patience, the messages' words and restoring's exit code are only tested. A script runs the
+built program on 20,000 regions and 200 sites, where a step takes a few seconds.
