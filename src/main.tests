@@ -4,7 +4,7 @@ import server/scenarios {
   set_peer_behavior, start_command, wait,
 }
 import ./drawn { Story }
-import ./network { Entry, Fate, Network }
+import ./network { Entry, Fate, Network, Pop }
 
 with scenarios
 with Peers = Network.new()
@@ -16,6 +16,22 @@ fn with_network(story: fn()) {
     "ROUTING_TOKEN=placeholder-token",
   ]
   scenarios.run(main, autostart: false, settings: settings, story)
+}
+
+fn roomy_site(from_de: Int) -> Pop {
+  Pop { capacity: 2000, ramp: 100_000, load: Map.of_pairs([("de", from_de)]) }
+}
+
+// The only region is de, with 1,000 Mbps whose viewers follow the weights at once.
+fn with_de_alone(story: fn()) {
+  with_network(() => {
+    de = Entry { weights: Map.of_pairs([("fra", 60), ("ams", 40)]) }
+    Peers.routing.regions = Map.of_pairs([("de", de)])
+    Peers.sites = Map.of_pairs([("fra", roomy_site(600)), ("ams", roomy_site(400))])
+    Peers.drift = 1000
+    Peers.lag = 0s
+    story()
+  })
 }
 
 fn expect_failure(command: Str, message: Str) {
@@ -329,6 +345,94 @@ test "a region that's been removed isn't brought back" {
     run = run_command("restore fra")
     expect run.exit_code == 3 and run.stdout.contains("someone has removed it")
     expect not Peers.routing.regions.has("nl")
+  })
+}
+
+// ## Missing figures
+
+fn expect_no_figure(command: Str, site: Str) {
+  expect_failure(
+    "{command} --step 100 --patience 2m",
+    "without progress: the traffic server has no figure for region de at {site}",
+  )
+}
+
+test "a site isn't called empty when its figure drops out" {
+  with_de_alone(() => {
+    Peers.drift = 0
+    Peers.script = [(3, :drop_figure("fra", "de"))]  // That's the reading after the step.
+    expect_no_figure("drain fra --residual {each(0, 1000)}", "fra")
+    expect Peers.weights_of("de") == `{"fra":0,"ams":100}` and Peers.load_at("fra") == 600
+  })
+}
+
+test "a drain takes no step while a figure is missing" {
+  with_de_alone(() => {
+    Peers.sites["ams"].capacity = 700
+    Peers.dropped_figures.add(("fra", "de"))
+    expect_no_figure("drain fra", "fra")
+    expect Peers.step_count == 0
+  })
+}
+
+test "a drain goes on once a missing figure returns" {
+  with_de_alone(() => {
+    Peers.dropped_figures.add(("fra", "de"))
+    drain = start_command("drain fra --step 100")
+    wait(10m)
+    expect Peers.step_count == 0
+
+    Peers.dropped_figures = Set()
+    expect drain.wait_for_exit(5m) == 0 and Peers.weights_of("de") == `{"fra":0,"ams":100}`
+  })
+}
+
+test "restoring takes no step while a figure is missing, and keeps its record" {
+  with_de_alone(() => {
+    drain_fra("--step 100")
+    record = read_file("drains/fra.json") else panic("a drain leaves a record")
+    Peers.sites["fra"].capacity = 300
+    Peers.dropped_figures.add(("ams", "de"))
+    expect_no_figure("restore fra", "ams")
+    expect Peers.step_count == 1 and read_file("drains/fra.json") == record
+  })
+}
+
+fn list_lon_without_weight() {
+  Peers.routing.regions["de"].weights["lon"] = 0
+  Peers.sites["lon"] = roomy_site(0)
+}
+
+test "a site with no weight may be left out, and one that isn't listed needs no figure" {
+  with_de_alone(() => {
+    list_lon_without_weight()
+    Peers.dropped_sites.add("lon")
+    if each(false, true) {
+      Peers.sites["syd"] = roomy_site(0)
+      Peers.dropped_figures.add(("syd", "de"))
+    }
+
+    drain_fra("--step 100")
+    expect Peers.weights_of("de") == `{"fra":0,"ams":100,"lon":0}`
+  })
+}
+
+test "a site that's reported needs a figure even where its weight is 0" {
+  with_de_alone(() => {
+    list_lon_without_weight()
+    Peers.dropped_figures.add(("lon", "de"))
+    expect_no_figure("drain fra", "lon")
+    expect Peers.step_count == 0
+  })
+}
+
+test "a drained site that's left out isn't called empty, and is sent nothing" {
+  with_de_alone(() => {
+    drain_fra("--step 100")
+    Peers.dropped_sites.add("fra")
+    expect_failure("drain fra --patience 2m", "the traffic server doesn't report fra")
+    expect_failure("restore fra --patience 2m", "fra isn't reported by the traffic server")
+    expect Peers.step_count == 1
   })
 }
 

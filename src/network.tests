@@ -23,6 +23,7 @@ pub type Happening =
   | by_hand(region: Text, weights: Map<Text, Int>, keeps_label: Bool)
   | roll_back(region: Text, steps: Int)
   | leave_out(region: Text)
+  | drop_figure(site: Text, region: Text)
   | report_all
   | make_room
 
@@ -54,6 +55,8 @@ pub shared type Network {
   pub lag: Duration = 20s,  // how far the measurements are behind
   pub drift: Int = 50,  // how many Mbps of a region follow the weights in a tick
   pub left_out: Set<Text> = Set(),  // regions that the traffic server doesn't report
+  pub dropped_figures: Set<(Text, Text)> = Set(),  // nor these, each of a site and a region
+  pub dropped_sites: Set<Text> = Set(),  // nor these sites at all
   pub omits_zeros: Bool = false,  // except that an idle region is still reported
   pub script: List<(Int, Happening)> = [],  // each with the readings to wait for after the last
   pub moves: List<Move> = [],
@@ -122,8 +125,9 @@ fn Network.report(edit self, now: Moment) -> Report {
   var report = copy latest
   @last_served = copy report
   busy = @routing.regions.keys().filter(name => point_of(report.sites, name) > 0)
-  for _, edit pop in report.sites {
-    pop.load.retain((name, _) => not @left_out.has(name))
+  report.sites.retain((site, _) => not @dropped_sites.has(site))
+  for site, edit pop in report.sites {
+    pop.load.retain((name, _) => not @left_out.has(name) and not @dropped_figures.has((site, name)))
     if @omits_zeros {
       pop.load.retain((name, mbps) => mbps > 0 or not busy.has(name))
     }
@@ -148,7 +152,8 @@ fn Network.follow_script(edit self, now: Moment) {
         @excuse_all(now)
       }
       :leave_out(region) => { @left_out.add(region) }
-      :report_all => @left_out = Set()
+      :drop_figure(site, region) => { @dropped_figures.add((site, region)) }
+      :report_all => (@left_out, @dropped_figures, @dropped_sites) = (Set(), Set(), Set())
       :make_room => for _, edit pop in @sites { (pop.capacity, pop.ramp) = (100_000, 100_000) }
     }
   }
