@@ -31,6 +31,8 @@ type Change =
   | edit_weights(Split, keeps_label: Bool)
   | roll_back(steps: Pick)
   | leave_out
+  | drop_figure(site: Pick)
+  | drop_site(Pick)
   | report_again
 
 // It comes this many readings of the routing table after the one before.
@@ -103,6 +105,8 @@ pub fn Story.script(self, events: Events) -> List<(Int, Happening)> {
       :edit_weights(split, keeps_label) => :by_hand("r{n}", @regions[n].shares(split), keeps_label)
       :roll_back(steps) => :roll_back("r{n}", steps + 1)
       :leave_out => :leave_out("r{n}")
+      :drop_figure(site) => :drop_figure(site_names[site % site_names.size], "r{n}")
+      :drop_site(site) => :drop_site(site_names[site % site_names.size])
       :report_again => :report_all
     }
 

@@ -4,7 +4,7 @@ import server/scenarios {
   set_peer_behavior, start_command, wait,
 }
 import ./drawn { Story }
-import ./network { Entry, Fate, Network, Pop }
+import ./network { Entry, Fate, Happening, Network, Pop }
 
 with scenarios
 with Peers = Network.new()
@@ -43,7 +43,7 @@ fn expect_failure(command: Str, message: Str) {
 fn drain_fra(options: Str = "") {
   run = run_command("drain fra {options}")
   expect run.exit_code == 0 and run.stdout.ends_with("Site fra is empty.\n")
-  expect Peers.points_at("fra") == 0 and Peers.load_at("fra") == 0
+  expect Peers.points_at("fra") == 0 and Peers.load_at("fra") == 0 and not Peers.is_figure_owed
 }
 
 // ## Draining
@@ -433,6 +433,18 @@ test "a drained site that's left out isn't called empty, and is sent nothing" {
     expect_failure("drain fra --patience 2m", "the traffic server doesn't report fra")
     expect_failure("restore fra --patience 2m", "fra isn't reported by the traffic server")
     expect Peers.step_count == 1
+  })
+}
+
+test "whatever drops out of the measurements, and whenever, both commands wait until it's back" {
+  with_network(() => {
+    site = each("fra", "ams", "lon")
+    loss: Happening = each(:drop_figure(site, "de"), :drop_figure(site, "uk"), :drop_site(site))
+    script: List<(Int, Happening)> = [(each(0, 3, 5, 7), loss), (10, :report_all)]
+    Peers.script = script
+    drain_fra("--step 100")
+    Peers.script = script
+    expect run_command("restore fra --step 100").exit_code == 0 and Peers.is_as_new()
   })
 }
 

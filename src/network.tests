@@ -24,6 +24,7 @@ pub type Happening =
   | roll_back(region: Text, steps: Int)
   | leave_out(region: Text)
   | drop_figure(site: Text, region: Text)
+  | drop_site(site: Text)
   | report_all
   | make_room
 
@@ -57,7 +58,8 @@ pub shared type Network {
   pub left_out: Set<Text> = Set(),  // regions that the traffic server doesn't report
   pub dropped_figures: Set<(Text, Text)> = Set(),  // nor these, each of a site and a region
   pub dropped_sites: Set<Text> = Set(),  // nor these sites at all
-  pub omits_zeros: Bool = false,  // except that an idle region is still reported
+  pub omits_zeros: Bool = false,  // at the sites that a region doesn't list
+  pub is_figure_owed: Bool = false,  // whether the last report lacked one that it had to have
   pub script: List<(Int, Happening)> = [],  // each with the readings to wait for after the last
   pub moves: List<Move> = [],
   moved_from: Map<Text, Map<Text, Int>> = Map(),  // for each region that the program wrote last
@@ -65,7 +67,7 @@ pub shared type Network {
   pub fates: List<Fate> = [],  // of the next steps, after which they're all confirmed
   pub step_count: Int = 0,
   history: List<Report> = [],
-  last_served: Report? = none,  // with nothing left out
+  last_served: Report? = none,  // with all the viewers that the program has to count
   // The sites that something other than the program may have overloaded, and when that was. A site
   // is the program's responsibility again once it sends viewers there on a later measurement.
   excused: Map<Text, Moment> = Map(),
@@ -122,17 +124,32 @@ pub Network is Peers {
 
 fn Network.report(edit self, now: Moment) -> Report {
   latest = @history.last_where(each => each.measured_at <= now - @lag) else @history[0]
-  var report = copy latest
-  @last_served = copy report
-  busy = @routing.regions.keys().filter(name => point_of(report.sites, name) > 0)
-  report.sites.retain((site, _) => not @dropped_sites.has(site))
+  var report = copy latest, counted = copy latest
+  @is_figure_owed = false
   for site, edit pop in report.sites {
+    listing = @routing.regions.keys().filter(name => @routing.regions[name].weights.has(site))
     pop.load.retain((name, _) => not @left_out.has(name) and not @dropped_figures.has((site, name)))
     if @omits_zeros {
-      pop.load.retain((name, mbps) => mbps > 0 or not busy.has(name))
+      pop.load.retain((name, mbps) => mbps > 0 or listing.has(name))
+    }
+
+    if not @dropped_sites.has(site) and listing.any(name => not pop.load.has(name)) {
+      @is_figure_owed = true
     }
   }
 
+  report.sites.retain((site, _) => not @dropped_sites.has(site))
+  for site in @dropped_sites.keys() {
+    if @points_at(site) > 0 {
+      @is_figure_owed = true
+    } else if counted.sites[site].load.any((_, mbps) => mbps > 0) {
+      // It may be left out, so nobody can know of the viewers who linger there.
+      for _, edit mbps in counted.sites[site].load { mbps = 0 }
+      @excuse_all(now)
+    }
+  }
+
+  @last_served = counted
   report
 }
 
@@ -153,6 +170,7 @@ fn Network.follow_script(edit self, now: Moment) {
       }
       :leave_out(region) => { @left_out.add(region) }
       :drop_figure(site, region) => { @dropped_figures.add((site, region)) }
+      :drop_site(site) => { @dropped_sites.add(site) }
       :report_all => (@left_out, @dropped_figures, @dropped_sites) = (Set(), Set(), Set())
       :make_room => for _, edit pop in @sites { (pop.capacity, pop.ramp) = (100_000, 100_000) }
     }
@@ -165,6 +183,7 @@ fn Network.apply(edit self, change: Edit, now: Moment) {
   @routing.version += 1
   if change.closed is some(closed) { @routing.closed = closed }
   if change.regions.is_empty() { return }
+  expect not @is_figure_owed
 
   // Nobody can know of a change in demand until it's been measured.
   measured = copy @last_served else panic("a step follows a measurement")

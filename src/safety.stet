@@ -2,7 +2,7 @@
 import ./traffic {
   Demands, Mbps, Traffic, added_load, are_demands, projected_load, share_after, share_before,
 }
-import ./weights { Changes, Table }
+import ./weights { Changes, Table, weight }
 
 pub type Points = Int where 1 <= it <= 100
 pub type Period = Duration where it > 0s, "must be more than 0"
@@ -119,17 +119,25 @@ fn Snapshot.can_receive(self, site: Str, demands: Demands, changes: Changes, pac
 
 // ## The rules
 
-// The weights have stood for an interval, and have been measured since, recently. The measurement
-// has every site that has weight, and a figure for every region at one site at least.
+// The weights have stood for an interval, and have been measured since, recently and in full.
 pub spec fn is_dependable(seen: Snapshot, pace: Pace) -> Bool {
   seen.taken_at - seen.table.changed_at >= pace.interval
     and seen.traffic.measured_at > seen.table.changed_at
     and -5s <= seen.taken_at - seen.traffic.measured_at <= pace.max_age
-    and (every _, region in seen.table.regions {
-      every site, share in region.weights { share == 0 or seen.traffic.sites.has(site) }
-    })
-    and every name, _ in seen.table.regions {
-      any _, measured in seen.traffic.sites { measured.load.has(name) }
+    and every name, region in seen.table.regions {
+      every site, _ in region.weights { not lacks_figure(seen, site, name) }
+    }
+}
+
+// A site has to have a figure for each region that lists it, unless it has no weight in any region
+// and is left out altogether.
+spec fn lacks_figure(seen: Snapshot, site: Str, name: Str) -> Bool {
+  region = seen.table.regions.get(name) else return false
+  region.weights.has(site)
+    and if seen.traffic.sites.get(site) is some(measured) {
+      not measured.load.has(name)
+    } else {
+      any _, other in seen.table.regions { weight(other, site) > 0 }
     }
 }
 
