@@ -10,12 +10,6 @@
   site, and restoring returns that region to the engineer's weights, not to the earlier ones.
 - **How often does anything else change the weights?** A step waits for an interval and a new
   measurement after any change, by anyone. A table that never stands still that long blocks a drain.
-- **What does it mean when a measurement leaves a region out?** If no site reports a routed region,
-  we take its traffic as unknown, and nothing moves until one does. So the traffic server has to
-  report an idle region as 0. If some site does report it, it counts as 0 at the others, so that a
-  server can leave out zeros. So if it drops a real figure at just one site, a drain can call that
-  site empty while it's full, or overload it. Should the server have to send its zeros, so that we
-  can wait for a figure at every site that a region lists?
 - **Is a ramp an average, or a limit on every minute?** We take it as a rate, and send an interval's
   worth at once. With `--interval 50s`, a site with a ramp of 120 Mbps is sent 200 within 50 s.
   Steps also go on while earlier ones' viewers have yet to arrive. A limit would make drains slower.
@@ -33,8 +27,7 @@
 ## Rules that must always hold
 1. Each region's weights are whole numbers that total exactly 100.
 2. No step sends viewers to a site whose projected load would then be over its capacity. The
-   projection counts viewers who linger there, and shifts that the measurements don't show yet. A
-   region that the measurements leave out is never taken to have no traffic.
+   projection counts viewers who linger there, and shifts that the measurements don't show yet.
 3. No site is sent new traffic faster than it can warm up, and a closed site is sent none.
 4. Restoring never overwrites an engineer's later change. Rolling back a step is one.
 5. No weight is changed before the record that can undo it is safely on disk.
@@ -42,6 +35,7 @@
 7. A step moves at most `--step` points in a region. A drain only takes weight off its own site, and
    restoring only moves toward the old weights.
 8. However drains overlap, restoring them all brings back every region that no engineer changed.
+9. No step is taken, and no site is called empty, while a needed figure is missing.
 
 ## Other rules
 - Each point goes to the region's open site with the most spare capacity, and room is kept for

@@ -34,12 +34,16 @@ be interrupted and run again, and a half-done drain can be restored.
 ## The servers
 `GET /traffic` on the traffic server gives each site's capacity, its `ramp`, which is how much new
 traffic it can warm up to in a minute, and its load by region. All are whole Mbps, up to a billion.
-Every routed region has to be in some site's load, even as 0, or both commands wait until it is. It
-counts as 0 at the sites that leave it out.
 
     {"measured_at": "2027-01-07T09:00:00Z",
      "sites": {"fra": {"capacity": 2000, "ramp": 400, "load": {"de": 600}},
                "ams": {"capacity": 1500, "ramp": 400, "load": {"de": 400}}}}
+
+It has to send its zeros: each region needs a figure at every site that it lists, even with a weight
+of 0. While one is missing, neither command takes a step, and no site is called empty. The run waits
+within its patience, and names the site and the region. But a site with no weight in any region may
+be left out altogether, as when it's switched off. It holds nothing up, is sent nothing, and isn't
+called empty. Viewers who linger there go uncounted.
 
 `GET /routing` on the routing server gives the current table. `changed_at` is when any weights last
 changed. A region can be sent to any site that it lists, even with a weight of 0, unless it's closed.
@@ -67,12 +71,12 @@ weights whole and their total 100.
 written without passing that check, and what passing means:
 - Each site that gains weight is open, is projected to stay within its capacity, and gains no more
   in that step than an interval's worth of its ramp.
-- The measurement was recent when it was read, and is later than the last change. It has every site
-  that has weight, and a figure for every routed region at one site or more.
+- The measurement was recent when it was read, and is later than the last change. It has a figure for
+  each region at every site that the region lists, unless that site is left out and has no weight.
 
-The projection can't see demand that rises after the measurement, or a figure that's left out at
-only some sites. It's only tested that the measurement's age is checked again after the record is
-saved, and that the planner's steps pass the check. One that didn't would end the run, unsent.
+The projection can't see demand that rises after the measurement, or viewers whose figure may be left
+out and is. It's only tested that the measurement's age is checked again after the record is saved,
+and that the planner's steps pass the check. One that didn't would end the run, unsent.
 
 **Steps are small.** It's proved that a step moves at most `--step` points in a region, that a drain
 takes weight only off its own site, and that restoring only moves each weight toward the recorded

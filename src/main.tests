@@ -131,7 +131,7 @@ test "a region that the measurements leave out isn't taken for an idle one" {
     Peers.sites["lon"].capacity = 200
     Peers.sites["ams"].capacity = 1100
     Peers.left_out.add("de")
-    expect_failure("drain fra --patience 2m", "doesn't report region de at any site")
+    expect_failure("drain fra --patience 2m", "has no figure for region de at fra")
     expect Peers.step_count == 0
 
     Peers.left_out = Set()
@@ -145,7 +145,7 @@ test "a site isn't called empty while a region that may linger there is left out
     Peers.drift = 0
     expect_failure("drain fra --step 100 --patience 2m", "viewers linger at fra, with 900 Mbps")
     Peers.left_out = Set.of(["de", "nl"])
-    expect_failure("drain fra --patience 2m", "doesn't report region de at any site")
+    expect_failure("drain fra --patience 2m", "has no figure for region de at fra")
   })
 }
 

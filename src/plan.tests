@@ -18,27 +18,29 @@ fn drain_fra(seen: Snapshot) -> Plan {
 
 // de has 1,000 Mbps, so one of its points is 10. uk is idle, unless `lon` says otherwise.
 fn three_sites(ams: Site, lon: Site) -> Snapshot {
-  nyc = site(9000, `{"uk": 0}`)
+  nyc = site(9000, `{}`)
   snapshot_of(
     [("de", `{"fra": 60, "ams": 40, "lon": 0}`), ("uk", `{"lon": 100}`)],
     [("fra", site(1000, `{"de": 600}`)), ("ams", ams), ("lon", lon), ("nyc", nyc)],
   )
 }
 
+const idle = `{"de": 0, "uk": 0}`
+
 test "points go to the listed sites with the most room" {
-  plan = drain_fra(three_sites(site(900, `{"de": 400}`), site(560, `{"uk": 100}`)))
+  plan = drain_fra(three_sites(site(900, `{"de": 400}`), site(560, `{"de": 0, "uk": 100}`)))
   expect plan.changes.keys() == ["de"] and plan.obstacles.is_empty()
   expect plan.changes["de"].weights_text() == `{"ams":47,"fra":50,"lon":3}`
 }
 
 test "a step is cut down to what capacity and warm-up allow" {
-  plan = drain_fra(three_sites(site(429, `{"de": 400}`), site(9000, `{}`, ramp: 39)))
+  plan = drain_fra(three_sites(site(429, `{"de": 400}`), site(9000, idle, ramp: 39)))
   expect plan.changes["de"].weights_text() == `{"ams":42,"fra":55,"lon":3}`
   expect plan.obstacles == [:no_room("de", "lon", :warm_up)]
 }
 
 test "closed sites are passed over" {
-  var seen = three_sites(site(409, `{"de": 400}`), site(9000, `{}`))
+  var seen = three_sites(site(409, `{"de": 400}`), site(9000, idle))
   seen.table.closed.push(Closure { site: "lon", by: "d2" })
   expect drain_fra(seen) == Plan { obstacles: [:no_room("de", "ams", :capacity)] }
 
@@ -52,8 +54,8 @@ test "room is kept for a region that has nowhere else to go" {
       [("de", `{"fra": 100, "ams": 0, "lon": 0}`), ("nl", `{"fra": 100, "ams": 0}`)],
       [
         ("fra", site(2000, `{"de": 500, "nl": 1000}`)),
-        ("ams", site(1000, `{}`)),
-        ("lon", site(500, `{}`)),
+        ("ams", site(1000, `{"de": 0, "nl": 0}`)),
+        ("lon", site(500, `{"de": 0}`)),
       ],
     )
   )
@@ -62,7 +64,7 @@ test "room is kept for a region that has nowhere else to go" {
 }
 
 test "a region waits for the drain that has begun on it" {
-  var seen = three_sites(site(9000, `{"de": 400}`), site(9000, `{}`))
+  var seen = three_sites(site(9000, `{"de": 400}`), site(9000, idle))
   seen.table.closed = [Closure { site: "fra", by: "d1" }, Closure { site: "ams", by: "d2" }]
   var other = new_record("d2")
   seen.table.regions["de"] = planned_drain(seen, "ams", edit other).changes["de"]
@@ -132,7 +134,7 @@ fn planned_restore(seen: Snapshot, record: Record) -> Plan {
 }
 
 test "restoring counts the viewers who never left only once" {
-  var seen = three_sites(site(9000, `{"de": 400}`), site(9000, `{}`)), record = new_record()
+  var seen = three_sites(site(9000, `{"de": 400}`), site(9000, idle)), record = new_record()
   apply(edit seen, planned_drain(seen, "fra", edit record))
 
   seen.traffic.sites["fra"].capacity = 599

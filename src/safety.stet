@@ -26,7 +26,7 @@ pub type Hold =
   | postdated
   | predates_change
   | unmeasured(site: Text)
-  | unmeasured_region(region: Text)
+  | missing_figure(site: Text, region: Text)
 
 pub Hold is Shown {
   fn text(self) -> LogLine {
@@ -36,7 +36,7 @@ pub Hold is Shown {
       :postdated => "the latest measurement is dated in the future"
       :predates_change => "there's no measurement since the weights last changed"
       :unmeasured(site) => "the traffic server doesn't report {site}"
-      :unmeasured_region(region) => "the traffic server doesn't report region {region} at any site"
+      :missing_figure(site, name) => "the traffic server has no figure for region {name} at {site}"
     }
   }
 }
@@ -52,16 +52,17 @@ pub fn Snapshot.hold(self, pace: Pace) -> Hold? {
   // An older measurement would miss viewers who came under weights that have since been replaced.
   if @traffic.measured_at <= @table.changed_at { return :predates_change }
 
-  // A site that's left out would hide some of its regions' demand.
-  for _, region in @table.regions {
+  // A missing figure would hide both a site's load and some of a region's demand. But a site with
+  // no weight anywhere may be switched off.
+  for name, region in @table.regions {
     for site, share in region.weights {
-      if share > 0 and not @traffic.sites.has(site) { return :unmeasured(site) }
-    }
-  }
+      is_missing = match @traffic.sites.get(site) {
+        some(measured) => not measured.load.has(name)
+        none => share > 0
+      }
 
-  // A region that's left out everywhere would seem to cost nothing, wherever it was sent.
-  for name, _ in @table.regions {
-    if not @traffic.reports(name) { return :unmeasured_region(name) }
+      if is_missing { return :missing_figure(site, name) }
+    }
   }
 
   none
@@ -119,26 +120,21 @@ fn Snapshot.can_receive(self, site: Str, demands: Demands, changes: Changes, pac
 
 // ## The rules
 
-// The weights have stood for an interval, and have been measured since, recently and in full.
+// The weights have stood for an interval, and have been measured since, recently. Each region has a
+// figure at every site that it lists, except one that's left out and that no region gives weight.
 pub spec fn is_dependable(seen: Snapshot, pace: Pace) -> Bool {
   seen.taken_at - seen.table.changed_at >= pace.interval
     and seen.traffic.measured_at > seen.table.changed_at
     and -5s <= seen.taken_at - seen.traffic.measured_at <= pace.max_age
     and every name, region in seen.table.regions {
-      every site, _ in region.weights { not lacks_figure(seen, site, name) }
+      every site, share in region.weights {
+        has_figure(seen.traffic, site, name) or (share == 0 and not seen.traffic.sites.has(site))
+      }
     }
 }
 
-// A site has to have a figure for each region that lists it, unless it has no weight in any region
-// and is left out altogether.
-spec fn lacks_figure(seen: Snapshot, site: Str, name: Str) -> Bool {
-  region = seen.table.regions.get(name) else return false
-  region.weights.has(site)
-    and if seen.traffic.sites.get(site) is some(measured) {
-      not measured.load.has(name)
-    } else {
-      any _, other in seen.table.regions { weight(other, site) > 0 }
-    }
+spec fn has_figure(traffic: Traffic, site: Str, region: Str) -> Bool {
+  traffic.sites.get(site) is some(measured) and measured.load.has(region)
 }
 
 // The site is open, stays within its capacity, and gains no more than it can warm up to in an

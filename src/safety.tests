@@ -57,15 +57,26 @@ test "a step waits for a recent measurement of the current weights" {
 test "a site that has weight and isn't reported holds every step" {
   var seen = mid_drain()
   _ = seen.traffic.sites.swap_remove("fra")
-  expect seen.hold(usual_pace) == :unmeasured("fra")
+  expect seen.hold(usual_pace) == :missing_figure("fra", "de")
 }
 
-test "a region that no site reports holds every step, and a 0 at one site is a report" {
+test "a region holds every step until each site that it lists has a figure for it, even a 0" {
   var seen = mid_drain()
-  seen.table.regions["uk"] = region(`{"ams": 100}`)
-  expect seen.hold(usual_pace) == :unmeasured_region("uk")
-  expect not seen.allows(ten_points(), usual_pace)
+  seen.table.regions["uk"] = region(`{"ams": 100, "fra": 0}`)
+  for name in ["ams", "fra"] {
+    expect seen.hold(usual_pace) == :missing_figure(name, "uk")
+    expect not seen.allows(ten_points(), usual_pace)
+    seen.traffic.sites[name].load["uk"] = 0
+  }
 
-  seen.traffic.sites["ams"].load["uk"] = 0
   expect seen.allows(ten_points(), usual_pace)
+}
+
+test "a site may only be left out while it has no weight in any region" {
+  var seen = mid_drain()
+  seen.table.regions["de"] = region(`{"fra": 50, "ams": 50, "lon": 0}`)
+  expect seen.hold(usual_pace) is none
+
+  seen.table.regions["uk"] = region(`{"lon": 100}`)
+  expect seen.hold(usual_pace) == :missing_figure("lon", "uk")
 }

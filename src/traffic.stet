@@ -8,7 +8,7 @@ pub type Mbps = Int where 0 <= it <= 1_000_000_000
 pub data Site is Json {
   capacity: Mbps,
   ramp: Mbps,             // how much new traffic it can take on in a minute
-  load: Map<Text, Mbps>,  // by the viewers' region, and 0 for one that only other sites report
+  load: Map<Text, Mbps>,  // by the viewers' region. One that doesn't list the site may be left out.
 }
 
 pub data Traffic is Json { measured_at: Moment, sites: Map<Text, Site> }
@@ -16,9 +16,6 @@ pub data Traffic is Json { measured_at: Moment, sites: Map<Text, Site> }
 pub fn Site.load_from(self, region: Str) -> Mbps { @load.get(region) else 0 }
 
 pub fn Site.total_load(self) -> Int { @load.values().sum() }
-
-// Whether any site has a figure for the region, even if that's 0.
-pub fn Traffic.reports(self, region: Str) -> Bool { @sites.any((_, site) => site.load.has(region)) }
 
 // Each routed region's traffic, at whichever sites it's served. A share is a percentage, so demand
 // times share is exact in hundredths of a Mbps, which is the unit of every projection.
