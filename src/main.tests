@@ -1,7 +1,7 @@
 // These tests run the real main against the fake network, on a simulated disk and clock.
 import server/scenarios {
-  Behavior, HostProcess, Peers, peer_address, read_file, run_command, set_disk_fault, set_peer,
-  set_peer_behavior, start_command, wait,
+  Behavior, HostProcess, Peers, count_files_containing, peer_address, read_file, run_command,
+  set_disk_fault, set_peer, set_peer_behavior, start_command, wait,
 }
 import ./drawn { Story }
 import ./network { Entry, Fate, Happening, Network, Pop }
@@ -445,6 +445,49 @@ test "whatever drops out of the measurements, and whenever, both commands wait u
     drain_fra("--step 100")
     Peers.script = script
     expect run_command("restore fra --step 100").exit_code == 0 and Peers.is_as_new()
+  })
+}
+
+// ## Queries in ROUTING_URL
+
+fn under(query: Str, command: Str) -> Text {
+  "ROUTING_URL='{peer_address("routing")}{query}' {command}"
+}
+
+fn expect_refused(command: Str) {
+  record = read_file("drains/fra.json") else panic("a drain leaves a record")
+  patch_count = Peers.patch_count
+  expect_failure(command, "another query")
+  expect Peers.patch_count == patch_count and read_file("drains/fra.json") == record
+}
+
+test "a run on staging leaves production's record alone" {
+  with_de_alone(() => {
+    staging = copy Peers.routing
+    expect run_command(under("?env=prod", "drain fra --step 100")).exit_code == 0
+    production = copy Peers.routing
+
+    Peers.routing = staging
+    expect_refused(under("?env=staging", "restore fra --step 100"))
+    expect_refused(under("?env=staging", "drain fra --step 100"))
+
+    Peers.routing = production
+    expect run_command(under("?env=prod", "restore fra --step 100")).exit_code == 0
+    expect Peers.weights_of("de") == `{"fra":60,"ams":40}`
+  })
+}
+
+test "a key in the query can be replaced during maintenance, and is never shown or saved" {
+  with_de_alone(() => {
+    for (query, command) in [("?key=tangerine", "drain"), ("?key=pomegranate", "restore")] {
+      run = run_command(under(query, "{command} fra --step 100"))
+      expect run.exit_code == 0
+      for key in ["tangerine", "pomegranate"] {
+        expect not "{run.stdout}{run.stderr}".contains(key) and count_files_containing(key) == 0
+      }
+    }
+
+    expect Peers.weights_of("de") == `{"fra":60,"ams":40}`
   })
 }
 

@@ -66,6 +66,7 @@ pub shared type Network {
   replaced: Map<Text, List<Entry>> = Map(),  // what each of the program's writes took the place of
   pub fates: List<Fate> = [],  // of the next steps, after which they're all confirmed
   pub step_count: Int = 0,
+  pub patch_count: Int = 0,  // whether or not they were made
   history: List<Report> = [],
   last_served: Report? = none,  // with all the viewers that the program has to count
   // The sites that something other than the program may have overloaded, and when that was. A site
@@ -109,6 +110,7 @@ pub Network is Peers {
         FakeResponse { body: json.encode(@routing) }
       }
       ["PATCH", "routing"] => {
+        @patch_count += 1
         expected = request.header("if-match") else panic("every write is conditional")
         if expected != "\"{@routing.version}\"" { return FakeResponse { status: 412 } }
         change = json.decode<Edit>(request.body) catch _ { panic("a write is valid") }
