@@ -1,7 +1,7 @@
 // These tests run the real main against the fake network, on a simulated disk and clock.
 import server/scenarios {
   Behavior, HostProcess, Peers, count_files_containing, peer_address, read_file, run_command,
-  set_disk_fault, set_peer, set_peer_behavior, start_command, wait,
+  set_disk_fault, set_peer, set_peer_behavior, start_command, wait, write_file,
 }
 import ./drawn { Story }
 import ./network { Entry, Fate, Happening, Network, Pop }
@@ -488,6 +488,79 @@ test "a key in the query can be replaced during maintenance, and is never shown 
     }
 
     expect Peers.weights_of("de") == `{"fra":60,"ams":40}`
+  })
+}
+
+fn each_query() -> Str {
+  each("", "?", "?a=b&c", "?c&a=b", "?a=B&c", "?a=%62&c", "?a=b&c/", "?a=b&c?")
+}
+
+test "on a table that shows nothing of a drain, its record only opens under the very same query" {
+  with_de_alone(() => {
+    (first, second, untouched) = (each_query(), each_query(), copy Peers.routing)
+    expect run_command(under(first, "drain fra --step 100")).exit_code == 0
+
+    Peers.routing = untouched
+    command = under(second, "{each("drain", "restore")} fra --step 100")
+    if first == second {
+      expect run_command(command).exit_code == 0
+    } else {
+      expect_refused(command)
+    }
+  })
+}
+
+// All that a table shows of any drain.
+type Remnant = nothing | closure | label | label_on_other_weights
+
+test "under another query, a record opens just if the table has its drain's closure or a label" {
+  with_de_alone(() => {
+    run_one_step(under("?key=tangerine", "drain fra"))
+    (remnant, is_its_own) = (each(Remnant.all), each(true, false))
+    id = copy Peers.routing.closed[0].by
+    shown_id = if is_its_own { id } else { "{id}0" }
+    label = Peers.routing.regions["de"].label.replace(id, shown_id)
+    Peers.routing.closed[0].by = shown_id
+    if remnant != :closure { Peers.routing.closed = [] }
+    if remnant == :label_on_other_weights {
+      Peers.set_weights("de", `{"fra": 60, "ams": 40}`, Clock.now())
+    }
+
+    Peers.routing.regions["de"].label = if remnant is :nothing | :closure { "" } else { label }
+
+    command = under("?key=pomegranate", "{each("drain", "restore")} fra --step 100")
+    if remnant == :nothing or not is_its_own {
+      expect_refused(command)
+      message = run_command(command).stderr
+      expect not message.contains("tangerine") and not message.contains("pomegranate")
+    } else {
+      expect run_command(command).exit_code == 0
+    }
+  })
+}
+
+test "a record that's been opened under another query still belongs to its first" {
+  with_de_alone(() => {
+    untouched = copy Peers.routing
+    run_one_step(under("?key=tangerine", "drain fra"))
+    expect run_command(under("?key=pomegranate", "drain fra")).exit_code == 0
+
+    Peers.routing = untouched
+    expect_refused(under("?key=pomegranate", "restore fra"))
+    expect run_command(under("?key=tangerine", "restore fra")).exit_code == 0
+  })
+}
+
+test "a record from before queries were compared opens under any, even once it's saved again" {
+  with_de_alone(() => {
+    untouched = copy Peers.routing
+    address = peer_address("routing")
+    write_file("drains/fra.json", "\{\"id\": \"d1\", \"routing_server\": \"{address}\"\}")
+    expect run_command(under(each_query(), "drain fra --step 100")).exit_code == 0
+    expect Peers.routing.closed[0].by == "d1"
+
+    Peers.routing = untouched
+    expect run_command(under("?env=staging", "restore fra")).exit_code == 0
   })
 }
 
