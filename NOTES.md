@@ -16,9 +16,6 @@
 - **Should a drain rearrange other regions to make room?** It doesn't, so in a tight network it may
   stall where another arrangement would fit. It then says which region and site are in the way.
 - **Should a site be filled right to its capacity?** It is, with no margin for demand that rises.
-- **Can the routing URL's query choose a table?** We suppose not, and leave it out of the record, as
-  it may hold a secret. So `?env=staging` and `?env=prod` share a record, unless `--records`
-  differs.
 - **What if an engineer rolls back a step that was never confirmed?** If its reply was lost, or the
   run was killed before recording it, and the old label is put back too, it looks like a step that
   wasn't made, and restoring carries on. Clearing the label prevents that. Telling them apart would
@@ -36,6 +33,8 @@
    restoring only moves toward the old weights.
 8. However drains overlap, restoring them all brings back every region that no engineer changed.
 9. No step is taken, and no site is called empty, while a needed figure is missing.
+10. A record that has a query's digest is never touched by a run that starts under another query and
+    finds nothing of that drain. The query is never readable in a record or a message.
 
 ## Other rules
 - Each point goes to the region's open site with the most spare capacity, and room is kept for
@@ -48,6 +47,10 @@
 - A run that gives up leaves the weights where they are. A drain's site stays closed.
 - Taking a site off the closed list stops its drain, and putting it back on stops its restoring.
 - A site that someone else closed, or a record made for another routing host or path, is refused.
+- A bare `?` is a query, and differs from none. A label counts as its drain's even on edited weights.
+- A record stays with its first query, and an older release's with none. So once a table has lost all
+  sign of a drain, a replaced key doesn't open its record. If another drain is on top, restore that
+  first. Otherwise there's nothing left to restore there, and the file can be moved away by hand.
 - Two drains don't take turns in one region: the second waits for the first to finish there. If the
   first is restored first, it leaves those regions and keeps its record, to be restored again later.
   That goes even for a region that the second happened to leave at its first weights. A site that's

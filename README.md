@@ -21,6 +21,13 @@ It exits with 0 when it's done, 1 if it stopped unfinished, 2 for a bad option o
 it restored all but some regions that someone else had changed, which it lists. Either command can
 be interrupted and run again, and a half-done drain can be restored.
 
+A record belongs to the `ROUTING_URL` that it was made under. With another host, path or query, both
+commands exit with 1 and touch nothing. Queries are compared as written, and having none counts as
+one. So that a key can be replaced, another query is accepted if, when the run starts, the table
+shows that drain's closure or one of its labels. A record from before queries were compared opens
+under any. Of the query, a record holds only a salted SHA-256 digest. That can't be read back, but a
+guess can be checked against it, so a key should be long and random.
+
 ## Try it
 `stet build` writes the program to tmp/main, and `stet release` writes one to ship to out/.
 
@@ -109,6 +116,12 @@ It's also proved that restoring only sets the record aside after a reading in wh
 region, and finds none that another drain has changed since. Telling another drain's label, taking
 up the earlier weights again once that drain is restored, the lock against a second run, and
 recovery after a crash are only tested.
+
+**A record stays with its table.** It's proved that a run saves, sets aside and writes nothing until
+it has accepted the record on disk, if there is one, and that a record with another query's digest
+is only accepted after a reading that's judged to show its drain. It's only tested that a new record
+gets a digest, that digests tell queries apart, what counts as showing a drain, and that the query
+is never printed or saved.
 
 **Empty means empty.** It's proved that a drain only says that the site is empty, and only succeeds,
 if its last reading shows no region routed to the site that the command line named, and no more than

@@ -42,10 +42,7 @@ pub fn run(edit job: Job, residual: Mbps) {
       and shows_empty(seen, site, old job.pace, residual)
   }
 
-  address = job.servers.routing_address
-  var record = job.file.load(address)
-    else Record { id: "{uuid.v4(Random.bytes(16))}", routing_server: address }
-
+  var record = job.load_record() else new_record(job.servers)
   table = job.servers.read_table()
   job.refuse_if_closed_by_another(table, record)
   refuse_if_hopeless(table, job.site)
@@ -83,6 +80,11 @@ pub fn run(edit job: Job, residual: Mbps) {
   }
 
   announce_empty(job.site)
+}
+
+fn new_record(servers: Servers) -> Record {
+  id = "{uuid.v4(Random.bytes(16))}"
+  Record { id, routing_server: servers.routing_address, query_digest: servers.query_digest(id) }
 }
 
 fn announce_empty(site: Str) { Console.line("Site {site} is empty.") }

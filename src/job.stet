@@ -41,6 +41,29 @@ pub fn Job.new(
   Job { site, servers, file, pace, patience, progress_at: Clock.monotonic() }
 }
 
+// Another query in the routing URL may choose another table, or may only have a new key. So a
+// record that was made under one is refused unless the table shows its drain.
+pub fn Job.load_record(self) -> Record? {
+  claim if succeeds {
+    last RecordFile.load returned found and identical(result, found)
+  }
+
+  claim if succeeds and result is some(record) and record.query_digest is some(digest) {
+    digest == @servers.query_digest(record.id)
+      or (last Servers.read_table returned table and record.shows_in(table))
+  }
+
+  record = try @file.load(@servers.routing_address)
+  digest = record.query_digest else return record
+  if digest != @servers.query_digest(record.id) and not record.shows_in(@servers.read_table()) {
+    fail error.other(
+      "{@file.path} is from another query in ROUTING_URL, and this table doesn't show its drain"
+    )
+  }
+
+  record
+}
+
 // Reads both servers, and waits out any trouble that may pass.
 pub fn Job.look(edit self) -> Snapshot {
   claim if succeeds {

@@ -24,6 +24,13 @@ claim never uses RecordFile.save except [drain.run, Job.settle]
 claim never uses Job.settle except [drain.take_step, restore.take_turn]
 claim never uses RecordFile.retire except [restore.take_turn]
 
+// Nothing is saved or sent until any record on disk has been accepted for this routing table.
+claim never uses RecordFile.load except [Job.load_record]
+claim before RecordFile.save(_, _) { Job.load_record returned _ }
+claim before RecordFile.retire(_) { Job.load_record returned _ }
+claim before Servers.write_closures(_, _, _) { Job.load_record returned _ }
+claim before Servers.write_weights(_, _, _) { Job.load_record returned _ }
+
 claim never uses Http except [
   Servers.read_table,
   Servers.snapshot,

@@ -528,13 +528,16 @@ test "under another query, a record opens just if the table has its drain's clos
 
     Peers.routing.regions["de"].label = if remnant is :nothing | :closure { "" } else { label }
 
-    command = under("?key=pomegranate", "{each("drain", "restore")} fra --step 100")
+    verb = each("drain", "restore")
+    command = under("?key=pomegranate", "{verb} fra --step 100")
     if remnant == :nothing or not is_its_own {
       expect_refused(command)
       message = run_command(command).stderr
       expect not message.contains("tangerine") and not message.contains("pomegranate")
     } else {
-      expect run_command(command).exit_code == 0
+      // A half-drained region that has lost its label is someone else's change.
+      is_partial = remnant == :closure and verb == "restore"
+      expect run_command(command).exit_code == if is_partial { 3 } else { 0 }
     }
   })
 }

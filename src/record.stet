@@ -19,6 +19,8 @@ pub data Baseline {
 pub data Record {
   id: Text,
   routing_server: Text,
+  // Of the query that the drain began under. An earlier release's record has none.
+  query_digest: Text? = none,
   baselines: Map<Text, Baseline> = Map(),
   // A region's earlier baselines, oldest first, if it was drained again on top of another drain.
   // Restoring that one brings back what this one wrote under it.
@@ -60,6 +62,13 @@ pub fn last_drain(region: Region) -> Str? {
   if region.label.ends_with(region.weights_text()) { id } else { none }
 }
 
+// Whether the table has this drain's closure or one of its labels, even on weights that have since
+// been changed.
+pub fn Record.shows_in(self, table: Table) -> Bool {
+  table.closed.any(closure => closure.by == @id)
+    or table.regions.any((_, region) => region.label.starts_with("{label_prefix} {@id} "))
+}
+
 // Whether the region is exactly as this drain last wrote it.
 pub fn Record.owns(self, name: Str, region: Region) -> Bool {
   @baselines.get(name) is some(baseline) and @wrote(name, baseline, region)
@@ -90,7 +99,7 @@ fn Record.is_another_drains(self, region: Region) -> Bool {
 
 // Goes back to a buried baseline in each region where what was written from it is on top again.
 pub fn Record.unearthed(self, table: Table) -> Record {
-  claim result.id == @id and result.routing_server == @routing_server
+  claim is_same_drain(result, self)
   claim every name: Text {
     has_same_entry(result, self, name)
       or (table.regions.get(name) is some(region)
@@ -114,7 +123,7 @@ pub fn Record.adopt(edit self, name: Str, table: Table) {
   require table.regions.has(name)
   claim has_baseline_for(self, old self, name, table)
   claim if (old self).owns(name, table.regions[name]) { identical(self, old self) }
-  claim @id == old @id and @routing_server == old @routing_server
+  claim is_same_drain(self, old self)
   claim every other: Text { other == name or has_same_entry(self, old self, other) }
 
   region = table.regions[name]
@@ -152,9 +161,7 @@ pub fn Record.confirm(edit self, table: Table, changes: Changes) {
   }
 
   // Only the step numbers change, and only in those regions.
-  claim @id == old @id
-    and @routing_server == old @routing_server
-    and identical(@buried, old @buried)
+  claim is_same_drain(self, old self) and identical(@buried, old @buried)
   claim every name: Text {
     identical(@baselines.get(name), (old @baselines).get(name))
       or (changes.has(name)
@@ -202,6 +209,12 @@ pub spec fn is_next_write(record: Record, name: Str, table: Table, now: Region) 
     and step_in(now.label, start) > max(step_in(was.label, start), baseline.confirmed_step)
 }
 
+spec fn is_same_drain(record: Record, had: Record) -> Bool {
+  record.id == had.id
+    and record.routing_server == had.routing_server
+    and record.query_digest == had.query_digest
+}
+
 spec fn buried_of(record: Record, name: Str) -> [Baseline] { record.buried.get(name) else [] }
 
 // All of a region's baselines, oldest first.
@@ -226,8 +239,7 @@ spec fn is_unearthed(record: Record, had: Record, name: Str) -> Bool {
 // The record can undo these changes, since it has their baselines and will know them for its own.
 // In every other region, it can still undo whatever it could before.
 pub spec fn can_undo(record: Record, had: Record, table: Table, changes: Changes) -> Bool {
-  record.id == had.id
-    and record.routing_server == had.routing_server
+  is_same_drain(record, had)
     and (every name, changed in changes {
       has_baseline_for(record, had, name, table) and is_next_write(record, name, table, changed)
     })

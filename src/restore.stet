@@ -22,7 +22,7 @@ pub fn run(edit job: Job) -> Outcome {
   // Each step is planned from the latest reading, whose version its write names.
   claim before take_turn(_, seen, _) { last Job.look returned latest and identical(latest, seen) }
 
-  var record = job.file.load(job.servers.routing_address)
+  var record = job.load_record()
     else fail error.other("there's nothing to restore, as {job.file.path} doesn't exist")
 
   job.refuse_if_closed_by_another(job.servers.read_table(), record)

@@ -1,13 +1,20 @@
 // The calls to the traffic server and the routing server. README.md describes both APIs.
+import codec
 import error
 import json { Json }
 import settings
+import sha256
 import web
 import ./safety { Snapshot }
 import ./traffic { Traffic }
 import ./weights { Changes, Closure, Table }
 
-pub type Servers { traffic: web.Client, routing: web.Client, pub readonly routing_address: Text }
+pub type Servers {
+  traffic: web.Client,
+  routing: web.Client,
+  pub readonly routing_address: Text,
+  routing_query: Text? = none,  // It may hold a secret, so only its digest leaves this module.
+}
 
 // A drain's labels can double the table's size, and it still has to be readable to be restored.
 const max_body = 1 << 30
@@ -16,11 +23,19 @@ pub fn Servers.from_env() -> Servers {
   traffic_url = settings.url("TRAFFIC_URL") else fail error.other("TRAFFIC_URL isn't set")
   routing_url = settings.url("ROUTING_URL") else fail error.other("ROUTING_URL isn't set")
   auth = web.bearer_from_env("ROUTING_TOKEN", routing_url)
+  (address, query) = Str(routing_url).cut('?')
   Servers {
     traffic: web.Client { site: web.site(traffic_url) },
     routing: web.Client { site: web.site(routing_url), auth },
-    routing_address: Str(routing_url).cut('?').0.trim_suffix("/"),  // A query may hold a secret.
+    routing_address: address.trim_suffix("/"),
+    routing_query: query,
   }
+}
+
+// Tells one query from another, or from none, without showing it. It differs for each drain.
+pub fn Servers.query_digest(self, drain_id: Str) -> Text {
+  salted = if @routing_query is some(query) { "{drain_id}?{query}" } else { "{drain_id}" }
+  codec.hex(sha256.sha256(salted))
 }
 
 // A call that went wrong in a way that may pass. If it was a write, it may have been carried out.
