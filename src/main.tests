@@ -567,6 +567,28 @@ test "a record from before queries were compared opens under any, even once it's
   })
 }
 
+// ## Warming up
+
+test "a step gives a site its ramp, divided by the most steps that can fall in a minute" {
+  with_de_alone(() => {
+    (seconds, points) = each((7, 1), (25, 4), (30, 6), (50, 6), (59, 6), (60, 12), (90, 12))
+    Peers.sites["ams"].ramp = 120
+    drain_fra("--step 20 --interval {seconds}s")
+    expect Peers.moves[0].now["fra"] == 60 - points
+  })
+}
+
+test "restoring shares a ramp among a minute's steps too" {
+  with_de_alone(() => {
+    drain_fra("--step 100")
+    Peers.sites["fra"].ramp = 120
+    Peers.moves = []
+    expect run_command("restore fra --step 20 --interval 50s").exit_code == 0
+    expect Peers.moves.map(move => move.now["fra"] - move.was["fra"]) == List.filled(10, 6)
+    expect Peers.weights_of("de") == `{"fra":60,"ams":40}`
+  })
+}
+
 // ## Overlapping drains
 
 test "two sites can be drained at once, and restored in either order" {
