@@ -9,6 +9,7 @@ type Headroom = Int where -200 <= it <= 3000
 type Ramp = Int where 0 <= it <= 2000
 type Pick = Int where 0 <= it <= 11
 type Seconds = Int where 0 <= it <= 90
+type Interval = Int where 1 <= it <= 90  // seconds
 type Drift = Int where 20 <= it <= 1000
 type Points = Int where 1 <= it <= 100
 
@@ -48,6 +49,7 @@ pub data Story {
   drift: Drift,
   omits_zeros: Bool,
   step: Points,
+  interval: Interval,
   while_draining: Events,
   while_restoring: Events,
 }

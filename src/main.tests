@@ -589,6 +589,20 @@ test "restoring shares a ramp among a minute's steps too" {
   })
 }
 
+// The fake network adds up what each site has been sent in the last minute.
+test "no site is sent more than its ramp in a minute, whatever the interval or a step's answer" {
+  with_de_alone(() => {
+    options = "--step 100 --interval {each(7, 14, 19, 20, 29, 30, 35, 59, 60, 61)}s"
+    fates = List.filled(3, each(Fate.all))
+    Peers.sites["ams"].ramp = 240
+    Peers.sites["fra"].ramp = 240
+    Peers.fates = fates
+    drain_fra(options)
+    Peers.fates = fates
+    expect run_command("restore fra {options}").exit_code == 0
+  })
+}
+
 // ## Overlapping drains
 
 test "two sites can be drained at once, and restored in either order" {
@@ -726,7 +740,7 @@ test "any network is drained and restored safely, whatever changes meanwhile" (s
   with_network(() => {
     set_up(story)
     fra = copy Peers.sites["fra"]
-    options = "--step {story.step} --patience 24h"
+    options = "--step {story.step} --interval {story.interval}s --patience 24h"
 
     Peers.script = story.script(story.while_draining)
     drain_fra(options)

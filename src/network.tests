@@ -73,6 +73,7 @@ pub shared type Network {
   // is the program's responsibility again once it sends viewers there on a later measurement.
   excused: Map<Text, Moment> = Map(),
   last_change: MonotonicTime? = none,  // Sites warm up in real time, whatever the clock is set to.
+  gains: Map<Text, List<(MonotonicTime, Int)>> = Map(),  // what each site has lately been sent
 }
 
 // Each region has 1,000 Mbps. fra carries 900, and the other two have 1,100 to spare.
@@ -203,7 +204,10 @@ fn Network.apply(edit self, change: Edit, now: Moment) {
     if not has_gained { continue }
     if @excused.get(site) is some(at) and at < measured.measured_at { @excused.swap_remove(site) }
     expect most.values().sum() <= pop.capacity
-    expect gain <= pop.ramp
+    edit recent = @gains.get_or_insert(site, [])
+    recent.retain(((at, _)) => Clock.monotonic() - at < 1m)
+    recent.push((Clock.monotonic(), gain))
+    expect recent.sum(((_, mbps)) => mbps) <= pop.ramp
     if @last_change is some(at) { expect 1m * gain <= (Clock.monotonic() - at) * pop.ramp }
     expect not @routing.closed.any(closed => closed.site == site)
   }

@@ -137,15 +137,24 @@ spec fn has_figure(traffic: Traffic, site: Str, region: Str) -> Bool {
   traffic.sites.get(site) is some(measured) and measured.load.has(region)
 }
 
-// The site is open, stays within its capacity, and gains no more than it can warm up to in an
-// interval or in a minute.
+// The site is open, stays within its capacity, and stays within its ramp even if every step that
+// can fall in the same minute gives it as much.
 spec fn copes(seen: Snapshot, site: Str, changes: Changes, pace: Pace) -> Bool {
   measured = seen.traffic.sites.get(site) else return false
   added = added_load(seen.traffic, site, seen.table, changes)
   (every closure in seen.table.closed { closure.site != site })
     and projected_load(seen.traffic, site, seen.table, changes) <= measured.capacity * 100
-    and added <= measured.ramp * 100
-    and added * 60_000 <= measured.ramp * 100 * pace.interval.ms()
+    and fits_ramp(added, measured.ramp, pace.interval)
+}
+
+spec fn fits_ramp(added: Int, ramp: Mbps, interval: Period) -> Bool {
+  every steps: Int {
+    if can_fall_in_a_minute(steps, interval) { steps * added <= ramp * 100 }
+  }
+}
+
+spec fn can_fall_in_a_minute(steps: Int, interval: Period) -> Bool {
+  steps >= 1 and (steps - 1) * interval.micros() < 60_000_000
 }
 
 // Every site that gains weight in any region copes with the whole step.
@@ -164,4 +173,31 @@ pub proof fn no_site_is_pushed_over(seen: Snapshot, changes: Changes, pace: Pace
     seen.traffic.sites[site].capacity * 100,
     projected_load(seen.traffic, site, seen.table, Map()),
   )
+}
+
+// When a step was made, in microseconds, and what it gave a site.
+pub spec data Gain { at: Int, added: Int }
+
+// **No site is warmed up too fast.** Safe steps that are an interval apart give a site no more than
+// its ramp in any span shorter than a minute.
+pub proof fn no_minute_exceeds_the_ramp(gains: [Gain], ramp: Mbps, interval: Period) {
+  require every gain in gains { fits_ramp(gain.added, ramp, interval) }
+  require every n in 1..gains.size { gains[n].at - gains[n - 1].at >= interval.micros() }
+  require gains.size > 0 and gains[gains.size - 1].at - gains[0].at < 60_000_000
+  claim gains.sum(gain => gain.added) <= ramp * 100
+
+  spans_its_intervals(gains, interval, gains.size - 1)
+  prove can_fall_in_a_minute(gains.size, interval)
+  prove every gain in gains { gains.size * gain.added <= ramp * 100 }
+  spec most = ramp * 100 / gains.size
+  prove every gain in gains { gain.added <= most }
+  prove gains.sum(gain => gain.added) <= gains.size * most
+}
+
+proof fn spans_its_intervals(gains: [Gain], interval: Period, last: Int) {
+  require every n in 1..gains.size { gains[n].at - gains[n - 1].at >= interval.micros() }
+  require 0 <= last < gains.size
+  claim gains[last].at - gains[0].at >= last * interval.micros()
+
+  if last > 0 { spans_its_intervals(gains, interval, last - 1) }
 }
