@@ -10,9 +10,6 @@
   site, and restoring returns that region to the engineer's weights, not to the earlier ones.
 - **How often does anything else change the weights?** A step waits for an interval and a new
   measurement after any change, by anyone. A table that never stands still that long blocks a drain.
-- **Is a ramp an average, or a limit on every minute?** We take it as a rate, and send an interval's
-  worth at once. With `--interval 50s`, a site with a ramp of 120 Mbps is sent 200 within 50 s.
-  Steps also go on while earlier ones' viewers have yet to arrive. A limit would make drains slower.
 - **Should a drain rearrange other regions to make room?** It doesn't, so in a tight network it may
   stall where another arrangement would fit. It then says which region and site are in the way.
 - **Should a site be filled right to its capacity?** It is, with no margin for demand that rises.
@@ -25,7 +22,8 @@
 1. Each region's weights are whole numbers that total exactly 100.
 2. No step sends viewers to a site whose projected load would then be over its capacity. The
    projection counts viewers who linger there, and shifts that the measurements don't show yet.
-3. No site is sent new traffic faster than it can warm up, and a closed site is sent none.
+3. In any span shorter than a minute, a run never gives a site more than its ramp. A closed site is
+   sent nothing.
 4. Restoring never overwrites an engineer's later change. Rolling back a step is one.
 5. No weight is changed before the record that can undo it is safely on disk.
 6. A site is only called empty when no region is routed to it and its viewers have left.
@@ -39,8 +37,7 @@
 ## Other rules
 - Each point goes to the region's open site with the most spare capacity, and room is kept for
   regions that have only one. Points aren't moved a second time.
-- A step gives a site at most an interval's worth of its ramp, and never more than a minute's. A
-  region whose single point is more than that can't move there.
+- A region whose single point is more than a step's share of a site's ramp can't move there.
 - A drain is refused at the start if no region lists the site, or one has no other open site.
 - Progress is a step that's been made, or a new low in the site's load once nothing is routed to it.
 - Both commands save the record after each step, and stop if they can't.

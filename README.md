@@ -68,6 +68,11 @@ A site's **projected load** takes, for each region, the larger of what's measure
 region's whole traffic times the site's weight. So it counts both the viewers who linger and those
 who have yet to arrive. It supposes that each region's traffic stays as it was measured.
 
+A site's **ramp** is a limit on every minute. So a step gives a site at most its ramp divided by the
+most steps that can fall in a minute, which is 60 seconds over the interval, rounded up. The limit
+counts traffic when it's routed, not when it arrives, and doesn't hold across runs with different
+intervals.
+
 ## What's proved, and what's tested
 The proofs are about what one run reads, saves and sends. They take the servers' answers as true.
 
@@ -77,13 +82,18 @@ weights whole and their total 100.
 **Capacity and warm-up** are checked at run time, on every step. It's proved that no weights are
 written without passing that check, and what passing means:
 - Each site that gains weight is open, is projected to stay within its capacity, and gains no more
-  in that step than an interval's worth of its ramp.
+  in that step than its share of its ramp. Such steps, an interval apart, never add up to more than
+  the ramp in a span shorter than a minute, so long as the ramp stays the same.
 - The measurement was recent when it was read, and is later than the last change. It has a figure for
   each region at every site that the region lists, unless that site is left out and has no weight.
 
 The projection can't see demand that rises after the measurement, or viewers whose figure may be left
 out and is. It's only tested that the measurement's age is checked again after the record is saved,
 and that the planner's steps pass the check. One that didn't would end the run, unsent.
+
+It's proved that a run waits an interval once a step is confirmed or left in doubt. If the routing
+server makes a step later than that, the next is timed from `changed_at`, so the gap between those two
+is only as exact as that server's clock.
 
 **Steps are small.** It's proved that a step moves at most `--step` points in a region, that a drain
 takes weight only off its own site, and that restoring only moves each weight toward the recorded

@@ -135,6 +135,11 @@ pub fn Job.follow(edit self, seen: Snapshot, plan: Plan) -> Sent {
           and every name, region in plan.changes { table.regions.get(name) != region }))
   }
 
+  // An unconfirmed step uses up an interval's share of each ramp too.
+  claim if succeeds and result == :unconfirmed {
+    any sleep(length) returned _ { length == old @pace.interval }
+  }
+
   if plan.changes.is_empty() {
     obstacle = plan.obstacles.first() else panic("a plan with work left moves or says why not")
     @wait("{obstacle}")
@@ -177,6 +182,10 @@ pub fn Job.settle(edit self, table: Table, changes: Changes, edit record: Record
 
   claim if succeeds {
     last RecordFile.save(_, saved) returned _ and identical(record, saved)
+  }
+
+  claim if succeeds {
+    any sleep(length) returned _ { length == old @pace.interval }
   }
 
   record.confirm(table, changes)

@@ -68,10 +68,18 @@ pub fn Snapshot.hold(self, pace: Pace) -> Hold? {
   none
 }
 
-// What a site may gain in one step, in hundredths of a Mbps. Viewers may all arrive at once, so a
-// long interval doesn't earn more than a minute's worth.
+// What a site may gain in one step, in hundredths of a Mbps. Its ramp is a limit on every minute,
+// so it's shared among the most steps that can fall in one.
 pub fn warm_up_allowance(ramp: Mbps, interval: Period) -> Int {
-  ramp * 100 * min(interval.ms(), 60_000) / 60_000
+  claim every added: Int { (added <= result) == fits_ramp(added, ramp, interval) }
+
+  most_steps = 1m.micros().ceil_div(interval.micros())
+  prove can_fall_in_a_minute(most_steps, interval)
+  prove every steps: Int {
+    if can_fall_in_a_minute(steps, interval) { steps <= most_steps }
+  }
+
+  ramp * 100 / most_steps
 }
 
 pub fn Snapshot.allows(self, changes: Changes, pace: Pace) -> Bool {

@@ -16,8 +16,9 @@ test "a step may fill a site exactly, even if the site that it relieves is over 
   expect not mid_drain(capacity: 599).allows(ten_points(), usual_pace)
 }
 
-test "a site gains an interval's worth of its ramp, and never more than a minute's" {
-  (interval, needed) = each((30s, 200), (1m, 100), (1h, 100))
+test "a site's ramp has to cover as many steps as can fall in a minute" {
+  (interval, needed) =
+    each((1500us, 4_000_000), (30s - 1us, 300), (30s, 200), (1m - 1us, 200), (1m, 100), (1h, 100))
   pace = Pace { ..usual_pace, interval }
   expect mid_drain(ramp: needed).allows(ten_points(), pace)
   expect not mid_drain(ramp: needed - 1).allows(ten_points(), pace)
