@@ -1,22 +1,7 @@
 # Notes
 
 ## Open questions about the spec
-- **What do the two servers speak?** The spec names no API, so README.md defines a small one. The
-  rules below need four things of the routing server: writes that are conditional on a version, the
-  time of the last change, a label on each region, and a list of closed sites.
-- **Does a site that's already over capacity stop every step?** We say no: it only stops steps that
-  would give it more. Otherwise an overloaded site could never be drained.
-- **What if an engineer changes a region halfway through a drain?** The drain goes on emptying the
-  site, and restoring returns that region to the engineer's weights, not to the earlier ones.
-- **How often does anything else change the weights?** A step waits for an interval and a new
-  measurement after any change, by anyone. A table that never stands still that long blocks a drain.
-- **Should a drain rearrange other regions to make room?** It doesn't, so in a tight network it may
-  stall where another arrangement would fit. It then says which region and site are in the way.
-- **Should a site be filled right to its capacity?** It is, with no margin for demand that rises.
-- **What if an engineer rolls back a step that was never confirmed?** If its reply was lost, or the
-  run was killed before recording it, and the old label is put back too, it looks like a step that
-  wasn't made, and restoring carries on. Clearing the label prevents that. Telling them apart would
-  take a version on each region.
+None.
 
 ## Rules that must always hold
 1. Each region's weights are whole numbers that total exactly 100.
@@ -24,7 +9,7 @@
    projection counts viewers who linger there, and shifts that the measurements don't show yet.
 3. In any span shorter than a minute, a run never gives a site more than its ramp. A closed site is
    sent nothing.
-4. Restoring never overwrites an engineer's later change. Rolling back a step is one.
+4. Restoring never overwrites an engineer's later change. Rolling back a confirmed step is one.
 5. No weight is changed before the record that can undo it is safely on disk.
 6. A site is only called empty when no region is routed to it and its viewers have left.
 7. A step moves at most `--step` points in a region. A drain only takes weight off its own site, and
@@ -34,7 +19,17 @@
 10. A record that has a query's digest is never touched by a run that starts under another query and
     finds nothing of that drain. The query is never readable in a record or a message.
 
-## Other rules
+## Other rules and limits
+- The servers' API is the one in README.md.
+- A site that's over its capacity only blocks steps that would give it more.
+- An engineer's edit during a drain becomes what restoring returns to. The drain goes on.
+- After any change to the weights, by anyone, the next step waits for an interval and a new
+  measurement. So a table that never stands still that long blocks a run.
+- A drain doesn't rearrange other regions, so it may stall where another arrangement would fit. It
+  then says which region and site are in the way.
+- A site may be filled to its capacity, with no margin for demand that rises.
+- A rollback that keeps the label isn't noticed if its step was never confirmed, as when the reply
+  was lost or the run was killed before recording it. Clearing the label prevents that.
 - Each point goes to the region's open site with the most spare capacity, and room is kept for
   regions that have only one. Points aren't moved a second time.
 - A region whose single point is more than a step's share of a site's ramp can't move there.
@@ -44,10 +39,12 @@
 - A run that gives up leaves the weights where they are. A drain's site stays closed.
 - Taking a site off the closed list stops its drain, and putting it back on stops its restoring.
 - A site that someone else closed, or a record made for another routing host or path, is refused.
-- A bare `?` is a query, and differs from none. A label counts as its drain's even on edited weights.
-- A record stays with its first query, and an older release's with none. So once a table has lost all
-  sign of a drain, a replaced key doesn't open its record. If another drain is on top, restore that
-  first. Otherwise there's nothing left to restore there, and the file can be moved away by hand.
+- A bare `?` is a query, and differs from none. A label counts as its drain's even on edited
+  weights.
+- A record stays with its first query, and an older release's with none. So once a table has lost
+  all sign of a drain, a replaced key doesn't open its record. If another drain is on top, restore
+  that first. Otherwise there's nothing left to restore there, and the file can be moved away by
+  hand.
 - Two drains don't take turns in one region: the second waits for the first to finish there. If the
   first is restored first, it leaves those regions and keeps its record, to be restored again later.
   That goes even for a region that the second happened to leave at its first weights. A site that's

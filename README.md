@@ -53,7 +53,8 @@ be left out altogether, as when it's switched off. It holds nothing up, is sent 
 called empty. Viewers who linger there go uncounted.
 
 `GET /routing` on the routing server gives the current table. `changed_at` is when any weights last
-changed. A region can be sent to any site that it lists, even with a weight of 0, unless it's closed.
+changed. A region can be sent to any site that it lists, even with a weight of 0, unless it's
+closed.
 
     {"version": 7, "changed_at": "2027-01-07T08:00:00Z",
      "closed": [{"site": "lon", "by": "a drain's id"}],
@@ -84,16 +85,17 @@ written without passing that check, and what passing means:
 - Each site that gains weight is open, is projected to stay within its capacity, and gains no more
   in that step than its share of its ramp. Such steps, an interval apart, never add up to more than
   the ramp in a span shorter than a minute, so long as the ramp stays the same.
-- The measurement was recent when it was read, and is later than the last change. It has a figure for
-  each region at every site that the region lists, unless that site is left out and has no weight.
+- The measurement was recent when it was read, and is later than the last change. It has a figure
+  for each region at every site that the region lists, unless that site is left out and has no
+  weight.
 
-The projection can't see demand that rises after the measurement, or viewers whose figure may be left
-out and is. It's only tested that the measurement's age is checked again after the record is saved,
-and that the planner's steps pass the check. One that didn't would end the run, unsent.
+The projection can't see demand that rises after the measurement, or viewers whose figure may be
+left out and is. It's only tested that the measurement's age is checked again after the record is
+saved, and that the planner's steps pass the check. One that didn't would end the run, unsent.
 
 It's proved that a run waits an interval once a step is confirmed or left in doubt. If the routing
-server makes a step later than that, the next is timed from `changed_at`, so the gap between those two
-is only as exact as that server's clock.
+server makes a step later than that, the next is timed from `changed_at`, so the gap between those
+two is only as exact as that server's clock.
 
 **Steps are small.** It's proved that a step moves at most `--step` points in a region, that a drain
 takes weight only off its own site, and that restoring only moves each weight toward the recorded
@@ -138,9 +140,10 @@ if its last reading shows no region routed to the site that the command line nam
 `--residual` there, in a measurement that meets the conditions above.
 
 **The tests** run the whole program against a fake network with slow viewers and late measurements,
-which checks each write and each site's real load. They cover power cuts, rollbacks and every answer
-that a step can get on one fixed network. They also use generated networks of four sites and up to
-four regions of unequal size. There demand changes, engineers edit weights and regions go
-unreported, or runs overlap, are killed and lose their replies. Parsing the options and the servers'
-answers, patience, the messages' words and restoring's exit code are only tested. A script runs the
-built program on 20,000 regions and 200 sites, where a step takes a few seconds.
+which checks each write, each site's real load and what it's sent in each minute. They cover power
+cuts, rollbacks and every answer that a step can get on one fixed network. They also use generated
+networks of four sites and up to four regions of unequal size. There intervals vary, demand changes,
+engineers edit weights and figures or sites go unreported, or runs overlap, are killed and lose
+their replies. Parsing the options and the servers' answers, patience, the messages' words and
+restoring's exit code are only tested. A script runs the built program on 20,000 regions and 200
+sites, where a step takes a few seconds.
