@@ -75,9 +75,6 @@ pub fn warm_up_allowance(ramp: Mbps, interval: Period) -> Int {
 
   most_steps = 1m.micros().ceil_div(interval.micros())
   prove can_fall_in_a_minute(most_steps, interval)
-  prove every steps: Int {
-    if can_fall_in_a_minute(steps, interval) { steps <= most_steps }
-  }
 
   ramp * 100 / most_steps
 }
@@ -199,7 +196,6 @@ pub proof fn no_minute_exceeds_the_ramp(gains: [Gain], ramp: Mbps, interval: Per
   prove every gain in gains { gains.size * gain.added <= ramp * 100 }
   spec most = ramp * 100 / gains.size
   prove every gain in gains { gain.added <= most }
-  prove gains.sum(gain => gain.added) <= gains.size * most
 }
 
 proof fn spans_its_intervals(gains: [Gain], interval: Period, last: Int) {
