@@ -5,8 +5,9 @@ None.
 
 ## Rules that must always hold
 1. Each region's weights are whole numbers that total exactly 100.
-2. No step sends viewers to a site whose projected load would then be over its capacity. The
-   projection counts viewers who linger there, and shifts that the measurements don't show yet.
+2. No step sends viewers to a site whose projected load would then be over its limit, which is its
+   capacity less a drain's `--headroom`. The projection counts viewers who linger there, and shifts
+   that the measurements don't show yet.
 3. In any span shorter than a minute, a run never gives a site more than its ramp. A closed site is
    sent nothing.
 4. Restoring never overwrites an engineer's later change. Rolling back a confirmed step is one.
@@ -18,22 +19,31 @@ None.
 9. No step is taken, and no site is called empty, while a needed figure is missing.
 10. A record that has a query's digest is never touched by a run that starts under another query and
     finds nothing of that drain. The query is never readable in a record or a message.
+11. A preview sends no PATCH, and creates or alters no file or folder.
+12. While the figures stay the same and nobody else changes the table, a drain with the same options
+    takes exactly as many steps as its preview said, and ends at its weights.
+13. A drain sends and saves nothing until its own preview says that it would finish, unless it has
+    `--anyway` or its closure is still in the table.
 
 ## Other rules and limits
 - The servers' API is the one in README.md.
-- A site that's over its capacity only blocks steps that would give it more.
+- A site that's over its limit only blocks steps that would give it more.
 - An engineer's edit during a drain becomes what restoring returns to. The drain goes on.
 - After any change to the weights, by anyone, the next step waits for an interval and a new
   measurement. So a table that never stands still that long blocks a run.
 - A drain doesn't rearrange other regions, so it may stall where another arrangement would fit. It
   then says which region and site are in the way.
-- A site may be filled to its capacity, with no margin for demand that rises.
+- A site may be filled exactly to its limit. Restoring keeps no headroom.
 - A rollback that keeps the label isn't noticed if its step was never confirmed, as when the reply
   was lost or the run was killed before recording it. Clearing the label prevents that.
-- Each point goes to the region's open site with the most spare capacity, and room is kept for
+- Each point goes to the region's open site with the most room under its limit, and room is kept for
   regions that have only one. Points aren't moved a second time.
 - A region whose single point is more than a step's share of a site's ramp can't move there.
 - A drain is refused at the start if no region lists the site, or one has no other open site.
+- A preview reads the site's record, to tell its drain's closure from someone else's, and refuses
+  the records that a drain would. It doesn't find out whether one could be saved.
+- A preview stops, as does a drain's first look, if someone else closes the site while it waits.
+- A drain's patience starts again after its first look.
 - Progress is a step that's been made, or a new low in the site's load once nothing is routed to it.
 - Both commands save the record after each step, and stop if they can't.
 - A run that gives up leaves the weights where they are. A drain's site stays closed.
