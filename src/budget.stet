@@ -1,17 +1,18 @@
 // How much more each site can take while a step is being planned, one point at a time.
-import ./safety { Pace, Snapshot }
+import ./safety { Headroom, Pace, Snapshot }
 import ./traffic { Demands, Traffic }
 import ./weights { Region }
 
-// In hundredths of a Mbps. A site that's already over its capacity has less than none.
+// In hundredths of a Mbps. A site that's already over its limit has less than none.
 data Room { capacity: Int, warm_up: Int }
 
-pub type Budget { demands: Demands, rooms: Map<Text, Room> }
+pub type Budget { demands: Demands, rooms: Map<Text, Room>, headroom: Headroom }
 
 // Why a site can't take another point.
 pub table Shortage | words: LogLine {
   unmeasured       | "isn't reported by the traffic server"
   capacity         | "would be over its capacity"
+  limit            | "would be over its limit"
   warm_up          | "can't warm up to one point in an interval"
 }
 
@@ -21,12 +22,12 @@ pub fn Budget.new(seen: Snapshot, pace: Pace) -> Budget {
   for name, site in seen.traffic.sites {
     projected = seen.traffic.outlook(name, demands, seen.table, Map()).projected
     rooms[name] = Room {
-      capacity: site.capacity * 100 - projected,
+      capacity: safety.load_limit(site.capacity, pace.headroom) - projected,
       warm_up: safety.warm_up_allowance(site.ramp, pace.interval),
     }
   }
 
-  Budget { demands, rooms }
+  Budget { demands, rooms, headroom: pace.headroom }
 }
 
 pub type Placement = at(site: Text) | refused(site: Text, shortage: Shortage)
@@ -59,7 +60,8 @@ pub fn Budget.place(
     }
 
     if refusal is none {
-      refusal = :refused(site, if growth > room.capacity { :capacity } else { :warm_up })
+      full: Shortage = if @headroom > 0 { :limit } else { :capacity }
+      refusal = :refused(site, if growth > room.capacity { full } else { :warm_up })
     }
   }
 

@@ -4,8 +4,9 @@ import ./network { Entry, Happening, Pop, Routing }
 const site_names: List<Text> = ["fra", "ams", "lon", "par"]
 
 type Percent = Int where 0 <= it <= 100
-type Hundreds = Int where 0 <= it <= 30  // of Mbps, so a region is idle or has up to 3,000
-type Headroom = Int where -200 <= it <= 3000
+type Hundreds = Int where 0 <= it <= 30    // of Mbps, so a region is idle or has up to 3,000
+type Spare = Int where -200 <= it <= 3000  // Mbps
+type Headroom = Int where 0 <= it <= 99
 type Ramp = Int where 0 <= it <= 2000
 type Pick = Int where 0 <= it <= 11
 type Seconds = Int where 0 <= it <= 90
@@ -25,7 +26,7 @@ data DrawnRegion {
   viewers: Split?,  // where its viewers are, if they haven't settled yet
 }
 
-data DrawnSite { headroom: Headroom, ramp: Ramp }
+data DrawnSite { spare: Spare, ramp: Ramp }
 
 type Change =
   | demand(Hundreds)
@@ -50,6 +51,7 @@ pub data Story {
   omits_zeros: Bool,
   step: Points,
   interval: Interval,
+  headroom: Headroom?,  // It's optional so that many drains have none.
   while_draining: Events,
   while_restoring: Events,
 }
@@ -90,7 +92,7 @@ pub fn Story.pops(self) -> Map<Text, Pop> {
       load["r{n}"] = region.demand * (viewers.get(site) else 0)
     }
 
-    capacity = max(load.values().sum() + @sites[at].headroom, 0)
+    capacity = max(load.values().sum() + @sites[at].spare, 0)
     pops[site] = Pop { capacity, ramp: @sites[at].ramp, load }
   }
 

@@ -7,7 +7,7 @@ import ./drain
 import ./job { Job }
 import ./record_file { RecordFile }
 import ./restore
-import ./safety { Pace, Period, Points }
+import ./safety { Headroom, Pace, Period, Points }
 import ./servers { Refusal, Servers, Setback }
 import ./traffic { Mbps }
 
@@ -54,7 +54,8 @@ type Command =
   | restore(site: Text)              // reopen a drained site, and bring its weights back
 
 data DrainOptions {
-  residual: Mbps = 0,  // call the site empty once it serves no more than this
+  residual: Mbps = 0,      // call the site empty once it serves no more than this
+  headroom: Headroom = 0,  // the percentage of each receiving site's capacity to leave free
 }
 
 Options is cli.Cli { records as "--records FOLDER", command as "COMMAND" }
@@ -64,27 +65,26 @@ fn run(options: Options, take servers: Servers) -> u8 {
   // Each command runs on the site, and at the pace, that the command line gave.
   claim before drain.run(job, residual) {
     options.command is :drain(site, settings)
-      and is_job_for(job, site, options)
+      and is_job_for(job, site, options, settings.headroom)
       and residual == settings.residual
   }
 
   claim before restore.run(job) {
-    options.command is :restore(site) and is_job_for(job, site, options)
+    options.command is :restore(site) and is_job_for(job, site, options, 0)
   }
 
   // A drain's exit code is only given once it has succeeded.
   claim if succeeds and options.command is :drain(_, _) { drain.run returned _ }
 
   records: Path = if options.records is some(folder) { folder.path() } else { "drains" }
-  pace = Pace { points: options.step, interval: options.interval, max_age: options.max_age }
   match options.command {
     :drain(site, settings) => {
-      var job = Job(site, servers, records, pace, options.patience)
+      var job = Job(site, servers, records, options.pace(settings.headroom), options.patience)
       drain.run(edit job, settings.residual)
       0
     }
     :restore(site) => {
-      var job = Job(site, servers, records, pace, options.patience)
+      var job = Job(site, servers, records, options.pace(headroom: 0), options.patience)
       match restore.run(edit job) {
         :complete => 0
         :partial => 3
@@ -93,11 +93,16 @@ fn run(options: Options, take servers: Servers) -> u8 {
   }
 }
 
-spec fn is_job_for(job: Job, site: Str, options: Options) -> Bool {
+fn Options.pace(self, headroom: Headroom) -> Pace {
+  Pace { points: @step, interval: @interval, max_age: @max_age, headroom }
+}
+
+spec fn is_job_for(job: Job, site: Str, options: Options, headroom: Int) -> Bool {
   job.site == site
     and job.pace.points == options.step
     and job.pace.interval == options.interval
     and job.pace.max_age == options.max_age
+    and job.pace.headroom == headroom
 }
 
 fn main() -> u8 {

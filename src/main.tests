@@ -182,9 +182,35 @@ test "a bad option or setting exits with 2" {
       "drain fra --step 0",
       "drain fra --interval 0s",
       "drain fra --interval 1h",
+      "drain fra --headroom 100",
+      "drain fra --headroom -1",
+      "drain fra --headroom 2.5",
+      "restore fra --headroom 20",
       "ROUTING_URL=nonsense drain fra",
     )
     expect run_command(command).exit_code == 2
+  })
+}
+
+// ## Headroom
+
+test "a drain may fill a site exactly to its limit" {
+  with_de_alone(() => {
+    Peers.sites["ams"].capacity = 1250
+    drain_fra("--headroom 20")
+    expect Peers.weights_of("de") == `{"fra":0,"ams":100}`
+  })
+}
+
+test "a drain stops short of a site's limit, which no later run remembers" {
+  with_de_alone(() => {
+    Peers.sites["ams"].capacity = 1249
+    expect_failure("drain fra --headroom 20 --patience 2m", "ams would be over its limit")
+    expect Peers.weights_of("de") == `{"fra":1,"ams":99}`
+
+    drain_fra()
+    Peers.sites["fra"].capacity = 600
+    expect run_command("restore fra").exit_code == 0
   })
 }
 
@@ -743,7 +769,9 @@ test "any network is drained and restored safely, whatever changes meanwhile" (s
     options = "--step {story.step} --interval {story.interval}s --patience 24h"
 
     Peers.script = story.script(story.while_draining)
-    drain_fra(options)
+    Peers.headroom = story.headroom else 0
+    drain_fra("{options} --headroom {Peers.headroom}")
+    Peers.headroom = 0
     var originals = Map<Text, Map<Text, Int>>()
     for move in copy Peers.moves {
       expect 1 <= move.was["fra"] - move.now["fra"] <= story.step

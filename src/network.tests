@@ -55,6 +55,7 @@ pub shared type Network {
   pub sites: Map<Text, Pop>,  // as they really are
   pub lag: Duration = 20s,  // how far the measurements are behind
   pub drift: Int = 50,  // how many Mbps of a region follow the weights in a tick
+  pub headroom: Int = 0,  // the percentage of a site's capacity that each step has to leave free
   pub left_out: Set<Text> = Set(),  // regions that the traffic server doesn't report
   pub dropped_figures: Set<(Text, Text)> = Set(),  // nor these, each of a site and a region
   pub dropped_sites: Set<Text> = Set(),  // nor these sites at all
@@ -175,7 +176,7 @@ fn Network.follow_script(edit self, now: Moment) {
       :drop_figure(site, region) => { @dropped_figures.add((site, region)) }
       :drop_site(site) => { @dropped_sites.add(site) }
       :report_all => (@left_out, @dropped_figures, @dropped_sites) = (Set(), Set(), Set())
-      :make_room => for _, edit pop in @sites { (pop.capacity, pop.ramp) = (100_000, 100_000) }
+      :make_room => for _, edit pop in @sites { (pop.capacity, pop.ramp) = (2_000_000, 100_000) }
     }
   }
 
@@ -203,7 +204,7 @@ fn Network.apply(edit self, change: Edit, now: Moment) {
 
     if not has_gained { continue }
     if @excused.get(site) is some(at) and at < measured.measured_at { @excused.swap_remove(site) }
-    expect most.values().sum() <= pop.capacity
+    expect most.values().sum() * 100 <= pop.capacity * (100 - @headroom)
     edit recent = @gains.get_or_insert(site, [])
     recent.retain(((at, _)) => Clock.monotonic() - at < 1m)
     recent.push((Clock.monotonic(), gain))

@@ -33,6 +33,14 @@ test "points go to the listed sites with the most room" {
   expect plan.changes["de"].weights_text() == `{"ams":47,"fra":50,"lon":3}`
 }
 
+test "the roomiest site is the one that's furthest under its limit" {
+  seen = three_sites(site(1000, `{"de": 400}`), site(5000, `{"de": 0, "uk": 3900}`))
+  var record = new_record()
+  plan = drain_step(seen, "fra", Pace { ..usual_pace, headroom: 20 }, edit record)
+  expect plan.changes["de"].weights_text() == `{"ams":50,"fra":50,"lon":0}`
+  expect drain_fra(seen).changes["de"].weights_text() == `{"ams":40,"fra":50,"lon":10}`
+}
+
 test "a step is cut down to what capacity and warm-up allow" {
   plan = drain_fra(three_sites(site(429, `{"de": 400}`), site(9000, idle, ramp: 39)))
   expect plan.changes["de"].weights_text() == `{"ams":42,"fra":55,"lon":3}`

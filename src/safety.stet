@@ -5,12 +5,14 @@ import ./traffic {
 import ./weights { Changes, Table, weight }
 
 pub type Points = Int where 1 <= it <= 100
+pub type Headroom = Int where 0 <= it <= 99
 pub type Period = Duration where it > 0s, "must be more than 0"
 
 pub data Pace {
-  points: Points,    // the most that one step moves in each region
-  interval: Period,  // the least time between changes to the weights
-  max_age: Period,   // how old a measurement may be
+  points: Points,          // the most that one step moves in each region
+  interval: Period,        // the least time between changes to the weights
+  max_age: Period,         // how old a measurement may be
+  headroom: Headroom = 0,  // the percentage of each site's capacity that steps leave free
 }
 
 // What both servers said, just before `taken_at`.
@@ -68,6 +70,9 @@ pub fn Snapshot.hold(self, pace: Pace) -> Hold? {
   none
 }
 
+// The most that a step may fill a site to, in hundredths of a Mbps.
+pub fn load_limit(capacity: Mbps, headroom: Headroom) -> Int { capacity * (100 - headroom) }
+
 // What a site may gain in one step, in hundredths of a Mbps. Its ramp is a limit on every minute,
 // so it's shared among the most steps that can fall in one.
 pub fn warm_up_allowance(ramp: Mbps, interval: Period) -> Int {
@@ -119,7 +124,7 @@ fn Snapshot.can_receive(self, site: Str, demands: Demands, changes: Changes, pac
   measured = @traffic.sites.get(site) else return false
   outlook = @traffic.outlook(site, demands, @table, changes)
   not @table.is_closed(site)
-    and outlook.projected <= measured.capacity * 100
+    and outlook.projected <= load_limit(measured.capacity, pace.headroom)
     and outlook.gain <= warm_up_allowance(measured.ramp, pace.interval)
 }
 
@@ -142,13 +147,14 @@ spec fn has_figure(traffic: Traffic, site: Str, region: Str) -> Bool {
   traffic.sites.get(site) is some(measured) and measured.load.has(region)
 }
 
-// The site is open, stays within its capacity, and stays within its ramp even if every step that
+// The site is open, keeps its headroom free, and stays within its ramp even if every step that
 // can fall in the same minute gives it as much.
 spec fn copes(seen: Snapshot, site: Str, changes: Changes, pace: Pace) -> Bool {
   measured = seen.traffic.sites.get(site) else return false
   added = added_load(seen.traffic, site, seen.table, changes)
+  free = measured.capacity * 100 - projected_load(seen.traffic, site, seen.table, changes)
   (every closure in seen.table.closed { closure.site != site })
-    and projected_load(seen.traffic, site, seen.table, changes) <= measured.capacity * 100
+    and free >= measured.capacity * pace.headroom
     and fits_ramp(added, measured.ramp, pace.interval)
 }
 
@@ -171,11 +177,11 @@ pub spec fn is_safe_step(seen: Snapshot, changes: Changes, pace: Pace) -> Bool {
   }
 }
 
-// **No harm to any site.** After a safe step, a site is within its capacity or no worse off.
+// **No harm to any site.** After a safe step, a site is within its limit or no worse off.
 pub proof fn no_site_is_pushed_over(seen: Snapshot, changes: Changes, pace: Pace, site: Text) {
   require is_safe_step(seen, changes, pace) and seen.traffic.sites.has(site)
   claim projected_load(seen.traffic, site, seen.table, changes) <= max(
-    seen.traffic.sites[site].capacity * 100,
+    seen.traffic.sites[site].capacity * (100 - pace.headroom),
     projected_load(seen.traffic, site, seen.table, Map()),
   )
 }

@@ -16,6 +16,13 @@ test "a step may fill a site exactly, even if the site that it relieves is over 
   expect not mid_drain(capacity: 599).allows(ten_points(), usual_pace)
 }
 
+test "a site's limit isn't rounded" {
+  (headroom, needed) = each((1, 607), (20, 750), (33, 896), (99, 60_000))
+  pace = Pace { ..usual_pace, headroom }
+  expect mid_drain(capacity: needed).allows(ten_points(), pace)
+  expect not mid_drain(capacity: needed - 1).allows(ten_points(), pace)
+}
+
 test "a site's ramp has to cover as many steps as can fall in a minute" {
   (interval, needed) =
     each((1500us, 4_000_000), (30s - 1us, 300), (30s, 200), (1m - 1us, 200), (1m, 100), (1h, 100))
