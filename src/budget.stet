@@ -16,13 +16,12 @@ pub table Shortage | words: LogLine {
   warm_up          | "can't warm up to one point in an interval"
 }
 
-pub fn Budget.new(seen: Snapshot, pace: Pace) -> Budget {
-  demands = seen.traffic.demands(seen.table)
+pub fn Budget.new(seen: Snapshot, demands: Demands, pace: Pace) -> Budget {
+  projected = seen.traffic.projections(demands, seen.table)
   var rooms = Map<Text, Room>()
   for name, site in seen.traffic.sites {
-    projected = seen.traffic.outlook(name, demands, seen.table, Map()).projected
     rooms[name] = Room {
-      capacity: safety.load_limit(site.capacity, pace.headroom) - projected,
+      capacity: safety.load_limit(site.capacity, pace.headroom) - projected[name],
       warm_up: safety.warm_up_allowance(site.ramp, pace.interval),
     }
   }

@@ -2,6 +2,7 @@
 import ./budget { Budget, Shortage }
 import ./record { Record, can_undo, is_next_write }
 import ./safety { Pace, Snapshot }
+import ./traffic { Demands }
 import ./weights { Changes, Region, Table, points_moved, weight }
 
 // Why a region didn't move as far as the pace allows.
@@ -33,7 +34,15 @@ pub fn drain_step(seen: Snapshot, site: Str, pace: Pace, edit record: Record) ->
   claim is_drain_step(seen.table, result.changes, site, pace.points)
   claim can_undo(record, old record, seen.table, result.changes)
 
-  var plan = Plan {}, budget = Budget(seen, pace)
+  plan = shift_off(seen, site, seen.traffic.demands(seen.table), pace)
+  Plan { changes: adopt_and_sign(plan.changes, seen.table, edit record), obstacles: plan.obstacles }
+}
+
+// Chooses the weights of a drain's next step, for a real drain and for a preview alike.
+pub fn shift_off(seen: Snapshot, site: Str, demands: Demands, pace: Pace) -> Plan {
+  claim is_drain_step(seen.table, result.changes, site, pace.points)
+
+  var plan = Plan {}, budget = Budget(seen, demands, pace)
   var confined = List<(Text, List<Text>)>(), flexible = List<(Text, List<Text>)>()
   for name, region in seen.table.regions {
     invariant every (each, sites) in confined { lists_all(seen.table, each, sites) }
@@ -66,7 +75,7 @@ pub fn drain_step(seen: Snapshot, site: Str, pace: Pace, edit record: Record) ->
     plan.spread(seen, name, site, choices, pace, edit budget)
   }
 
-  Plan { changes: adopt_and_sign(plan.changes, seen.table, edit record), obstacles: plan.obstacles }
+  plan
 }
 
 fn adopt_and_sign(changes: Changes, table: Table, edit record: Record) -> Changes {
@@ -140,7 +149,7 @@ pub fn restore_step(seen: Snapshot, pace: Pace, record: Record) -> Plan {
 
   claim is_restoring_step(seen.table, result.changes, record, pace.points)
 
-  var plan = Plan {}, budget = Budget(seen, pace)
+  var plan = Plan {}, budget = Budget(seen, seen.traffic.demands(seen.table), pace)
   for name, current in seen.table.regions {
     invariant is_restoring_step(seen.table, plan.changes, record, pace.points)
 

@@ -65,6 +65,23 @@ pub fn Traffic.outlook(
   Outlook { projected: measured.total_load() * 100 + arriving, gain }
 }
 
+// Every site's projected load under the table's weights. This takes one pass over the table, where
+// `outlook` takes one for each site.
+pub fn Traffic.projections(self, demands: Demands, table: Table) -> Map<Text, Int> {
+  var loads = Map<Text, Int>()
+  for site, measured in @sites { loads[site] = measured.total_load() * 100 }
+
+  for name, region in table.regions {
+    demand = demands[name]
+    for site, share in region.weights {
+      measured = @sites.get(site) else continue
+      loads[site] += max(demand * share - measured.load_from(name) * 100, 0)
+    }
+  }
+
+  loads
+}
+
 // ## The terms that claims use
 
 spec fn measured_load(traffic: Traffic, site: Str, region: Str) -> Int {

@@ -5,7 +5,10 @@ fn ams_outlook(at_ams: Mbps, weights_json: Str, changes: Changes = Map()) -> Out
   ams = site(0, "\{\"de\": {at_ams}, \"unrouted\": 7\}")
   traffic = traffic_of([("fra", site(0, "\{\"de\": {1000 - at_ams}\}")), ("ams", ams)])
   table = table_of([("de", weights_json)])
-  traffic.outlook("ams", traffic.demands(table), table, changes)
+  demands = traffic.demands(table)
+  expect traffic.projections(demands, table)["ams"]
+    == traffic.outlook("ams", demands, table, Map()).projected
+  traffic.outlook("ams", demands, table, changes)
 }
 
 test "a site whose viewers have settled projects to what's measured" {
