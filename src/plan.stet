@@ -21,6 +21,12 @@ pub Obstacle is Shown {
   }
 }
 
+pub fn Obstacle.region(self) -> Str {
+  match self {
+    :no_destination(region) | :other_drain(region, _) | :no_room(region, _, _) => region
+  }
+}
+
 pub data Plan { changes: Changes = Map(), obstacles: List<Obstacle> = [] }
 
 // The sites that could take a region's viewers from `site`.

@@ -99,7 +99,7 @@ pub fn Snapshot.allows(self, changes: Changes, pace: Pace) -> Bool {
 }
 
 // The sites that gain weight in any region.
-fn receivers(table: Table, changes: Changes) -> Set<Text> {
+pub fn receivers(table: Table, changes: Changes) -> Set<Text> {
   require changes.all((name, _) => table.regions.has(name))
   claim every name, region in changes {
     every site, share in region.weights {
