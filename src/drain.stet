@@ -8,7 +8,6 @@ import ./record_file { RecordFile }
 import ./safety { Pace, Snapshot }
 import ./servers { Servers }
 import ./traffic { Mbps }
-import ./weights { Table }
 
 // `residual` is how much lingering traffic still counts as empty.
 pub fn run(edit job: Job, residual: Mbps) {
@@ -44,8 +43,8 @@ pub fn run(edit job: Job, residual: Mbps) {
 
   var record = job.load_record() else new_record(job.servers)
   table = job.servers.read_table()
-  job.refuse_if_closed_by_another(table, record)
-  refuse_if_hopeless(table, job.site)
+  job.refuse_if_closed_by_another(table, record.id)
+  job.refuse_if_hopeless(table)
 
   job.file.save(record)
   job.set_closed(record, true)
@@ -54,7 +53,7 @@ pub fn run(edit job: Job, residual: Mbps) {
   var lowest_load: Int? = none  // since a region was last routed to the site
   loop {
     seen = job.look()
-    job.refuse_if_closed_by_another(seen.table, record)
+    job.refuse_if_closed_by_another(seen.table, record.id)
     if not seen.table.is_closed(job.site) {
       fail error.other("someone has reopened {job.site}, so its drain has stopped")
     }
@@ -133,18 +132,6 @@ fn take_step(edit job: Job, seen: Snapshot, edit record: Record) {
 
 spec fn is_as_loaded(record: Record) -> Bool {
   last RecordFile.load returned found and (found is none or identical(found, some(record)))
-}
-
-fn refuse_if_hopeless(table: Table, site: Str) {
-  if not table.regions.any((_, region) => region.weights.has(site)) {
-    fail error.other("no region lists a site called {site}")
-  }
-
-  for name, region in table.regions {
-    if region.share(site) > 0 and plan.destinations(table, region, site).is_empty() {
-      fail error.other("can't drain {site}: {plan.Obstacle.no_destination(name)}")
-    }
-  }
 }
 
 fn is_empty(seen: Snapshot, site: Str, pace: Pace, residual: Mbps) -> Bool {

@@ -1,7 +1,8 @@
-// What draining and restoring share: looking, waiting, and the only two writes.
+// What the commands share: looking, waiting, and the only two writes.
 import error
 import system
 import tasks
+import ./forecast { Forecast }
 import ./plan { Plan }
 import ./record { Record }
 import ./record_file { RecordFile }
@@ -29,15 +30,16 @@ pub fn Job.new(
   records: Path,
   pace: Pace,
   patience: Period,
+  is_read_only: Bool = false,
 ) -> Job {
   // Its record is the one for its own site.
   claim if succeeds {
-    any RecordFile.open(folder, name) returned opened {
+    any RecordFile.at(folder, name) returned opened {
       folder == records and name == result.site and result.file.path == opened.path
     }
   }
 
-  file = RecordFile.open(records, site)
+  file = if is_read_only { RecordFile.at(records, site) } else { RecordFile.open(records, site) }
   Job { site, servers, file, pace, patience, progress_at: Clock.monotonic() }
 }
 
@@ -81,6 +83,13 @@ pub fn Job.look(edit self) -> Snapshot {
   }
 }
 
+// Works out a drain from this reading, or else waits for one that a step could rest on.
+pub fn Job.forecast_or_wait(edit self, seen: Snapshot) -> Forecast? {
+  hold = seen.hold(@pace) else return Forecast(seen, @site, @pace)
+  @wait("{hold}")
+  none
+}
+
 // Closes or reopens the site. This writes even if there's nothing to change, since a new version
 // also stops any write that an earlier run left in flight.
 pub fn Job.set_closed(edit self, record: Record, is_closed: Bool) {
@@ -94,7 +103,7 @@ pub fn Job.set_closed(edit self, record: Record, is_closed: Bool) {
   loop {
     {
       table = @servers.read_table()
-      @refuse_if_closed_by_another(table, record)
+      @refuse_if_closed_by_another(table, record.id)
       var closed = table.closed.filter(closure => closure.site != @site)
       if is_closed { closed.push(Closure { site: @site, by: record.id }) }
       @servers.write_closures(table, closed)
@@ -105,9 +114,21 @@ pub fn Job.set_closed(edit self, record: Record, is_closed: Bool) {
   }
 }
 
-pub fn Job.refuse_if_closed_by_another(self, table: Table, record: Record) {
-  if table.closed.any(closure => closure.site == @site and closure.by != record.id) {
+pub fn Job.refuse_if_closed_by_another(self, table: Table, drain_id: Str?) {
+  if table.is_closed_by_another(@site, drain_id) {
     fail error.other("{@site} was closed by someone else, and {@file.path} isn't their record")
+  }
+}
+
+pub fn Job.refuse_if_hopeless(self, table: Table) {
+  if not table.regions.any((_, region) => region.weights.has(@site)) {
+    fail error.other("no region lists a site called {@site}")
+  }
+
+  for name, region in table.regions {
+    if region.share(@site) > 0 and plan.destinations(table, region, @site).is_empty() {
+      fail error.other("can't drain {@site}: {plan.Obstacle.no_destination(name)}")
+    }
   }
 }
 

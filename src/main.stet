@@ -5,6 +5,7 @@ import error
 import io
 import ./drain
 import ./job { Job }
+import ./preview { WouldStall }
 import ./record_file { RecordFile }
 import ./restore
 import ./safety { Headroom, Pace, Period, Points }
@@ -50,16 +51,23 @@ data Options {
 } where patience > interval, "--patience has to be longer than --interval"
 
 type Command =
+  | preview(site: Text, PreviewOptions)  // say what a drain would do, and change nothing
   | drain(site: Text, DrainOptions)  // shift a site's viewers elsewhere, and wait until it's empty
-  | restore(site: Text)              // reopen a drained site, and bring its weights back
+  | restore(site: Text)  // reopen a drained site, and bring its weights back
 
 data DrainOptions {
   residual: Mbps = 0,      // call the site empty once it serves no more than this
   headroom: Headroom = 0,  // the percentage of each receiving site's capacity to leave free
 }
 
+data PreviewOptions {
+  residual: Mbps = 0,      // as for a drain, though it makes no difference to the steps
+  headroom: Headroom = 0,  // the percentage of each receiving site's capacity to leave free
+}
+
 Options is cli.Cli { records as "--records FOLDER", command as "COMMAND" }
 DrainOptions is cli.Cli { residual as "--residual MBPS" }
+PreviewOptions is cli.Cli { residual as "--residual MBPS" }
 
 fn run(options: Options, take servers: Servers) -> u8 {
   // Each command runs on the site, and at the pace, that the command line gave.
@@ -78,6 +86,12 @@ fn run(options: Options, take servers: Servers) -> u8 {
 
   records: Path = if options.records is some(folder) { folder.path() } else { "drains" }
   match options.command {
+    :preview(site, settings) => {
+      pace = options.pace(settings.headroom)
+      var job = Job(site, servers, records, pace, options.patience, is_read_only: true)
+      preview.run(edit job)
+      0
+    }
     :drain(site, settings) => {
       var job = Job(site, servers, records, options.pace(settings.headroom), options.patience)
       drain.run(edit job, settings.residual)
@@ -113,6 +127,7 @@ fn main() -> u8 {
     servers = Servers.from_env() catch e { return io.report(2, "sitedrain: {e}") }
     run(options, servers) catch e {
       reason: LogLine = match e {
+        WouldStall(_) => return 4
         Setback(setback) => setback.reason
         Refusal(refusal) => refusal.reason
         error.Error(other) => "{other}"

@@ -1,10 +1,11 @@
 // These tests run the real main against the fake network, on a simulated disk and clock.
 import server/scenarios {
-  Behavior, HostProcess, Peers, count_files_containing, peer_address, read_file, run_command,
-  set_disk_fault, set_peer, set_peer_behavior, start_command, wait, write_file,
+  Behavior, CommandResult, HostProcess, Peers, count_files_containing, main_host, peer_address,
+  read_file, run_command, set_disk_fault, set_peer, set_peer_behavior, start_command, wait,
+  write_file,
 }
 import ./drawn { Story }
-import ./network { Entry, Fate, Happening, Network, Pop }
+import ./network { Closed, Entry, Fate, Happening, Network, Pop }
 
 with scenarios
 with Peers = Network.new()
@@ -186,6 +187,8 @@ test "a bad option or setting exits with 2" {
       "drain fra --headroom -1",
       "drain fra --headroom 2.5",
       "restore fra --headroom 20",
+      "preview fra --headroom 100",
+      "preview fra --anyway",
       "ROUTING_URL=nonsense drain fra",
     )
     expect run_command(command).exit_code == 2
@@ -211,6 +214,195 @@ test "a drain stops short of a site's limit, which no later run remembers" {
     drain_fra()
     Peers.sites["fra"].capacity = 600
     expect run_command("restore fra").exit_code == 0
+  })
+}
+
+// ## Previews
+
+fn expect_lines(command: Str, exit_code: Int, lines: [Str]) {
+  expect run_command(command) == CommandResult { exit_code, stdout: "{lines.join("\n")}\n" }
+}
+
+fn expect_to_finish(command: Str, ending: Str) {
+  run = run_command(command)
+  expect run.exit_code == 0 and run.stdout.ends_with("Draining fra would finish: {ending}\n")
+}
+
+// How many changes the disk has been asked for, and what's on it.
+fn disk_state() -> (Int, List<Text>) {
+  var state = (0, List<Text>())
+  main_host().edit_disk(disk => {
+    state = (disk.changes_tried, disk.folders.keys() + disk.files.keys())
+  })
+
+  state
+}
+
+test "a preview says where viewers go and how long that takes, and changes nothing" {
+  with_de_alone(() => {
+    disk = disk_state()
+    expect_lines("preview fra {each("", "--residual 5 --records elsewhere")}", 0, [
+      "Region de: ams=100 fra=0",
+      "Site ams: 400 to 1000 of 2000 Mbps",
+      "Draining fra would finish: 12 steps, 360 seconds.",
+    ])
+    expect Peers.patch_count == 0 and disk_state() == disk
+
+    drain_fra()
+    drained = disk_state()
+    expect_lines("preview fra", 0, ["Draining fra would finish: 0 steps, 0 seconds."])
+    expect drained != disk and disk_state() == drained
+  })
+}
+
+fn expect_stall_at_700(command: Str) {
+  expect_lines(command, 4, [
+    "Region de: ams=70 fra=30",
+    "Site ams: 400 to 700 of 700 Mbps",
+    "Stuck: region de can't move, as ams would be over its capacity.",
+    "Draining fra would stall: 6 steps, 300 Mbps left.",
+  ])
+}
+
+test "a preview says where a drain would stall" {
+  with_de_alone(() => {
+    Peers.sites["ams"].capacity = 700
+    expect_stall_at_700("preview fra")
+  })
+}
+
+test "headroom changes which site a preview finds roomiest" {
+  with_de_alone(() => {
+    Peers.routing.regions["de"].weights = Map.of_pairs([("fra", 10), ("ams", 90), ("lon", 0)])
+    Peers.routing.regions["uk"] = Entry { weights: Map.of_pairs([("lon", 100)]) }
+    for (site, capacity, de, uk) in [
+      ("fra", 2000, 100, 0),
+      ("ams", 1500, 900, 0),
+      ("lon", 5000, 0, 3900),
+    ] {
+      Peers.sites[site] = Pop { ..roomy_site(de), capacity }
+      Peers.sites[site].load["uk"] = uk
+    }
+
+    verdict = "Draining fra would finish: 2 steps, 60 seconds."
+    expect_lines("preview fra", 0, [
+      "Region de: ams=90 fra=0 lon=10",
+      "Site lon: 3900 to 4000 of 5000 Mbps",
+      verdict,
+    ])
+    expect_lines("preview fra --headroom 20", 0, [
+      "Region de: ams=100 fra=0 lon=0",
+      "Site ams: 900 to 1000 of 1500 Mbps",
+      verdict,
+    ])
+  })
+}
+
+test "a preview counts viewers who linger or have yet to arrive, and sorts its regions" {
+  with_de_alone(() => {
+    Peers.drift = 0
+    Peers.routing.regions = Map.of_pairs([
+      ("nl", Entry { weights: Map.of_pairs([("fra", 50), ("ams", 50)]) }),
+      ("uk", Entry { weights: Map.of_pairs([("ams", 0), ("lon", 100)]) }),
+      ("de", copy Peers.routing.regions["de"]),
+    ])
+    Peers.sites["lon"] = roomy_site(0)
+    for (site, nl, uk) in [("fra", 167, 0), ("ams", 166, 250), ("lon", 0, 0)] {
+      Peers.sites[site].load["nl"] = nl
+      Peers.sites[site].load["uk"] = uk
+    }
+
+    expect_lines("preview fra", 0, [
+      "Region de: ams=100 fra=0",
+      "Region nl: ams=100 fra=0",
+      "Site ams: 817 to 1583 of 2000 Mbps",
+      "Draining fra would finish: 12 steps, 360 seconds.",
+    ])
+  })
+}
+
+test "a preview waits for a measurement that a step could rest on" {
+  with_de_alone(() => {
+    Peers.script = [(0, :drop_figure("fra", "de")), (5, :report_all)]
+    expect_lines("preview fra", 0, [
+      "Waiting: the traffic server has no figure for region de at fra.",
+      "Region de: ams=100 fra=0",
+      "Site ams: 400 to 1000 of 2000 Mbps",
+      "Draining fra would finish: 12 steps, 360 seconds.",
+    ])
+  })
+}
+
+fn expect_no_verdict(command: Str, message: Str) {
+  run = run_command(command)
+  expect run.exit_code == 1 and run.stderr.contains(message) and not run.stdout.contains("Draining")
+  expect Peers.patch_count == 0 and read_file("drains/fra.json") is none
+}
+
+test "there's no verdict without a usable measurement" {
+  with_de_alone(() => {
+    Peers.dropped_figures.add(("fra", "de"))
+    expect_no_verdict("preview fra", "no figure for region de at fra")
+  })
+}
+
+test "a preview refuses the sites and records that a drain would" {
+  with_de_alone(() => {
+    expect_no_verdict("preview syd", "no region lists a site called syd")
+    Peers.routing.closed = [Closed { site: "fra", by: "someone" }]
+    expect_no_verdict("preview fra", "closed by someone else")
+    expect_no_verdict("preview ams", "region de has no other open site")
+
+    Peers.routing.closed = []
+    untouched = copy Peers.routing
+    drain_fra("--step 100")
+    Peers.routing = untouched
+    expect_refused(under("?env=staging", "preview fra"))
+    write_file("drains/fra.json", "")
+    expect_failure("preview fra", "is damaged")
+  })
+}
+
+test "a closure that someone makes during the wait for a measurement is refused too" {
+  with_de_alone(() => {
+    Peers.dropped_figures.add(("fra", "de"))
+    run = start_command("preview fra")
+    wait(12s)
+    Peers.routing.closed = [Closed { site: "fra", by: "someone" }]
+    Peers.dropped_figures = Set()
+    expect run.wait_for_exit(1m) == 1 and run.stderr().contains("closed by someone else")
+    expect Peers.patch_count == 0 and read_file("drains/fra.json") is none
+  })
+}
+
+test "previews work while a drain or its restoring is running" {
+  with_de_alone(() => {
+    list_lon_without_weight()
+    Peers.sites["ams"].capacity = 5000
+    drain = start_command("drain fra")
+    wait(165s)
+    expect_to_finish("preview fra --interval 1s", "6 steps, 6 seconds.")
+    expect_lines("preview ams --interval 1s", 4, [
+      "Region de: ams=70 fra=30 lon=0",
+      "Stuck: region de is still being drained from fra.",
+      "Draining ams would stall: 0 steps, 700 Mbps left.",
+    ])
+    expect drain.wait_for_exit(1h) == 0 and Peers.step_count == 12
+
+    restore = start_command("restore fra")
+    wait(45s)
+    expect_to_finish("preview fra --interval 1s", "2 steps, 2 seconds.")
+    expect restore.wait_for_exit(1h) == 0
+  })
+}
+
+test "a drain can begin while a preview waits, and isn't taken for someone else's closure" {
+  with_de_alone(() => {
+    Peers.routing.changed_at = Clock.now() - 1m
+    preview = start_command("preview fra --interval 2m")
+    wait(12s)
+    drain_fra()
+    expect preview.wait_for_exit(1h) == 0 and preview.stdout().ends_with(": 0 steps, 0 seconds.\n")
   })
 }
 

@@ -4,7 +4,15 @@ import io
 import json
 import ./record { Record }
 
-pub type RecordFile { pub readonly path: Path, retired_path: Path, lock: io.Lock }
+pub type RecordFile { pub readonly path: Path, retired_path: Path, lock: io.Lock? = none }
+
+// This is only for reading. It makes no folder, and takes no lock.
+pub fn RecordFile.at(folder: Path, site: Str) -> RecordFile {
+  claim result.path == record_path(folder, site)
+
+  name = site.percent_encode()
+  RecordFile { path: "{folder}/{name}.json", retired_path: "{folder}/{name}.json.done" }
+}
 
 pub fn RecordFile.open(folder: Path, site: Str) -> RecordFile {
   claim if succeeds { result.path == record_path(folder, site) }
@@ -19,10 +27,10 @@ pub fn RecordFile.open(folder: Path, site: Str) -> RecordFile {
     fail error.other("another run is already draining or restoring {site}")
   }
 
-  RecordFile { path: "{folder}/{name}.json", retired_path: "{folder}/{name}.json.done", lock }
+  RecordFile { ..RecordFile.at(folder, site), lock }
 }
 
-// This is only for the claim above, which can't write out a Path.
+// This is only for the claims above, which can't write out a Path.
 fn record_path(folder: Path, site: Str) -> Path { "{folder}/{site.percent_encode()}.json" }
 
 pub fn RecordFile.load(self, routing_server: Str) -> Record? {

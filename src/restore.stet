@@ -25,7 +25,7 @@ pub fn run(edit job: Job) -> Outcome {
   var record = job.load_record()
     else fail error.other("there's nothing to restore, as {job.file.path} doesn't exist")
 
-  job.refuse_if_closed_by_another(job.servers.read_table(), record)
+  job.refuse_if_closed_by_another(job.servers.read_table(), record.id)
   job.set_closed(record, false)
   Console.line("Reopened {job.site}.")
 

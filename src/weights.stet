@@ -72,6 +72,10 @@ pub type Changes = Map<Text, Region>
 
 pub fn Table.is_closed(self, site: Str) -> Bool { @closed.any(closure => closure.site == site) }
 
+pub fn Table.is_closed_by_another(self, site: Str, drain_id: Str?) -> Bool {
+  @closed.any(closure => closure.site == site and drain_id != closure.by)
+}
+
 pub fn Table.routes_to(self, site: Str) -> Bool {
   @regions.any((_, region) => region.share(site) > 0)
 }

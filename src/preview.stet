@@ -1,0 +1,36 @@
+// The command that says what a drain would do, and changes nothing.
+import ./forecast { Forecast }
+import ./job { Job }
+import ./weights { Table }
+
+// The preview has been printed, and says why.
+pub data WouldStall {}
+
+pub fn run(edit job: Job) {
+  var drain_id = recorded_id(job)
+  table = job.servers.read_table()
+  check_closure(job, table, edit drain_id)
+  job.refuse_if_hopeless(table)
+
+  loop {
+    seen = job.look()
+    check_closure(job, seen.table, edit drain_id)
+    if job.forecast_or_wait(seen) is some(forecast) { return report(forecast) }
+  }
+}
+
+// Prints a whole preview, and fails if the drain would stall.
+pub fn report(forecast: Forecast) {
+  for line in forecast.details() { Console.line(line) }
+  Console.line(forecast.verdict())
+  if not forecast.would_finish() { fail WouldStall {} }
+}
+
+// A preview holds no lock, so a drain may have begun since it read the record. A drain saves its
+// record before it closes the site, so reading that again settles whose closure it is.
+fn check_closure(job: Job, table: Table, edit drain_id: Text?) {
+  if table.is_closed_by_another(job.site, drain_id) { drain_id = recorded_id(job) }
+  job.refuse_if_closed_by_another(table, drain_id)
+}
+
+fn recorded_id(job: Job) -> Text? { job.load_record()?.id }
