@@ -3,6 +3,7 @@ import error
 import uuid
 import ./job { Job }
 import ./plan
+import ./preview
 import ./record { Record, can_undo }
 import ./record_file { RecordFile }
 import ./safety { Pace, Snapshot }
@@ -10,7 +11,7 @@ import ./servers { Servers }
 import ./traffic { Mbps }
 
 // `residual` is how much lingering traffic still counts as empty.
-pub fn run(edit job: Job, residual: Mbps) {
+pub fn run(edit job: Job, residual: Mbps, skips_preview: Bool) {
   // **No baseline is forgotten.** The first step starts from the record that was on disk, if there
   // was one, and each later step from what the one before it left.
   claim before take_step(_, _, record) {
@@ -45,6 +46,9 @@ pub fn run(edit job: Job, residual: Mbps) {
   table = job.servers.read_table()
   job.refuse_if_closed_by_another(table, record.id)
   job.refuse_if_hopeless(table)
+
+  is_carried_on = table.is_closed(job.site)
+  if not skips_preview and not is_carried_on { refuse_if_it_would_stall(edit job, record) }
 
   job.file.save(record)
   job.set_closed(record, true)
@@ -84,6 +88,17 @@ pub fn run(edit job: Job, residual: Mbps) {
 fn new_record(servers: Servers) -> Record {
   id = "{uuid.v4(Random.bytes(16))}"
   Record { id, routing_server: servers.routing_address, query_digest: servers.query_digest(id) }
+}
+
+fn refuse_if_it_would_stall(edit job: Job, record: Record) {
+  loop {
+    seen = job.look()
+    job.refuse_if_closed_by_another(seen.table, record.id)
+    forecast = job.forecast_or_wait(seen) else continue
+    if not forecast.would_finish() { preview.print_details(forecast) }
+    preview.give_verdict(forecast)
+    return job.note_progress()
+  }
 }
 
 fn announce_empty(site: Str) { Console.line("Site {site} is empty.") }

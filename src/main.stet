@@ -58,6 +58,7 @@ type Command =
 data DrainOptions {
   residual: Mbps = 0,      // call the site empty once it serves no more than this
   headroom: Headroom = 0,  // the percentage of each receiving site's capacity to leave free
+  anyway: Bool,            // start without a preview, even if the drain would stall
 }
 
 data PreviewOptions {
@@ -71,10 +72,11 @@ PreviewOptions is cli.Cli { residual as "--residual MBPS" }
 
 fn run(options: Options, take servers: Servers) -> u8 {
   // Each command runs on the site, and at the pace, that the command line gave.
-  claim before drain.run(job, residual) {
+  claim before drain.run(job, residual, skips_preview) {
     options.command is :drain(site, settings)
       and is_job_for(job, site, options, settings.headroom)
       and residual == settings.residual
+      and skips_preview == settings.anyway
   }
 
   claim before restore.run(job) {
@@ -94,7 +96,7 @@ fn run(options: Options, take servers: Servers) -> u8 {
     }
     :drain(site, settings) => {
       var job = Job(site, servers, records, options.pace(settings.headroom), options.patience)
-      drain.run(edit job, settings.residual)
+      drain.run(edit job, settings.residual, skips_preview: settings.anyway)
       0
     }
     :restore(site) => {

@@ -47,6 +47,9 @@ fn drain_fra(options: Str = "") {
   expect Peers.points_at("fra") == 0 and Peers.load_at("fra") == 0 and not Peers.is_figure_owed
 }
 
+// A drain's options for starting with its first look, and without.
+fn each_start() -> Str { each("", "--anyway") }
+
 // ## Draining
 
 test "a drain empties the site a step at a time" {
@@ -68,7 +71,7 @@ test "a drain stops short of a neighbor's capacity, and goes on once there's roo
   with_network(() => {
     Peers.drift = each(0, 50)
     Peers.sites["lon"].capacity = 1499
-    expect_failure("drain fra --patience 2m", "would be over its capacity")
+    expect_failure("drain fra --anyway --patience 2m", "would be over its capacity")
     expect Peers.points_at("fra") == 1
 
     Peers.drift = 50
@@ -86,7 +89,7 @@ test "a small region moves into room that one point of a large region wouldn't f
     Peers.set_demand("nl", 100, Clock.now())
     wait(1m)
 
-    expect_failure("drain fra --patience 2m", "region de can't move")
+    expect_failure("drain fra --anyway --patience 2m", "region de can't move")
     expect Peers.weights_of("de") == `{"fra":60,"ams":40,"lon":0}`
     expect Peers.weights_of("nl") == `{"fra":0,"ams":89,"lon":11}`
   })
@@ -117,7 +120,7 @@ test "a site isn't empty while viewers linger, unless they're few enough" {
 test "nothing moves on old measurements, or without any" {
   with_network(() => {
     Peers.lag = 121s
-    expect_failure("drain fra --patience 2m", "too old")
+    expect_failure("drain fra {each_start()} --patience 2m", "too old")
     set_peer("traffic", :status(503))
     expect_failure("drain fra --patience 2m", "can't read the traffic")
     expect Peers.step_count == 0
@@ -132,7 +135,7 @@ test "a region that the measurements leave out isn't taken for an idle one" {
     Peers.sites["lon"].capacity = 200
     Peers.sites["ams"].capacity = 1100
     Peers.left_out.add("de")
-    expect_failure("drain fra --patience 2m", "has no figure for region de at fra")
+    expect_failure("drain fra --anyway --patience 2m", "has no figure for region de at fra")
     expect Peers.step_count == 0
 
     Peers.left_out = Set()
@@ -208,7 +211,13 @@ test "a drain may fill a site exactly to its limit" {
 test "a drain stops short of a site's limit, which no later run remembers" {
   with_de_alone(() => {
     Peers.sites["ams"].capacity = 1249
-    expect_failure("drain fra --headroom 20 --patience 2m", "ams would be over its limit")
+    expect_lines("drain fra --headroom 20", 4, [
+      "Region de: ams=99 fra=1",
+      "Site ams: 400 to 990 of 1249 Mbps",
+      "Stuck: region de can't move, as ams would be over its limit.",
+      "Draining fra would stall: 12 steps, 10 Mbps left.",
+    ])
+    expect_failure("drain fra --anyway --headroom 20 --patience 2m", "ams would be over its limit")
     expect Peers.weights_of("de") == `{"fra":1,"ams":99}`
 
     drain_fra()
@@ -342,7 +351,7 @@ fn expect_no_verdict(command: Str, message: Str) {
 test "there's no verdict without a usable measurement" {
   with_de_alone(() => {
     Peers.dropped_figures.add(("fra", "de"))
-    expect_no_verdict("preview fra", "no figure for region de at fra")
+    expect_no_verdict("{each("preview", "drain")} fra", "no figure for region de at fra")
   })
 }
 
@@ -366,7 +375,7 @@ test "a preview refuses the sites and records that a drain would" {
 test "a closure that someone makes during the wait for a measurement is refused too" {
   with_de_alone(() => {
     Peers.dropped_figures.add(("fra", "de"))
-    run = start_command("preview fra")
+    run = start_command("{each("preview", "drain")} fra")
     wait(12s)
     Peers.routing.closed = [Closed { site: "fra", by: "someone" }]
     Peers.dropped_figures = Set()
@@ -403,6 +412,55 @@ test "a drain can begin while a preview waits, and isn't taken for someone else'
     wait(12s)
     drain_fra()
     expect preview.wait_for_exit(1h) == 0 and preview.stdout().ends_with(": 0 steps, 0 seconds.\n")
+  })
+}
+
+// ## A drain's first look
+
+test "a drain prints its preview's verdict alone, and takes that many steps" {
+  with_de_alone(() => {
+    (ramp, options, steps, ending) = each(
+      (100_000, "", 12, "12 steps, 360 seconds."),
+      (60, "", 20, "20 steps, 600 seconds."),
+      (100_000, "--step 100 --interval 1500ms", 1, "1 step, 2 seconds."),
+    )
+    Peers.sites["ams"].ramp = ramp
+    expect_to_finish("preview fra {options}", ending)
+    run = run_command("drain fra {options}")
+    expect run.stdout.starts_with("Draining fra would finish: {ending}\nClosed fra.")
+    expect run.exit_code == 0 and Peers.step_count == steps
+  })
+}
+
+test "a drain that would stall is refused, unless it's forced or carried on" {
+  with_de_alone(() => {
+    Peers.sites["ams"].capacity = 700
+    expect_stall_at_700("drain fra")
+    expect Peers.patch_count == 0 and read_file("drains/fra.json") is none
+
+    for command in ["drain fra --anyway", "drain fra"] {
+      run = run_command(command)
+      expect run.exit_code == 1 and run.stdout.starts_with("Closed fra.")
+      expect Peers.step_count == 6 and Peers.weights_of("de") == `{"fra":30,"ams":70}`
+    }
+
+    Peers.sites["ams"].capacity = 2000
+    wait(10s)
+    expect_lines("preview fra", 0, [
+      "Region de: ams=100 fra=0",
+      "Site ams: 700 to 1000 of 2000 Mbps",
+      "Draining fra would finish: 6 steps, 180 seconds.",
+    ])
+  })
+}
+
+test "a drain whose closure is gone looks first, and leaves its record alone if it's refused" {
+  with_de_alone(() => {
+    drain_fra()
+    run_one_step("restore fra")
+    (record, patch_count) = (read_file("drains/fra.json"), Peers.patch_count)
+    expect run_command("drain fra --headroom 51").exit_code == 4
+    expect Peers.patch_count == patch_count and read_file("drains/fra.json") == record
   })
 }
 
@@ -511,7 +569,7 @@ test "a region that an engineer rolled back to an earlier step of the drain is l
 
 test "whenever a region is rolled back, and however far, it ends with the engineer's weights" {
   with_network(() => {
-    Peers.script = [(0, :make_room), (each(0..16), :roll_back(each("de", "nl"), each(1..7)))]
+    Peers.script = [(0, :make_room), (each(0..17), :roll_back(each("de", "nl"), each(1..7)))]
     drain_fra("--step 20")
     Peers.moves = []
     _ = run_command("restore fra --step 20")
@@ -549,7 +607,7 @@ test "a change that gets in just before the drain's first step is simply the old
   with_network(() => {
     set_peer_behavior("traffic", Behavior { delay: 4s })
     drain = start_command("drain fra")
-    wait(2s)
+    wait(each(2s, 6s))  // That's during its first look, or the reading for that step.
     Peers.set_weights("de", `{"fra": 55, "ams": 40, "lon": 5}`, Clock.now())
     expect drain.wait_for_exit(1h) == 0 and run_command("restore fra").exit_code == 0
     expect Peers.weights_of("de") == `{"fra":55,"ams":40,"lon":5}`
@@ -578,7 +636,7 @@ fn expect_no_figure(command: Str, site: Str) {
 test "a site isn't called empty when its figure drops out" {
   with_de_alone(() => {
     Peers.drift = 0
-    Peers.script = [(3, :drop_figure("fra", "de"))]  // That's the reading after the step.
+    Peers.script = [(4, :drop_figure("fra", "de"))]  // That's the reading after the step.
     expect_no_figure("drain fra --residual {each(0, 1000)}", "fra")
     expect Peers.weights_of("de") == `{"fra":0,"ams":100}` and Peers.load_at("fra") == 600
   })
@@ -588,7 +646,7 @@ test "a drain takes no step while a figure is missing" {
   with_de_alone(() => {
     Peers.sites["ams"].capacity = 700
     Peers.dropped_figures.add(("fra", "de"))
-    expect_no_figure("drain fra", "fra")
+    expect_no_figure("drain fra {each_start()}", "fra")
     expect Peers.step_count == 0
   })
 }
@@ -596,7 +654,7 @@ test "a drain takes no step while a figure is missing" {
 test "a drain goes on once a missing figure returns" {
   with_de_alone(() => {
     Peers.dropped_figures.add(("fra", "de"))
-    drain = start_command("drain fra --step 100")
+    drain = start_command("drain fra --step 100 {each_start()}")
     wait(10m)
     expect Peers.step_count == 0
 
@@ -660,7 +718,7 @@ test "whatever drops out of the measurements, and whenever, both commands wait u
     loss: Happening = each(:drop_figure(site, "de"), :drop_figure(site, "uk"), :drop_site(site))
     script: List<(Int, Happening)> = [(each(0, 3, 5, 7), loss), (10, :report_all)]
     Peers.script = script
-    drain_fra("--step 100")
+    drain_fra("--step 100 {each_start()}")
     Peers.script = script
     expect run_command("restore fra --step 100").exit_code == 0 and Peers.is_as_new()
   })
@@ -884,11 +942,12 @@ test "a site that's drained again, over another drain, still gets its first weig
 type SiteName = fra | ams | lon
 
 // A site is drained if it's open, and restored if it's closed.
-data Turn { site: SiteName, is_interrupted: Bool }
+data Turn { site: SiteName, is_interrupted: Bool, looks_first: Bool = false }
 
 fn Turn.command(self) -> Text {
   is_closed = Peers.routing.closed.any(closed => closed.site == @site.name)
-  "{if is_closed { "restore" } else { "drain" }} {@site.name}"
+  verb = if is_closed { "restore" } else if @looks_first { "drain" } else { "drain --anyway" }
+  "{verb} {@site.name}"
 }
 
 // Each round undoes at least the latest drain in each region.
@@ -962,7 +1021,7 @@ test "any network is drained and restored safely, whatever changes meanwhile" (s
 
     Peers.script = story.script(story.while_draining)
     Peers.headroom = story.headroom else 0
-    drain_fra("{options} --headroom {Peers.headroom}")
+    drain_fra("{options} --anyway --headroom {Peers.headroom}")
     Peers.headroom = 0
     var originals = Map<Text, Map<Text, Int>>()
     for move in copy Peers.moves {
@@ -992,6 +1051,81 @@ test "any network is drained and restored safely, whatever changes meanwhile" (s
     is_complete = originals.all((name, weights) => regions[name].weights == weights)
     expect run.exit_code == if is_complete { 0 } else { 3 }
     expect Peers.routing.closed.is_empty()
+  })
+}
+
+// What a region's weights route to a site, in hundredths of a Mbps.
+fn routed(regions: Map<Text, Entry>, name: Str, site: Str) -> Int {
+  Peers.sites.values().sum(pop => pop.load[name]) * (regions[name].weights.get(site) else 0)
+}
+
+fn projected_mbps(regions: Map<Text, Entry>, site: Str) -> Int {
+  regions.keys()
+    .sum(name => max(routed(regions, name, site), Peers.sites[site].load[name] * 100))
+    .ceil_div(100)
+}
+
+// The Region and Site lines for what has really happened since the table was `start`.
+fn lines_in_hindsight(start: Map<Text, Entry>) -> List<Text> {
+  end = copy Peers.routing.regions
+  var lines = List<Text>()
+  for name in start.keys().sorted() {
+    if start[name].weights["fra"] == 0 { continue }
+    shares = end[name].weights.map((site, share) => "{site}={share}")
+    lines.push("Region {name}: {shares.sorted().join(" ")}")
+  }
+
+  for site in Peers.sites.keys().sorted() {
+    if site == "fra"
+        or start.all((name, was) => was.weights.get(site) == end[name].weights.get(site)) {
+      continue
+    }
+
+    (was, now) = (projected_mbps(start, site), projected_mbps(end, site))
+    lines.push("Site {site}: {was} to {now} of {Peers.sites[site].capacity} Mbps")
+  }
+
+  lines
+}
+
+test "while any network's figures stay the same, a drain does just what its preview said" (
+  story: Story,
+) {
+  set_time_limit(120s)
+  with_network(() => {
+    set_up(story)
+    Peers.drift = 0
+    Peers.headroom = story.headroom else 0
+    start = copy Peers.routing.regions
+    options = "--step {story.step} --interval {story.interval}s --headroom {Peers.headroom}"
+      + " --residual 1000000 --patience 3m"
+    preview = run_command("preview fra {options}")
+    lines = preview.stdout.lines().map(line => copy line)
+    expect Peers.patch_count == 0
+
+    var drain = run_command("drain fra {options}")
+    if preview.exit_code == 4 {
+      expect drain == preview and Peers.patch_count == 0
+      drain = run_command("drain fra {options} --anyway")
+    }
+
+    end = copy Peers.routing.regions
+    stuck = lines.filter(line => line.starts_with("Stuck: "))
+    expect stuck.size == end.count((_, entry) => entry.weights["fra"] > 0)
+    expect (preview.exit_code, drain.exit_code) == if stuck.is_empty() { (0, 0) } else { (4, 1) }
+    expect stuck.is_empty()
+      or stuck.any(line => drain.stdout.contains(line.replace("Stuck", "Waiting")))
+
+    steps = Peers.step_count.with_noun("step")
+    seconds = (Peers.step_count * story.interval).with_noun("second").replace(",", "")
+    left = end.keys().sum(name => routed(end, name, "fra")).ceil_div(100)
+    verdict = if stuck.is_empty() {
+      "finish: {steps}, {seconds}"
+    } else {
+      "stall: {steps}, {left} Mbps left"
+    }
+
+    expect lines == lines_in_hindsight(start) + stuck + ["Draining fra would {verdict}."]
   })
 }
 
@@ -1115,10 +1249,10 @@ test "a run with little patience finishes if its steps are made, and gives up if
     Peers.drift = 5
     Peers.fates = List.filled(100, fate)
     if not fate.is_made {
-      return expect_failure("drain fra --patience 2m", "without progress")
+      return expect_failure("drain fra --anyway --patience 2m", "without progress")
     }
 
-    drain_fra("--step 10 --patience 2m")
+    drain_fra("--anyway --step 10 --patience 2m")
     _ = run_command("restore fra --step 10 --patience 2m")
     expect Peers.points_at("fra") == 90
   })

@@ -15,13 +15,18 @@ pub fn run(edit job: Job) {
   loop {
     seen = job.look()
     check_closure(job, seen.table, edit drain_id)
-    if job.forecast_or_wait(seen) is some(forecast) { return report(forecast) }
+    forecast = job.forecast_or_wait(seen) else continue
+    print_details(forecast)
+    return give_verdict(forecast)
   }
 }
 
-// Prints a whole preview, and fails if the drain would stall.
-pub fn report(forecast: Forecast) {
+pub fn print_details(forecast: Forecast) {
   for line in forecast.details() { Console.line(line) }
+}
+
+// Prints the verdict, and fails if the drain would stall.
+pub fn give_verdict(forecast: Forecast) {
   Console.line(forecast.verdict())
   if not forecast.would_finish() { fail WouldStall {} }
 }
