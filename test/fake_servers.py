@@ -15,11 +15,11 @@ def timestamp(seconds):
 
 
 class Network:
-    """Every region has 1,000 Mbps of viewers, who follow the weights a second after a change."""
+    """Every region has `demand` Mbps of viewers, who follow the weights a second after a change."""
 
-    def __init__(self, weights, capacity, ramp):
+    def __init__(self, weights, capacity, ramp, demand=1000):
         self.regions = {name: {"weights": shares} for name, shares in weights.items()}
-        self.capacity, self.ramp = capacity, ramp
+        self.capacity, self.ramp, self.demand = capacity, ramp, demand
         self.version, self.changed_at, self.closed = 1, 0, []
         self.history = [(0, weights)]
         self.lock = threading.Lock()
@@ -34,7 +34,7 @@ class Network:
         for region, shares in followed.items():
             for name, share in shares.items():
                 site = sites.setdefault(name, {"capacity": self.capacity, "ramp": self.ramp, "load": {}})
-                site["load"][region] = share * 10
+                site["load"][region] = share * self.demand // 100
         return {"measured_at": timestamp(now), "sites": sites}
 
     def routing(self):
