@@ -1,6 +1,6 @@
 // How much more each site can take while a step is being planned, one point at a time.
 import ./safety { Headroom, Pace, Snapshot }
-import ./traffic { Demands, Traffic }
+import ./traffic { Demands, Traffic, are_demands }
 import ./weights { Region }
 
 // In hundredths of a Mbps. A site that's already over its limit has less than none.
@@ -17,6 +17,8 @@ pub table Shortage | words: LogLine {
 }
 
 pub fn Budget.new(seen: Snapshot, demands: Demands, pace: Pace) -> Budget {
+  proved require are_demands(demands, seen.traffic, seen.table)
+
   projected = seen.traffic.projections(demands, seen.table)
   var rooms = Map<Text, Room>()
   for name, site in seen.traffic.sites {

@@ -1,6 +1,7 @@
 // The command that empties a site.
 import error
 import uuid
+import ./forecast { Forecast }
 import ./job { Job }
 import ./plan
 import ./preview
@@ -12,6 +13,11 @@ import ./traffic { Mbps }
 
 // `residual` is how much lingering traffic still counts as empty.
 pub fn run(edit job: Job, residual: Mbps, skips_preview: Bool) {
+  // **Look first.** Nothing is saved or sent until the drain has been cleared to start.
+  claim before RecordFile.save(_, _) { skips_preview or is_cleared(old job.site) }
+  claim before Servers.write_closures(_, _, _) { skips_preview or is_cleared(old job.site) }
+  claim before take_step(_, _, _) { skips_preview or is_cleared(old job.site) }
+
   // **No baseline is forgotten.** The first step starts from the record that was on disk, if there
   // was one, and each later step from what the one before it left.
   claim before take_step(_, _, record) {
@@ -91,6 +97,16 @@ fn new_record(servers: Servers) -> Record {
 }
 
 fn refuse_if_it_would_stall(edit job: Job, record: Record) {
+  claim if succeeds {
+    last Forecast.new(seen, site, pace) returned forecast
+      and last Job.look returned latest
+      and identical(latest, seen)
+      and site == old job.site
+      and pace == old job.pace
+      and safety.is_dependable(seen, pace)
+      and forecast.would_finish()
+  }
+
   loop {
     seen = job.look()
     job.refuse_if_closed_by_another(seen.table, record.id)
@@ -143,6 +159,12 @@ fn take_step(edit job: Job, seen: Snapshot, edit record: Record) {
   sent = job.follow(seen, step)
   if sent != :unmade { record = updated }
   if sent == :confirmed { job.settle(seen.table, step.changes, edit record) }
+}
+
+// Its preview would finish, or the site was closed already when the run began.
+spec fn is_cleared(site: Str) -> Bool {
+  refuse_if_it_would_stall returned _
+    or (last Job.refuse_if_hopeless(_, table) returned _ and table.is_closed(site))
 }
 
 spec fn is_as_loaded(record: Record) -> Bool {

@@ -2,8 +2,8 @@
 import system { unquoted_line }
 import ./plan { Obstacle }
 import ./safety { Pace, Period, Snapshot }
-import ./traffic { Demands, Mbps }
-import ./weights { Changes, Table }
+import ./traffic { Demands, Mbps, are_demands, projected_load }
+import ./weights { Changes, Table, weight }
 
 // A site that would gain weight, and its projected loads in hundredths of a Mbps.
 pub data Receiver { now: Int, at_end: Int, capacity: Mbps }
@@ -19,6 +19,20 @@ pub data Forecast {
 }
 
 pub fn Forecast.new(seen: Snapshot, site: Str, pace: Pace) -> Forecast {
+  // **No false promise.** It covers each region that's routed to the site, and only says that the
+  // drain would finish if they all end with no weight there.
+  claim every name, was in seen.table.regions {
+    result.regions.has(name) == (weight(was, site) > 0)
+  }
+
+  claim if result.would_finish() {
+    every _, region in result.regions { weight(region, site) == 0 }
+  }
+
+  claim every name, receiver in result.receivers {
+    receiver.now == projected_load(seen.traffic, name, seen.table, Map())
+  }
+
   demands = seen.traffic.demands(seen.table)
   ending = play_out(seen, site, demands, pace)
 
@@ -52,6 +66,12 @@ data Ending { table: Table, steps: Int, stuck: List<Obstacle> }
 
 // Takes steps in a copy of the table until there's none to take. The figures stay as they are.
 fn play_out(seen: Snapshot, site: Str, demands: Demands, pace: Pace) -> Ending {
+  proved require are_demands(demands, seen.traffic, seen.table)
+  claim are_demands(demands, seen.traffic, result.table)
+  claim if result.stuck.is_empty() {
+    every _, region in result.table.regions { weight(region, site) == 0 }
+  }
+
   var ahead = copy seen, steps = 0
   loop {
     step = plan.shift_off(ahead, site, demands, pace)

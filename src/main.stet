@@ -25,6 +25,10 @@ claim never uses RecordFile.save except [drain.run, Job.settle]
 claim never uses Job.settle except [drain.take_step, restore.take_turn]
 claim never uses RecordFile.retire except [restore.take_turn]
 
+// A preview's RecordFile has no lock, so only a run that has taken one may change a record.
+claim before RecordFile.save(_, _) { RecordFile.open returned _ }
+claim before RecordFile.retire(_) { RecordFile.open returned _ }
+
 // Nothing is saved or sent until any record on disk has been accepted for this routing table.
 claim never uses RecordFile.load except [Job.load_record]
 claim before RecordFile.save(_, _) { Job.load_record returned _ }
@@ -81,6 +85,20 @@ fn run(options: Options, take servers: Servers) -> u8 {
 
   claim before restore.run(job) {
     options.command is :restore(site) and is_job_for(job, site, options, 0)
+  }
+
+  claim before preview.run(job) {
+    options.command is :preview(site, settings)
+      and is_job_for(job, site, options, settings.headroom)
+  }
+
+  // **A preview changes nothing.** These are the only calls that write to a server or the disk.
+  claim if options.command is :preview(_, _) {
+    Servers.write_weights never called
+      and Servers.write_closures never called
+      and RecordFile.open never called
+      and RecordFile.save never called
+      and RecordFile.retire never called
   }
 
   // A drain's exit code is only given once it has succeeded.

@@ -2,7 +2,7 @@
 import ./budget { Budget, Shortage }
 import ./record { Record, can_undo, is_next_write }
 import ./safety { Pace, Snapshot }
-import ./traffic { Demands }
+import ./traffic { Demands, are_demands }
 import ./weights { Changes, Region, Table, points_moved, weight }
 
 // Why a region didn't move as far as the pace allows.
@@ -29,6 +29,8 @@ pub fn Obstacle.region(self) -> Str {
 
 pub data Plan { changes: Changes = Map(), obstacles: List<Obstacle> = [] }
 
+pub spec fn Plan.is_empty(self) -> Bool { @changes.is_empty() and @obstacles.is_empty() }
+
 // The sites that could take a region's viewers from `site`.
 pub fn destinations(table: Table, region: Region, site: Str) -> List<Text> {
   region.weights.keys().filter(other => other != site and not table.is_closed(other))
@@ -46,13 +48,24 @@ pub fn drain_step(seen: Snapshot, site: Str, pace: Pace, edit record: Record) ->
 
 // Chooses the weights of a drain's next step, for a real drain and for a preview alike.
 pub fn shift_off(seen: Snapshot, site: Str, demands: Demands, pace: Pace) -> Plan {
+  proved require are_demands(demands, seen.traffic, seen.table)
   claim is_drain_step(seen.table, result.changes, site, pace.points)
+
+  // A plan with work left moves something, or says why not.
+  claim if result.is_empty() {
+    every _, region in seen.table.regions { weight(region, site) == 0 }
+  }
 
   var plan = Plan {}, budget = Budget(seen, demands, pace)
   var confined = List<(Text, List<Text>)>(), flexible = List<(Text, List<Text>)>()
   for name, region in seen.table.regions {
     invariant every (each, sites) in confined { lists_all(seen.table, each, sites) }
     invariant every (each, sites) in flexible { lists_all(seen.table, each, sites) }
+    invariant every (each, _) in confined { weight(seen.table.regions[each], site) > 0 }
+    invariant every (each, _) in flexible { weight(seen.table.regions[each], site) > 0 }
+    invariant if plan.is_empty() and confined.is_empty() and flexible.is_empty() {
+      every each, done in seen.table.regions { _rest.has(each) or weight(done, site) == 0 }
+    }
 
     if region.share(site) == 0 { continue }
     choices = destinations(seen.table, region, site)
@@ -67,15 +80,22 @@ pub fn shift_off(seen: Snapshot, site: Str, demands: Demands, pace: Pace) -> Pla
     }
   }
 
+  spec before_moves = plan
+
   // Regions with one place to go move first, and the others leave room for the rest of them.
-  for (name, choices) in confined { plan.spread(seen, name, site, choices, pace, edit budget) }
+  for at, (name, choices) in confined {
+    invariant if plan.is_empty() { at == 0 and before_moves.is_empty() }
+
+    plan.spread(seen, name, site, choices, pace, edit budget)
+  }
 
   for (name, choices) in confined {
     left = (plan.changes.get(name) else seen.table.regions[name]).share(site)
     budget.reserve(name, left, choices[0])
   }
 
-  for (name, choices) in flexible.sorted_by(((_, choices)) => choices.size) {
+  for at, (name, choices) in flexible.sorted_by(((_, choices)) => choices.size) {
+    invariant if plan.is_empty() { at == 0 and confined.is_empty() and before_moves.is_empty() }
     invariant is_drain_step(seen.table, plan.changes, site, pace.points)
 
     plan.spread(seen, name, site, choices, pace, edit budget)
@@ -125,6 +145,9 @@ fn Plan.spread(
   proved require lists_all(seen.table, name, choices)
   proved require is_drain_step(seen.table, @changes, site, pace.points)
   claim is_drain_step(seen.table, @changes, site, pace.points)
+  claim if @is_empty() {
+    (old self).is_empty() and weight(seen.table.regions[name], site) == 0
+  }
 
   var region = copy seen.table.regions[name]
   spec was = seen.table.regions[name]

@@ -1,6 +1,7 @@
 // Decides whether a step may be taken. The planner only proposes steps, and this has the last word.
 import ./traffic {
   Demands, Mbps, Traffic, added_load, are_demands, projected_load, share_after, share_before,
+  unseen_from,
 }
 import ./weights { Changes, Table, weight }
 
@@ -147,14 +148,14 @@ spec fn has_figure(traffic: Traffic, site: Str, region: Str) -> Bool {
   traffic.sites.get(site) is some(measured) and measured.load.has(region)
 }
 
-// The site is open, keeps its headroom free, and stays within its ramp even if every step that
+// The site is open, stays within its limit, and stays within its ramp even if every step that
 // can fall in the same minute gives it as much.
 spec fn copes(seen: Snapshot, site: Str, changes: Changes, pace: Pace) -> Bool {
   measured = seen.traffic.sites.get(site) else return false
   added = added_load(seen.traffic, site, seen.table, changes)
-  free = measured.capacity * 100 - projected_load(seen.traffic, site, seen.table, changes)
+  limit = measured.capacity * (100 - pace.headroom)
   (every closure in seen.table.closed { closure.site != site })
-    and free >= measured.capacity * pace.headroom
+    and projected_load(seen.traffic, site, seen.table, changes) <= limit
     and fits_ramp(added, measured.ramp, pace.interval)
 }
 
@@ -184,6 +185,18 @@ pub proof fn no_site_is_pushed_over(seen: Snapshot, changes: Changes, pace: Pace
     seen.traffic.sites[site].capacity * (100 - pace.headroom),
     projected_load(seen.traffic, site, seen.table, Map()),
   )
+
+  if not copes(seen, site, changes, pace) {
+    prove every name in seen.table.regions.keys() {
+      unseen_from(seen.traffic, site, name, seen.table, changes)
+        <= unseen_from(seen.traffic, site, name, seen.table, Map())
+    } by {
+      prove share_after(site, name, seen.table, changes) <= share_before(site, name, seen.table)
+    }
+
+    prove projected_load(seen.traffic, site, seen.table, changes)
+      <= projected_load(seen.traffic, site, seen.table, Map())
+  }
 }
 
 // When a step was made, in microseconds, and what it gave a site.

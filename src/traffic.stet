@@ -68,12 +68,31 @@ pub fn Traffic.outlook(
 // Every site's projected load under the table's weights. This takes one pass over the table, where
 // `outlook` takes one for each site.
 pub fn Traffic.projections(self, demands: Demands, table: Table) -> Map<Text, Int> {
+  proved require are_demands(demands, self, table)
+  claim every site, load in result { load == projected_load(self, site, table, Map()) }
+
   var loads = Map<Text, Int>()
   for site, measured in @sites { loads[site] = measured.total_load() * 100 }
 
-  for name, region in table.regions {
+  names = table.regions.keys()
+  for at, name in names {
+    invariant every site, load in loads {
+      @sites.get(site) is some(measured)
+        and load
+          == measured.load.values().sum() * 100
+            + names[..at].sum(each => unseen_from(self, site, each, table, Map()))
+    }
+
+    region = table.regions[name]
     demand = demands[name]
+    spec before = loads
     for site, share in region.weights {
+      invariant every each, load in loads {
+        before.get(each) is some(had)
+          and load
+            == had + if _rest.has(each) { 0 } else { unseen_from(self, each, name, table, Map()) }
+      }
+
       measured = @sites.get(site) else continue
       loads[site] += max(demand * share - measured.load_from(name) * 100, 0)
     }
