@@ -1,7 +1,11 @@
 # Notes
 
 ## Open questions about the spec
-None.
+1. Does the routing server keep the order of its regions and weights between readings? The planner
+   follows that order, so rule 12 depends on it. Planning in name order would remove the need, but
+   would change where today's drains send viewers, so it hasn't been done.
+2. Should a preview wait until the weights have stood for an interval? It does, as a step would. So
+   beside a run that's taking steps, it only answers promptly with a shorter `--interval`.
 
 ## Rules that must always hold
 1. Each region's weights are whole numbers that total exactly 100.

@@ -2,6 +2,7 @@
 Empties a video delivery site for maintenance, and later brings its viewers back. It reads traffic
 from one HTTP server and edits routing weights on another, a few points at a time.
 
+    sitedrain preview SITE   # says what a drain would do, and changes nothing
     sitedrain drain SITE     # closes the site, shifts its regions away, and waits until it's empty
     sitedrain restore SITE   # reopens it, and shifts them back
 
@@ -15,18 +16,49 @@ server, which has to be on https or on this machine.
 | `--max-age TIME` | 2m | How old a measurement may be |
 | `--patience TIME` | 30m | Give up after this long without progress |
 | `--records FOLDER` | drains | Where the record for restoring is kept, as SITE.json |
-| `--residual MBPS` | 0 | For `drain`: how much lingering traffic still counts as empty |
+| `--residual MBPS` | 0 | For `drain`: how much lingering traffic still counts as empty. `preview` accepts it too |
+| `--headroom N` | 0 | For `drain` and `preview`: the percentage of each site's capacity to leave free, from 0 to 99 |
+| `--anyway` | | For `drain`: start without a preview. Each step is still checked |
 
-It exits with 0 when it's done, 1 if it stopped unfinished, 2 for a bad option or setting, and 3 if
-it restored all but some regions that someone else had changed, which it lists. Either command can
-be interrupted and run again, and a half-done drain can be restored.
+It exits with 0 when it's done, 1 if it stopped unfinished, 2 for a bad option or setting, 3 if it
+restored all but some regions that someone else had changed, which it lists, and 4 if a drain would
+stall. Any command can be interrupted and run again, and a half-done drain can be restored.
 
-A record belongs to the `ROUTING_URL` that it was made under. With another host, path or query, both
+A record belongs to the `ROUTING_URL` that it was made under. With another host, path or query, all
 commands exit with 1 and touch nothing. Queries are compared as written, and having none counts as
 one. So that a key can be replaced, another query is accepted if, when the run starts, the table
 shows that drain's closure or one of its labels. A record from before queries were compared opens
 under any. Of the query, a record holds only a salted SHA-256 digest. That can't be read back, but a
 guess can be checked against it, so a key should be long and random.
+
+## Previews
+A preview waits for a measurement that a step could rest on. It then works out a drain's steps as if
+every later measurement gave the same figures.
+
+    $ sitedrain preview fra
+    Region de: ams=70 fra=30
+    Site ams: 400 to 700 of 700 Mbps
+    Stuck: region de can't move, as ams would be over its capacity.
+    Draining fra would stall: 6 steps, 300 Mbps left.
+
+It gives the final weights of each region that's routed to the site, then each receiving site's
+projected load, now and at the end, and its capacity, and then why any region is stuck. If none is,
+the verdict is like "Draining fra would finish: 12 steps, 360 seconds."
+
+`drain` makes the same preview first. If it would stall, it prints it all and exits with 4, having
+sent nothing and written no record. Otherwise it prints the verdict and goes on. It skips this look
+with `--anyway`, or if it's carrying on a drain whose closure is still in the table.
+
+A preview has its limits:
+- Demand may change, so a drain that was to finish can still stall. Headroom leaves a margin at the
+  receiving sites. It isn't remembered, so give it to each run.
+- The time is the steps times the interval. It leaves out lingering viewers and late measurements.
+- Another arrangement may fit where a drain would stall.
+- Steps follow the order in which the table lists regions and weights. If the routing server changes
+  that order, a drain may differ from its preview.
+
+A preview can run beside a drain or a restoring. It waits until the weights have stood for its own
+`--interval`, so give it a shorter one than that run's. Its time and ramps then go by that interval.
 
 ## Try it
 `stet build` writes the program to tmp/main, and `stet release` writes one to ship to out/.
@@ -34,6 +66,7 @@ guess can be checked against it, so a key should be long and random.
     python3 test/fake_servers.py 8471 &
     sleep 1
     export TRAFFIC_URL=http://127.0.0.1:8471 ROUTING_URL=http://127.0.0.1:8471 ROUTING_TOKEN=demo
+    tmp/main preview fra --step 20 --interval 1s
     tmp/main drain fra --step 20 --interval 1s
     tmp/main restore fra --step 20 --interval 1s
     kill $!
@@ -47,10 +80,10 @@ traffic it can warm up to in a minute, and its load by region. All are whole Mbp
                "ams": {"capacity": 1500, "ramp": 400, "load": {"de": 400}}}}
 
 It has to send its zeros: each region needs a figure at every site that it lists, even with a weight
-of 0. While one is missing, neither command takes a step, and no site is called empty. The run waits
-within its patience, and names the site and the region. But a site with no weight in any region may
-be left out altogether, as when it's switched off. It holds nothing up, is sent nothing, and isn't
-called empty. Viewers who linger there go uncounted.
+of 0. While one is missing, no step is taken or previewed, and no site is called empty. The run
+waits within its patience, and names the site and the region. But a site with no weight in any
+region may be left out altogether, as when it's switched off. It holds nothing up, is sent nothing,
+and isn't called empty. Viewers who linger there go uncounted.
 
 `GET /routing` on the routing server gives the current table. `changed_at` is when any weights last
 changed. A region can be sent to any site that it lists, even with a weight of 0, unless it's
@@ -69,6 +102,9 @@ A site's **projected load** takes, for each region, the larger of what's measure
 region's whole traffic times the site's weight. So it counts both the viewers who linger and those
 who have yet to arrive. It supposes that each region's traffic stays as it was measured.
 
+A site's **limit** is exactly 100 − N percent of its capacity, where N is the headroom. Restoring
+keeps none.
+
 A site's **ramp** is a limit on every minute. So a step gives a site at most its ramp divided by the
 most steps that can fall in a minute, which is 60 seconds over the interval, rounded up. The limit
 counts traffic when it's routed, not when it arrives, and doesn't hold across runs with different
@@ -80,9 +116,9 @@ The proofs are about what one run reads, saves and sends. They take the servers'
 **Weights total 100.** A region is checked when it's read, and every change is proved to keep its
 weights whole and their total 100.
 
-**Capacity and warm-up** are checked at run time, on every step. It's proved that no weights are
+**Limits and warm-up** are checked at run time, on every step. It's proved that no weights are
 written without passing that check, and what passing means:
-- Each site that gains weight is open, is projected to stay within its capacity, and gains no more
+- Each site that gains weight is open, is projected to stay within its limit, and gains no more
   in that step than its share of its ramp. Such steps, an interval apart, never add up to more than
   the ramp in a span shorter than a minute, so long as the ramp stays the same.
 - The measurement was recent when it was read, and is later than the last change. It has a figure
@@ -139,11 +175,23 @@ is never printed or saved.
 if its last reading shows no region routed to the site that the command line named, and no more than
 `--residual` there, in a measurement that meets the conditions above.
 
+**A preview changes nothing.** It's proved that it sends no PATCH, takes no lock, and creates or
+alters no file or folder.
+
+**A drain looks first.** It's proved that a drain saves no record and sends no PATCH until a preview
+of its site, with its options and a measurement that meets the conditions above, has found nothing
+stuck, unless it has `--anyway` or found the site closed. It's also proved that a preview only finds
+nothing stuck if its final weights leave nothing at the site, and that its loads for now are the
+projected ones. It's only tested that a drain takes the steps that its preview said and ends at its
+weights, though both use one planner. The loads at the end, the printed lines, exit code 4 and
+refusing someone else's closure are only tested too.
+
 **The tests** run the whole program against a fake network with slow viewers and late measurements,
 which checks each write, each site's real load and what it's sent in each minute. They cover power
 cuts, rollbacks and every answer that a step can get on one fixed network. They also use generated
 networks of four sites and up to four regions of unequal size. There intervals vary, demand changes,
 engineers edit weights and figures or sites go unreported, or runs overlap, are killed and lose
-their replies. Parsing the options and the servers' answers, patience, the messages' words and
-restoring's exit code are only tested. A script runs the built program on 20,000 regions and 200
-sites, where a step takes a few seconds.
+their replies, or the figures stand still and a drain is compared with its preview. Parsing the
+options and the servers' answers, patience, the messages' words and restoring's exit code are only
+tested. Scripts run the built program on 20,000 regions and 200 sites, where a step takes a few
+seconds, and so does a preview of 40 steps.
