@@ -190,12 +190,7 @@ pub proof fn no_site_is_pushed_over(seen: Snapshot, changes: Changes, pace: Pace
     prove every name in seen.table.regions.keys() {
       unseen_from(seen.traffic, site, name, seen.table, changes)
         <= unseen_from(seen.traffic, site, name, seen.table, Map())
-    } by {
-      prove share_after(site, name, seen.table, changes) <= share_before(site, name, seen.table)
     }
-
-    prove projected_load(seen.traffic, site, seen.table, changes)
-      <= projected_load(seen.traffic, site, seen.table, Map())
   }
 }
 
