@@ -1,11 +1,10 @@
 # Notes
 
 ## Open questions about the spec
-1. Does the routing server keep the order of its regions and weights between readings? The planner
-   follows that order, so rule 12 depends on it. Planning in name order would remove the need, but
-   would change where today's drains send viewers, so it hasn't been done.
-2. Should a preview wait until the weights have stood for an interval? It does, as a step would. So
-   beside a run that's taking steps, it only answers promptly with a shorter `--interval`.
+1. Does a region that someone changed during the drain count as done in a trial? The trial takes it
+   part of the way to their weights. It's then listed and makes the trial exit 3, as it would a full
+   restoring. Today's line would say that it has those weights, so a trial's says that it "is part
+   of the way back to" them. The same goes for a region that was drained again over another drain.
 
 ## Rules that must always hold
 1. Each region's weights are whole numbers that total exactly 100.
@@ -28,6 +27,9 @@
     takes exactly as many steps as its preview said, and ends at its weights.
 13. A drain sends and saves nothing until its own preview says that it would finish, unless it has
     `--anyway` or its closure is still in the table.
+14. A trial never raises its site above `--percent` of its old weight in any region.
+15. However many trials and drains of a site come between, a full restoring brings back the old
+    weights in every region that nobody else changed.
 
 ## Other rules and limits
 - The servers' API is the one in README.md.
@@ -46,6 +48,8 @@
 - A drain is refused at the start if no region lists the site, or one has no other open site.
 - A preview reads the site's record, to tell its drain's closure from someone else's, and refuses
   the records that a drain would. It doesn't find out whether one could be saved.
+- A preview needs a recent, complete measurement from after the last change, but doesn't wait for
+  the weights to stand for an interval. A drain's first look waits for both.
 - A preview stops, as does a drain's first look, if someone else closes the site while it waits.
 - A drain's patience starts again after its first look.
 - Progress is a step that's been made, or a new low in the site's load once nothing is routed to it.
@@ -63,8 +67,13 @@
   first is restored first, it leaves those regions and keeps its record, to be restored again later.
   That goes even for a region that the second happened to leave at its first weights. A site that's
   drained again in the meantime has to be restored both before the other one and after it.
-- Restoring ends when the weights are back, without waiting for the viewers. The record is then
-  renamed to SITE.json.done, in place of any earlier one. Until then, a new drain carries it on.
+- Restoring ends when the weights are back, without waiting for the viewers. A full restoring then
+  renames the record to SITE.json.done, in place of any earlier one. Until then, a new drain carries
+  it on. A trial keeps the record even if there's nothing left to restore.
+- A trial relieves a region's other sites alike after every step, and so also if it gives up. Each
+  run measures their excess afresh.
+- In a trial, a region that someone else has changed doesn't count as done however much the site has
+  there, unless they gave it exactly its weights from before the drain.
 - After a run's first reading, it waits out a server that's down or makes no sense, for as long as
   its patience lasts. A redirect, or a 4xx other than 408, 409, 412 or 429, ends it at once.
 - The three clocks have to agree to a few seconds. A measurement more than 5 s ahead isn't used.
