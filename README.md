@@ -32,8 +32,8 @@ under any. Of the query, a record holds only a salted SHA-256 digest. That can't
 guess can be checked against it, so a key should be long and random.
 
 ## Previews
-A preview waits for a measurement that a step could rest on. It then works out a drain's steps as if
-every later measurement gave the same figures.
+A preview waits for a recent, complete measurement from after the last change to the weights. It
+then works out a drain's steps as if every later measurement gave the same figures.
 
     $ sitedrain preview fra
     Region de: ams=70 fra=30
@@ -57,8 +57,8 @@ A preview has its limits:
 - Steps follow the order in which the table lists regions and weights. If the routing server changes
   that order, a drain may differ from its preview.
 
-A preview can run beside a drain or a restoring. It waits until the weights have stood for its own
-`--interval`, so give it a shorter one than that run's. Its time and ramps then go by that interval.
+A preview can run beside a drain or a restoring. It answers as soon as that run's latest step has
+been measured, while a drain's first look also waits until the weights have stood for an interval.
 
 ## Try it
 `stet build` writes the program to tmp/main, and `stet release` writes one to ship to out/.

@@ -110,7 +110,12 @@ fn refuse_if_it_would_stall(edit job: Job, record: Record) {
   loop {
     seen = job.look()
     job.refuse_if_closed_by_another(seen.table, record.id)
-    forecast = job.forecast_or_wait(seen) else continue
+    if seen.hold(job.pace) is some(hold) {
+      job.wait("{hold}")
+      continue
+    }
+
+    forecast = Forecast(seen, job.site, job.pace)
     if not forecast.would_finish() { preview.print_details(forecast) }
     preview.give_verdict(forecast)
     return job.note_progress()

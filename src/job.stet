@@ -2,7 +2,6 @@
 import error
 import system
 import tasks
-import ./forecast { Forecast }
 import ./plan { Plan }
 import ./record { Record }
 import ./record_file { RecordFile }
@@ -81,13 +80,6 @@ pub fn Job.look(edit self) -> Snapshot {
     if seen.table.shows_any(@unconfirmed) { @note_progress() }
     return seen
   }
-}
-
-// Works out a drain from this reading, or else waits for one that a step could rest on.
-pub fn Job.forecast_or_wait(edit self, seen: Snapshot) -> Forecast? {
-  hold = seen.hold(@pace) else return Forecast(seen, @site, @pace)
-  @wait("{hold}")
-  none
 }
 
 // Closes or reopens the site. This writes even if there's nothing to change, since a new version

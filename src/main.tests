@@ -330,7 +330,7 @@ test "a preview counts viewers who linger or have yet to arrive, and sorts its r
   })
 }
 
-test "a preview waits for a measurement that a step could rest on" {
+test "a preview waits for a complete measurement" {
   with_de_alone(() => {
     Peers.script = [(0, :drop_figure("fra", "de")), (5, :report_all)]
     expect_lines("preview fra", 0, [
@@ -405,12 +405,41 @@ test "previews work while a drain or its restoring is running" {
   })
 }
 
+// Starts a drain whose steps each come a second before a measurement, and waits for its sixth.
+fn start_half_a_drain() -> HostProcess {
+  expect_to_finish("preview fra", "12 steps, 360 seconds.")  // Measurements are timed from this.
+  wait(9s)
+  drain = start_command("drain fra")
+  while Peers.step_count < 6 { wait(100ms) }
+  drain
+}
+
+test "beside a drain, a preview answers as soon as the latest step has been measured" {
+  with_de_alone(() => {
+    drain = start_half_a_drain()
+    var lines: List<Str> = [
+      "Region de: ams=100 fra=0",
+      "Site ams: 700 to 1000 of 2000 Mbps",
+      "Draining fra would finish: 6 steps, 180 seconds.",
+    ]
+    if each(true, false) {
+      wait(2s)
+    } else {
+      lines.insert(0, "Waiting: there's no measurement since the weights last changed.")
+    }
+
+    expect_lines("preview fra", 0, lines)
+    expect drain.wait_for_exit(1h) == 0 and Peers.step_count == 12
+  })
+}
+
 test "a drain can begin while a preview waits, and isn't taken for someone else's closure" {
   with_de_alone(() => {
-    Peers.routing.changed_at = Clock.now() - 1m
-    preview = start_command("preview fra --interval 2m")
+    Peers.lag = 20s
+    preview = start_command("preview fra --max-age 15s")
     wait(12s)
     drain_fra()
+    Peers.lag = 0s
     expect preview.wait_for_exit(1h) == 0 and preview.stdout().ends_with(": 0 steps, 0 seconds.\n")
   })
 }
@@ -429,6 +458,17 @@ test "a drain prints its preview's verdict alone, and takes that many steps" {
     run = run_command("drain fra {options}")
     expect run.stdout.starts_with("Draining fra would finish: {ending}\nClosed fra.")
     expect run.exit_code == 0 and Peers.step_count == steps
+  })
+}
+
+test "a drain's first look waits for the weights to stand for an interval" {
+  with_de_alone(() => {
+    Peers.routing.changed_at = Clock.now() - 2s
+    drain = start_command("drain fra")
+    wait(25s)
+    expect Peers.patch_count == 0 and drain.wait_for_exit(1h) == 0
+    expect drain.stdout()
+      .starts_with("Waiting: the weights changed less than an interval ago.\nDraining fra would")
   })
 }
 

@@ -1,12 +1,15 @@
 // The command that says what a drain would do, and changes nothing.
 import ./forecast { Forecast }
 import ./job { Job }
+import ./safety
 import ./weights { Table }
 
 // The preview has been printed, and says why.
 pub data WouldStall {}
 
 pub fn run(edit job: Job) {
+  claim before Forecast.new(seen, _, _) { safety.is_well_measured(seen, old job.pace.max_age) }
+
   var drain_id = recorded_id(job)
   table = job.servers.read_table()
   check_closure(job, table, edit drain_id)
@@ -15,7 +18,12 @@ pub fn run(edit job: Job) {
   loop {
     seen = job.look()
     check_closure(job, seen.table, edit drain_id)
-    forecast = job.forecast_or_wait(seen) else continue
+    if seen.measurement_hold(job.pace.max_age) is some(hold) {
+      job.wait("{hold}")
+      continue
+    }
+
+    forecast = Forecast(seen, job.site, job.pace)
     print_details(forecast)
     return give_verdict(forecast)
   }

@@ -44,13 +44,22 @@ pub Hold is Shown {
   }
 }
 
+// What a step has to wait for.
 pub fn Snapshot.hold(self, pace: Pace) -> Hold? {
   claim (result is none) == is_dependable(self, pace)
 
+  found = @measurement_hold(pace.max_age)
+  if found is some(:stale | :postdated) { return found }
+  if @taken_at - @table.changed_at < pace.interval { :too_soon } else { found }
+}
+
+// What a preview has to wait for. It changes nothing, so the weights needn't have stood for long.
+pub fn Snapshot.measurement_hold(self, max_age: Period) -> Hold? {
+  claim (result is none) == is_well_measured(self, max_age)
+
   age = @taken_at - @traffic.measured_at
-  if age > pace.max_age { return :stale }
+  if age > max_age { return :stale }
   if age < -clock_slack { return :postdated }
-  if @taken_at - @table.changed_at < pace.interval { return :too_soon }
 
   // An older measurement would miss viewers who came under weights that have since been replaced.
   if @traffic.measured_at <= @table.changed_at { return :predates_change }
@@ -131,12 +140,16 @@ fn Snapshot.can_receive(self, site: Str, demands: Demands, changes: Changes, pac
 
 // ## The rules
 
-// The weights have stood for an interval, and have been measured since, recently. Each region has a
-// figure at every site that it lists, except one that's left out and that no region gives weight.
+// The weights have stood for an interval, and are well measured.
 pub spec fn is_dependable(seen: Snapshot, pace: Pace) -> Bool {
-  seen.taken_at - seen.table.changed_at >= pace.interval
-    and seen.traffic.measured_at > seen.table.changed_at
-    and -5s <= seen.taken_at - seen.traffic.measured_at <= pace.max_age
+  seen.taken_at - seen.table.changed_at >= pace.interval and is_well_measured(seen, pace.max_age)
+}
+
+// The measurement is recent, and later than the last change. Each region has a figure at every site
+// that it lists, except one that's left out and that no region gives weight.
+pub spec fn is_well_measured(seen: Snapshot, max_age: Period) -> Bool {
+  seen.traffic.measured_at > seen.table.changed_at
+    and -5s <= seen.taken_at - seen.traffic.measured_at <= max_age
     and every name, region in seen.table.regions {
       every site, share in region.weights {
         has_figure(seen.traffic, site, name) or (share == 0 and not seen.traffic.sites.has(site))

@@ -62,6 +62,16 @@ test "a step waits for a recent measurement of the current weights" {
   expect hold_when(changed: 2m, measured: 2m) == :predates_change
 }
 
+test "a preview needs no interval, even if the servers' clocks are a little ahead" {
+  var seen = mid_drain()
+  seen.table.changed_at = seen.taken_at + each(-2s, 2s)
+  seen.traffic.measured_at = seen.table.changed_at
+  expect seen.measurement_hold(5m) == :predates_change and seen.hold(usual_pace) == :too_soon
+
+  seen.traffic.measured_at += 1s
+  expect seen.measurement_hold(5m) is none and seen.hold(usual_pace) == :too_soon
+}
+
 test "a site that has weight and isn't reported holds every step" {
   var seen = mid_drain()
   _ = seen.traffic.sites.swap_remove("fra")
