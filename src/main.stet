@@ -10,6 +10,7 @@ import ./record_file { RecordFile }
 import ./restore
 import ./safety { Headroom, Pace, Period, Points }
 import ./servers { Refusal, Servers, Setback }
+import ./target { Percent }
 import ./traffic { Mbps }
 
 // Weights are only written by `Job.follow`, whose claim says that each step is safe.
@@ -57,7 +58,7 @@ data Options {
 type Command =
   | preview(site: Text, PreviewOptions)  // say what a drain would do, and change nothing
   | drain(site: Text, DrainOptions)  // shift a site's viewers elsewhere, and wait until it's empty
-  | restore(site: Text)  // reopen a drained site, and bring its weights back
+  | restore(site: Text, RestoreOptions)  // reopen a drained site, and bring its weights back
 
 data DrainOptions {
   residual: Mbps = 0,      // call the site empty once it serves no more than this
@@ -68,6 +69,10 @@ data DrainOptions {
 data PreviewOptions {
   residual: Mbps = 0,      // as for a drain, though it makes no difference to the steps
   headroom: Headroom = 0,  // the percentage of each receiving site's capacity to leave free
+}
+
+data RestoreOptions {
+  percent: Percent = 100,  // stop at this percentage of the site's old weights, as a trial
 }
 
 Options is cli.Cli { records as "--records FOLDER", command as "COMMAND" }
@@ -83,8 +88,10 @@ fn run(options: Options, take servers: Servers) -> u8 {
       and skips_preview == settings.anyway
   }
 
-  claim before restore.run(job) {
-    options.command is :restore(site) and is_job_for(job, site, options, 0)
+  claim before restore.run(job, percent) {
+    options.command is :restore(site, settings)
+      and is_job_for(job, site, options, 0)
+      and percent == settings.percent
   }
 
   claim before preview.run(job) {
@@ -117,9 +124,9 @@ fn run(options: Options, take servers: Servers) -> u8 {
       drain.run(edit job, settings.residual, skips_preview: settings.anyway)
       0
     }
-    :restore(site) => {
+    :restore(site, settings) => {
       var job = Job(site, servers, records, options.pace(headroom: 0), options.patience)
-      match restore.run(edit job) {
+      match restore.run(edit job, settings.percent) {
         :complete => 0
         :partial => 3
       }

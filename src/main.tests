@@ -192,6 +192,11 @@ test "a bad option or setting exits with 2" {
       "restore fra --headroom 20",
       "preview fra --headroom 100",
       "preview fra --anyway",
+      "restore fra --percent 0",
+      "restore fra --percent 101",
+      "restore fra --percent 2.5",
+      "drain fra --percent 50",
+      "preview fra --percent 50",
       "ROUTING_URL=nonsense drain fra",
     )
     expect run_command(command).exit_code == 2
@@ -661,6 +666,135 @@ test "a region that's been removed isn't brought back" {
     run = run_command("restore fra")
     expect run.exit_code == 3 and run.stdout.contains("someone has removed it")
     expect not Peers.routing.regions.has("nl")
+  })
+}
+
+// ## Trials
+
+// Runs a restoring that's to finish, and returns its last line.
+fn restore_in(steps: Int, options: Str = "") -> Text {
+  Peers.step_count = 0
+  run = run_command("restore fra {options}")
+  expect run.exit_code == 0 and run.stdout.starts_with("Reopened fra.\n")
+  expect Peers.step_count == steps and Peers.routing.closed.is_empty()
+  run.stdout.lines().last() else panic("it has a first line")
+}
+
+fn is_record_kept() -> Bool {
+  read_file("drains/fra.json") is not none and read_file("drains/fra.json.done") is none
+}
+
+// Gives de's two sites a second region of 1,000 Mbps.
+fn add_nl(fra: Int) {
+  shares: Map<Text, Int> = Map.of_pairs([("fra", fra), ("ams", 100 - fra)])
+  for site, share in shares { Peers.sites[site].load["nl"] = share * 10 }
+  Peers.routing.regions["nl"] = Entry { weights: shares }
+}
+
+test "each trial stops at its percentage, never goes back, and keeps the record" {
+  with_de_alone(() => {
+    drain_fra()
+    for (percent, steps, fra) in [(25, 3, 15), (25, 0, 15), (50, 3, 30), (10, 0, 30)] {
+      last_line = restore_in(steps, "--percent {percent}")
+      expect last_line == "Restored fra to {percent}% in 1 of 1 regions."
+      expect Peers.points_at("fra") == fra and is_record_kept()
+    }
+
+    expect restore_in(steps: 6) == "Restored fra in 1 of 1 regions."
+    expect Peers.weights_of("de") == `{"fra":60,"ams":40}`
+    expect read_file("drains/fra.json") is none and read_file("drains/fra.json.done") is not none
+  })
+}
+
+test "a trial rounds down, even to nothing" {
+  with_de_alone(() => {
+    add_nl(fra: 3)
+    drain_fra()
+    expect restore_in(4, "--percent 33") == "Restored fra to 33% in 2 of 2 regions."
+    expect Peers.weights_of("de") == `{"fra":19,"ams":81}`
+    expect Peers.weights_of("nl") == `{"fra":0,"ams":100}`
+  })
+}
+
+test "a site can be drained again after a trial, and still gets its old weights back" {
+  with_de_alone(() => {
+    drain_fra()
+    _ = restore_in(3, "--percent 25")
+    run = run_command("drain fra")
+    expect run.stdout.contains("Draining fra would finish: 3 steps, 90 seconds.\nClosed fra.")
+    expect run.exit_code == 0 and Peers.points_at("fra") == 0 and Peers.routing.closed.size == 1
+
+    _ = restore_in(6, "--percent 50")
+    expect Peers.weights_of("de") == `{"fra":30,"ams":70}`
+    _ = restore_in(steps: 6)
+    expect Peers.weights_of("de") == `{"fra":60,"ams":40}`
+  })
+}
+
+fn expect_partial_trial(last_lines: [Str]) {
+  run = run_command("restore fra --percent 50")
+  expect run.exit_code == 3 and run.stdout.ends_with("\n{last_lines.join("\n")}\n")
+  expect is_record_kept()
+}
+
+test "a trial lists a region that an engineer changed, however much the site has there" {
+  with_de_alone(() => {
+    add_nl(fra: 40)
+    drain_fra()
+    edited = each(`{"fra":5,"ams":95}`, `{"fra":20,"ams":80}`, `{"fra":90,"ams":10}`)
+    Peers.set_weights("nl", edited, Clock.now())
+    expect_partial_trial([
+      "Region nl was left alone, as someone has changed it. Before the drain: fra=40 ams=60",
+      "Restored fra to 50% in 1 of 2 regions.",
+    ])
+    expect Peers.weights_of("de") == `{"fra":30,"ams":70}` and Peers.weights_of("nl") == edited
+  })
+}
+
+test "a trial goes by the weights that an engineer gave a region during the drain, and says so" {
+  with_de_alone(() => {
+    run_one_step("drain fra")
+    Peers.set_weights("de", `{"fra": 20, "ams": 80}`, Clock.now())
+    drain_fra()
+    expect_partial_trial([
+      "Region de is part of the way back to the weights that someone gave it during the drain."
+        + " Before the drain: fra=60 ams=40",
+      "Restored fra to 50% in 0 of 1 regions.",
+    ])
+    expect Peers.weights_of("de") == `{"fra":10,"ams":90}`
+  })
+}
+
+test "a trial keeps the record even if every region has its old weights already" {
+  with_de_alone(() => {
+    drain_fra()
+    Peers.set_weights("de", `{"fra": 60, "ams": 40}`, Clock.now())
+    expect restore_in(0, "--percent 99") == "Restored fra to 99% in 1 of 1 regions."
+    expect is_record_kept()
+  })
+}
+
+test "a trial stops short of the site's capacity" {
+  with_de_alone(() => {
+    drain_fra()
+    Peers.sites["fra"].capacity = 200
+    _ = restore_in(3, "--percent 25")
+    expect Peers.weights_of("de") == `{"fra":15,"ams":85}`
+    expect_failure("restore fra --percent 50", "fra would be over its capacity")
+    expect Peers.weights_of("de") == `{"fra":20,"ams":80}` and is_record_kept()
+  })
+}
+
+test "restoring 100 percent is a full restoring" {
+  with_de_alone(() => {
+    drain_fra()
+    expect_lines("restore fra --step 30 {each("", "--percent 100")}", 0, [
+      "Reopened fra.",
+      "Shifted 1 region: the weights of fra went from 0 to 30 points in all.",
+      "Shifted 1 region: the weights of fra went from 30 to 60 points in all.",
+      "Restored fra in 1 of 1 regions.",
+    ])
+    expect read_file("drains/fra.json") is none and Peers.routing.regions["de"].label == ""
   })
 }
 

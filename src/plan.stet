@@ -2,6 +2,7 @@
 import ./budget { Budget, Shortage }
 import ./record { Record, can_undo, is_next_write }
 import ./safety { Pace, Snapshot }
+import ./target { Target }
 import ./traffic { Demands, are_demands }
 import ./weights { Changes, Region, Table, points_moved, weight }
 
@@ -169,8 +170,8 @@ fn Plan.spread(
   if region != seen.table.regions[name] { @changes[name] = region }
 }
 
-// Moves each region up to a step's points back toward its baseline.
-pub fn restore_step(seen: Snapshot, pace: Pace, record: Record) -> Plan {
+// Moves each region up to a step's points back toward its baseline, as far as the target.
+pub fn restore_step(seen: Snapshot, pace: Pace, record: Record, target: Target) -> Plan {
   // **Hands off.** Only a region that's exactly as the drain last wrote it is changed.
   claim every name, _ in result.changes {
     seen.table.regions.get(name) is some(region) and record.owns(name, region)
@@ -186,7 +187,7 @@ pub fn restore_step(seen: Snapshot, pace: Pace, record: Record) -> Plan {
 
     baseline = record.baselines[name].region
     var region = copy current
-    if move_back(edit region, baseline, name, seen, pace, edit budget) is some(obstacle) {
+    if move_back(edit region, baseline, name, seen, pace, target, edit budget) is some(obstacle) {
       plan.obstacles.push(obstacle)
     }
 
@@ -208,6 +209,7 @@ fn move_back(
   name: Str,
   seen: Snapshot,
   pace: Pace,
+  target: Target,
   edit budget: Budget,
 ) -> Obstacle? {
   claim moves_toward(old region, region, baseline, pace.points)
@@ -215,7 +217,7 @@ fn move_back(
   for moved in 0..pace.points {
     invariant moves_toward(old region, region, baseline, moved)
 
-    if region.has_same_shares(baseline) { break }
+    if region.has_same_shares(baseline) or target.stops_at(region, baseline) { break }
 
     choices = baseline.weights.keys()
       .filter(site => region.share(site) < baseline.share(site) and not seen.table.is_closed(site))

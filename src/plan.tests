@@ -136,7 +136,7 @@ fn apply(edit seen: Snapshot, plan: Plan) {
 }
 
 fn planned_restore(seen: Snapshot, record: Record) -> Plan {
-  plan = restore_step(seen, usual_pace, record)
+  plan = restore_step(seen, usual_pace, record, Target("fra", 100))
   expect seen.allows(plan.changes, usual_pace)
   plan
 }

@@ -1,26 +1,29 @@
-// The command that brings a drained site's viewers back.
+// The command that brings a drained site's viewers back, or some of them as a trial.
 import error
 import ./job { Job }
 import ./plan
 import ./record { Baseline, Record }
 import ./record_file { RecordFile }
 import ./safety { Snapshot }
+import ./target { Percent, Target }
 import ./weights { Table }
 
-// It's partial if some region was left without its old weights, because someone else changed it.
+// It's partial if some region didn't get as far as was asked, because someone else changed it.
 pub type Outcome = complete | partial
 
-pub fn run(edit job: Job) -> Outcome {
+pub fn run(edit job: Job, percent: Percent) -> Outcome {
   // The first turn starts from the record on disk, and each later one from what the last one left.
-  claim before take_turn(_, _, record) {
-    (last take_turn(_, _, left) returned _ and identical(record, left))
+  claim before take_turn(_, _, record, _) {
+    (last take_turn(_, _, left, _) returned _ and identical(record, left))
       or (take_turn never called
         and last RecordFile.load returned some(loaded)
         and identical(record, loaded))
   }
 
   // Each step is planned from the latest reading, whose version its write names.
-  claim before take_turn(_, seen, _) { last Job.look returned latest and identical(latest, seen) }
+  claim before take_turn(_, seen, _, _) {
+    last Job.look returned latest and identical(latest, seen)
+  }
 
   var record = job.load_record()
     else fail error.other("there's nothing to restore, as {job.file.path} doesn't exist")
@@ -29,18 +32,19 @@ pub fn run(edit job: Job) -> Outcome {
   job.set_closed(record, false)
   Console.line("Reopened {job.site}.")
 
+  target = Target(job.site, percent)
   loop {
     seen = job.look()
     if seen.table.is_closed(job.site) {
       fail error.other("someone has closed {job.site} again, so restoring it has stopped")
     }
 
-    if take_turn(edit job, seen, edit record) is some(outcome) { return outcome }
+    if take_turn(edit job, seen, edit record, target) is some(outcome) { return outcome }
   }
 }
 
 // Takes a step, waits or finishes.
-fn take_turn(edit job: Job, seen: Snapshot, edit record: Record) -> Outcome? {
+fn take_turn(edit job: Job, seen: Snapshot, edit record: Record, target: Target) -> Outcome? {
   // **Hands off.** Every region that a step changes was last written by the recorded drain.
   claim before Job.follow(_, given, step) {
     identical(given, seen) and every name, _ in step.changes {
@@ -79,31 +83,44 @@ fn take_turn(edit job: Job, seen: Snapshot, edit record: Record) -> Outcome? {
   }
 
   record = record.unearthed(seen.table)
-  if not seen.table.regions.any((name, region) => record.owns(name, region)) {
-    return finish(job, seen.table, record)
+  if not has_work_left(seen.table, record, target) {
+    return finish(job, seen.table, record, target)
   }
 
   if seen.hold(job.pace) is some(hold) {
     job.wait("{hold}")
   } else {
-    step = plan.restore_step(seen, job.pace, record)
+    step = plan.restore_step(seen, job.pace, record, target)
     if job.follow(seen, step) == :confirmed { job.settle(seen.table, step.changes, edit record) }
   }
 
   none
 }
 
-// Where a region stands once the drain has nothing more to undo in it.
-table Standing  | words: LogLine {
-  restored      | "has its old weights"
-  rebased       | "has the weights that someone gave it during the drain"
-  changed       | "was left alone, as someone has changed it"
-  removed       | "was left alone, as someone has removed it"
-  drained_again | "was left alone, as another drain has changed it. Restore that one, then this again"
+fn has_work_left(table: Table, record: Record, target: Target) -> Bool {
+  table.regions.any((name, region) => {
+    record.owns(name, region) and not target.stops_at(region, record.baselines[name].region)
+  })
+}
+
+// Where a region stands once the run has nothing more to undo in it.
+table Standing   | words: LogLine {
+  restored       | "has its old weights, or a trial's part of them"
+  rebased        | "has the weights that someone gave it during the drain"
+  partly_rebased | "is part of the way back to the weights that someone gave it during the drain"
+  changed        | "was left alone, as someone has changed it"
+  removed        | "was left alone, as someone has removed it"
+  drained_again  | "was left alone, as another drain has changed it. Restore that one, then this again"
 }
 
 fn standing(name: Str, baseline: Baseline, table: Table, record: Record) -> Standing {
   region = table.regions.get(name) else return :removed
+
+  // Only a trial ends with a region that's still the drain's.
+  if record.owns(name, region) {
+    is_rebased = not baseline.region.has_same_shares(baseline.original)
+    return if is_rebased { :partly_rebased } else { :restored }
+  }
 
   // Whatever its weights are now, restoring the other drain may bring this one's back.
   if record.waits_for_another(name, region) { return :drained_again }
@@ -111,7 +128,7 @@ fn standing(name: Str, baseline: Baseline, table: Table, record: Record) -> Stan
   if region.has_same_shares(baseline.region) { :rebased } else { :changed }
 }
 
-fn finish(job: Job, table: Table, record: Record) -> Outcome {
+fn finish(job: Job, table: Table, record: Record, target: Target) -> Outcome {
   var restored = 0
   for name, baseline in record.baselines {
     found = standing(name, baseline, table, record)
@@ -124,8 +141,12 @@ fn finish(job: Job, table: Table, record: Record) -> Outcome {
     }
   }
 
-  Console.line("Restored {job.site} in {restored} of {record.baselines.size} regions.")
-  is_record_needed = table.regions.any((name, region) => record.waits_for_another(name, region))
+  var summary: LogLine = "Restored {job.site}"
+  if target.is_trial() { summary.add(" to {target.percent}%") }
+  Console.line("{summary} in {restored} of {record.baselines.size} regions.")
+
+  is_record_needed =
+    target.is_trial() or table.regions.any((name, region) => record.waits_for_another(name, region))
   if not is_record_needed { job.file.retire() }
   if restored == record.baselines.size { :complete } else { :partial }
 }
