@@ -706,6 +706,37 @@ test "each trial stops at its percentage, never goes back, and keeps the record"
   })
 }
 
+// Leaves ams 40 points above its old weight, and lon 20.
+fn drain_to_two_neighbors() {
+  Peers.routing.regions["de"].weights = Map.of_pairs([("fra", 60), ("ams", 30), ("lon", 10)])
+  Peers.sites["ams"] = Pop { ..roomy_site(300), capacity: 700 }
+  Peers.sites["lon"] = Pop { ..roomy_site(100), capacity: 300 }
+  drain_fra()
+  expect Peers.weights_of("de") == `{"fra":0,"ams":70,"lon":30}`
+}
+
+test "a trial relieves the site's neighbors alike, whatever the size of its steps" {
+  with_de_alone(() => {
+    drain_to_two_neighbors()
+    step = each(1, 5, 100)
+    _ = restore_in(30.ceil_div(step), "--percent 50 --step {step}")
+    expect Peers.weights_of("de") == `{"fra":30,"ams":50,"lon":20}`
+    _ = restore_in(15.ceil_div(step), "--percent 75 --step {step}")
+    expect Peers.weights_of("de") == `{"fra":45,"ams":40,"lon":15}`
+  })
+}
+
+test "so does a trial that gives up, while a full restoring starts with the largest excess" {
+  with_de_alone(() => {
+    drain_to_two_neighbors()
+    Peers.sites["fra"].capacity = 150
+    (percent, ending) =
+      each((99, `{"fra":15,"ams":60,"lon":25}`), (100, `{"fra":15,"ams":55,"lon":30}`))
+    expect_failure("restore fra --percent {percent} --patience 2m", "over its capacity")
+    expect Peers.weights_of("de") == ending
+  })
+}
+
 test "a trial rounds down, even to nothing" {
   with_de_alone(() => {
     add_nl(fra: 3)

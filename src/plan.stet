@@ -171,7 +171,7 @@ fn Plan.spread(
 }
 
 // Moves each region up to a step's points back toward its baseline, as far as the target.
-pub fn restore_step(seen: Snapshot, pace: Pace, record: Record, target: Target) -> Plan {
+pub fn restore_step(seen: Snapshot, pace: Pace, record: Record, edit target: Target) -> Plan {
   // **Hands off.** Only a region that's exactly as the drain last wrote it is changed.
   claim every name, _ in result.changes {
     seen.table.regions.get(name) is some(region) and record.owns(name, region)
@@ -187,7 +187,8 @@ pub fn restore_step(seen: Snapshot, pace: Pace, record: Record, target: Target) 
 
     baseline = record.baselines[name].region
     var region = copy current
-    if move_back(edit region, baseline, name, seen, pace, target, edit budget) is some(obstacle) {
+    if move_back(edit region, baseline, name, seen, pace, edit target, edit budget)
+        is some(obstacle) {
       plan.obstacles.push(obstacle)
     }
 
@@ -209,7 +210,7 @@ fn move_back(
   name: Str,
   seen: Snapshot,
   pace: Pace,
-  target: Target,
+  edit target: Target,
   edit budget: Budget,
 ) -> Obstacle? {
   claim moves_toward(old region, region, baseline, pace.points)
@@ -223,14 +224,7 @@ fn move_back(
       .filter(site => region.share(site) < baseline.share(site) and not seen.table.is_closed(site))
     if choices.is_empty() { return :no_destination(name) }
 
-    from = copy region.weights.keys().max_by(site => region.share(site) - baseline.share(site))
-      else panic("weights that total 100 name a site")
-    prove weight(region, from) > weight(baseline, from) by {
-      if weight(region, from) <= weight(baseline, from) {
-        weights.no_surplus_no_deficit(region, baseline)
-      }
-    }
-
+    from = target.next_giver(name, region, baseline)
     match budget.place(seen.traffic, name, region, choices) {
       :at(to) => {
         spec before = region

@@ -136,7 +136,8 @@ fn apply(edit seen: Snapshot, plan: Plan) {
 }
 
 fn planned_restore(seen: Snapshot, record: Record) -> Plan {
-  plan = restore_step(seen, usual_pace, record, Target("fra", 100))
+  var target = Target("fra", 100)
+  plan = restore_step(seen, usual_pace, record, edit target)
   expect seen.allows(plan.changes, usual_pace)
   plan
 }

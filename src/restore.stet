@@ -32,19 +32,19 @@ pub fn run(edit job: Job, percent: Percent) -> Outcome {
   job.set_closed(record, false)
   Console.line("Reopened {job.site}.")
 
-  target = Target(job.site, percent)
+  var target = Target(job.site, percent)
   loop {
     seen = job.look()
     if seen.table.is_closed(job.site) {
       fail error.other("someone has closed {job.site} again, so restoring it has stopped")
     }
 
-    if take_turn(edit job, seen, edit record, target) is some(outcome) { return outcome }
+    if take_turn(edit job, seen, edit record, edit target) is some(outcome) { return outcome }
   }
 }
 
 // Takes a step, waits or finishes.
-fn take_turn(edit job: Job, seen: Snapshot, edit record: Record, target: Target) -> Outcome? {
+fn take_turn(edit job: Job, seen: Snapshot, edit record: Record, edit target: Target) -> Outcome? {
   // **Hands off.** Every region that a step changes was last written by the recorded drain.
   claim before Job.follow(_, given, step) {
     identical(given, seen) and every name, _ in step.changes {
@@ -90,7 +90,7 @@ fn take_turn(edit job: Job, seen: Snapshot, edit record: Record, target: Target)
   if seen.hold(job.pace) is some(hold) {
     job.wait("{hold}")
   } else {
-    step = plan.restore_step(seen, job.pace, record, target)
+    step = plan.restore_step(seen, job.pace, record, edit target)
     if job.follow(seen, step) == :confirmed { job.settle(seen.table, step.changes, edit record) }
   }
 
