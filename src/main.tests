@@ -1144,13 +1144,38 @@ test "a site that's drained again, over another drain, still gets its first weig
   })
 }
 
+test "after a trial, another drain may fill the site, and the next trial leaves that alone" {
+  with_de_alone(() => {
+    drain_fra()
+    _ = restore_in(3, "--percent 25")
+    expect run_command("drain ams").exit_code == 0
+    expect_partial_trial([
+      "Region de was left alone, as another drain has changed it. Restore that one, then this again."
+        + " Before the drain: fra=60 ams=40",
+      "Restored fra to 50% in 0 of 1 regions.",
+    ])
+    expect Peers.points_at("fra") == 100 and run_command("restore ams").exit_code == 0
+
+    _ = restore_in(3, "--percent 50")
+    expect Peers.weights_of("de") == `{"fra":30,"ams":70}`
+  })
+}
+
 type SiteName = fra | ams | lon
 
-// A site is drained if it's open, and restored if it's closed.
-data Turn { site: SiteName, is_interrupted: Bool, looks_first: Bool = false }
+type TrialPercent = Int where 1 <= it <= 99
+
+// A site is drained if it's open, and restored if it's closed, in full or as a trial.
+data Turn {
+  site: SiteName,
+  is_interrupted: Bool,
+  looks_first: Bool = false,
+  trial: TrialPercent? = none,
+}
 
 fn Turn.command(self) -> Text {
   is_closed = Peers.routing.closed.any(closed => closed.site == @site.name)
+  if is_closed and @trial is some(percent) { return "restore {@site.name} --percent {percent}" }
   verb = if is_closed { "restore" } else if @looks_first { "drain" } else { "drain --anyway" }
   "{verb} {@site.name}"
 }
@@ -1196,6 +1221,15 @@ test "after a drain and any three commands, restoring every site brings back the
   set_time_limit(120s)
   first = Turn { site: :fra, is_interrupted: false }
   expect_undone([first, each_turn(), each_turn(), each_turn()], each(false, true))
+}
+
+test "after a trial and any three drains or trials, restoring brings back the first weights" {
+  set_time_limit(120s)
+  sites: [SiteName; 5] = [:fra, :fra, each(SiteName.all), each(SiteName.all), each(SiteName.all)]
+  expect_undone(
+    sites.map(site => Turn { site, is_interrupted: false, trial: 50 }),
+    each(false, true),
+  )
 }
 
 test "after a long series of commands, restoring every site brings back the first weights" (
@@ -1256,6 +1290,72 @@ test "any network is drained and restored safely, whatever changes meanwhile" (s
     is_complete = originals.all((name, weights) => regions[name].weights == weights)
     expect run.exit_code == if is_complete { 0 } else { 3 }
     expect Peers.routing.closed.is_empty()
+  })
+}
+
+// Since `start`, each of fra's neighbors has given back the same fraction of its excess.
+fn expect_relieved_alike(start: Map<Text, Int>, now: Map<Text, Int>, old_weights: Map<Text, Int>) {
+  (gained, owed) = (now["fra"] - start["fra"], old_weights["fra"] - start["fra"])
+  for site, share in start {
+    if site == "fra" { continue }
+    (given, excess) = (share - now[site], share - old_weights[site])
+    expect (given * owed - excess * gained).abs() < owed
+  }
+}
+
+data Trial { percent: TrialPercent, is_interrupted: Bool, is_drained_after: Bool }
+
+fn run_trial(trial: Trial, options: Str) {
+  start = copy Peers.routing.regions
+  command = "restore fra --percent {trial.percent} {options}"
+  Peers.moves = []
+  if trial.is_interrupted {
+    run_one_step(command)
+  } else {
+    run = run_command(command)
+    expect run.exit_code == if run.stdout.contains("\nRegion ") { 3 } else { 0 }
+  }
+
+  expect is_record_kept()
+  for move in copy Peers.moves {
+    expect not move.is_first and move.was["fra"] < move.now["fra"]
+    expect move.now["fra"] * 100 <= move.by_hand["fra"] * trial.percent
+  }
+
+  for name, entry in copy Peers.routing.regions {
+    (was, now, old_weights) = (start[name].weights, entry.weights, Peers.by_hand(name))
+    if now == old_weights { continue }  // It was never drained, or a person wrote it last.
+    expect_relieved_alike(was, now, old_weights)
+    if not trial.is_interrupted {
+      expect now["fra"] == max(was["fra"], old_weights["fra"] * trial.percent / 100)
+    }
+  }
+}
+
+test "any network comes back from any trials and drains, whatever changes meanwhile" (
+  story: Story,
+  trials: [Trial; 3],
+) {
+  set_time_limit(120s)
+  with_network(() => {
+    set_up(story)
+    fra = copy Peers.sites["fra"]
+    options = "--step {max(story.step, 5)} --interval {story.interval}s --patience 24h"
+    Peers.script = story.script(story.while_draining)
+    drain_fra("{options} --anyway")
+
+    Peers.sites["fra"].capacity = fra.capacity
+    Peers.sites["fra"].ramp = fra.ramp
+    wait(2m)
+    Peers.script = story.script(story.while_restoring)
+    for trial in trials {
+      run_trial(trial, options)
+      if trial.is_drained_after { drain_fra("{options} --anyway") }
+    }
+
+    _ = run_command("restore fra {options}")
+    for name, entry in copy Peers.routing.regions { expect entry.weights == Peers.by_hand(name) }
+    expect read_file("drains/fra.json") is none
   })
 }
 
@@ -1420,6 +1520,15 @@ test "whatever becomes of each step, the old weights come back" {
     drain_fra("--step 20")
     Peers.fates = fates
     expect run_command("restore fra --step 20").exit_code == 0 and Peers.is_as_new()
+  })
+}
+
+test "whatever becomes of each step, a trial ends at the same weights" {
+  with_de_alone(() => {
+    drain_to_two_neighbors()
+    Peers.fates = [each(Fate.all), each(Fate.all)]
+    _ = restore_in(2, "--percent 50 --step 20")
+    expect Peers.weights_of("de") == `{"fra":30,"ams":50,"lon":20}`
   })
 }
 

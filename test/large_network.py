@@ -1,6 +1,7 @@
 #!/usr/bin/env python3
-# Drains and restores a site over a real socket, in a network of 20,000 regions and 200 sites. The drain's labels
-# take the routing table past 16 MB, which is where an HTTP client's usual limit would stop it from being read back.
+# Drains a site, gives it a trial and restores it over a real socket, in a network of 20,000 regions and 200 sites.
+# The drain's labels take the routing table past 16 MB, which is where an HTTP client's usual limit would stop it from
+# being read back.
 import os
 import subprocess
 import sys
@@ -19,13 +20,17 @@ url = os.environ["URL"]
 settings = {**os.environ, "TRAFFIC_URL": url, "ROUTING_URL": url, "ROUTING_TOKEN": "placeholder-token"}
 
 
-def run(command):
+def run(command, *extra):
     options = ["--step", "20", "--interval", "500ms", "--patience", "60s", "--records", "records"]
-    subprocess.run([os.environ["PROGRAM"], command, sites[0], *options], env=settings, check=True)
+    subprocess.run([os.environ["PROGRAM"], command, sites[0], *options, *extra], env=settings, check=True)
 
 
 run("drain")
 assert all(shares[sites[0]] == 0 for shares in network.weights().values())
+drained = network.weights()
+run("restore", "--percent", "50")
+for name, shares in network.weights().items():
+    assert all(abs(2 * share - weights[name][site] - drained[name][site]) <= 1 for site, share in shares.items())
 run("restore")
 assert network.weights() == weights and network.closed == []
 assert len(network.history) == 5
