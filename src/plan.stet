@@ -178,14 +178,22 @@ pub fn restore_step(seen: Snapshot, pace: Pace, record: Record, edit target: Tar
   }
 
   claim is_restoring_step(seen.table, result.changes, record, pace.points)
+  claim if target.percent < 100 {
+    is_trial_step(seen.table, result.changes, record, target.site, target.percent)
+  }
 
   var plan = Plan {}, budget = Budget(seen, seen.traffic.demands(seen.table), pace)
   for name, current in seen.table.regions {
     invariant is_restoring_step(seen.table, plan.changes, record, pace.points)
+    invariant if target.percent < 100 {
+      is_trial_step(seen.table, plan.changes, record, target.site, target.percent)
+    }
 
     if not record.owns(name, current) { continue }
 
     baseline = record.baselines[name].region
+    if target.stops_at(current, baseline) { continue }
+
     var region = copy current
     if move_back(edit region, baseline, name, seen, pace, edit target, edit budget)
         is some(obstacle) {
@@ -214,9 +222,15 @@ fn move_back(
   edit budget: Budget,
 ) -> Obstacle? {
   claim moves_toward(old region, region, baseline, pace.points)
+  claim identical(region, old region)
+    or target.percent == 100
+    or is_within(region, baseline, target.site, target.percent)
 
   for moved in 0..pace.points {
     invariant moves_toward(old region, region, baseline, moved)
+    invariant identical(region, old region)
+      or target.percent == 100
+      or is_within(region, baseline, target.site, target.percent)
 
     if region.has_same_shares(baseline) or target.stops_at(region, baseline) { break }
 
@@ -260,6 +274,27 @@ pub spec fn is_restoring_step(table: Table, changes: Changes, record: Record, po
       and moves_toward(was, now, baseline.region, points)
       and (identical(now, baseline.region) or is_next_write(record, name, table, now))
   }
+}
+
+// Each region that changes leaves the site within the percentage, and is still the drain's to
+// restore.
+pub spec fn is_trial_step(
+  table: Table,
+  changes: Changes,
+  record: Record,
+  site: Str,
+  percent: Int,
+) -> Bool {
+  every name, now in changes {
+    record.baselines.get(name) is some(baseline)
+      and is_within(now, baseline.region, site, percent)
+      and is_next_write(record, name, table, now)
+  }
+}
+
+// The site has at most that percentage of its old weight.
+spec fn is_within(region: Region, baseline: Region, site: Str, percent: Int) -> Bool {
+  weight(region, site) * 100 <= weight(baseline, site) * percent
 }
 
 // At most `points` points move, and no site's weight moves away from the goal's, or past it.

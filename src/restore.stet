@@ -6,7 +6,7 @@ import ./record { Baseline, Record }
 import ./record_file { RecordFile }
 import ./safety { Snapshot }
 import ./target { Percent, Target }
-import ./weights { Table }
+import ./weights { Table, weight }
 
 // It's partial if some region didn't get as far as was asked, because someone else changed it.
 pub type Outcome = complete | partial
@@ -23,6 +23,11 @@ pub fn run(edit job: Job, percent: Percent) -> Outcome {
   // Each step is planned from the latest reading, whose version its write names.
   claim before take_turn(_, seen, _, _) {
     last Job.look returned latest and identical(latest, seen)
+  }
+
+  // Every turn goes by this job's site, and by this percentage.
+  claim before take_turn(_, _, _, target) {
+    target.site == old job.site and target.percent == percent
   }
 
   var record = job.load_record()
@@ -57,6 +62,26 @@ fn take_turn(edit job: Job, seen: Snapshot, edit record: Record, edit target: Ta
   claim before Job.follow(_, _, step) {
     current = (old record).unearthed(seen.table)
     plan.is_restoring_step(seen.table, step.changes, current, old job.pace.points)
+  }
+
+  // **A trial never goes too far,** and leaves a full restoring all that it needs.
+  claim before Job.follow(_, _, step) {
+    current = (old record).unearthed(seen.table)
+    old target.percent == 100
+      or plan.is_trial_step(seen.table, step.changes, current, old target.site, old target.percent)
+  }
+
+  claim before RecordFile.retire(_) { old target.percent == 100 }
+
+  // Nor does it stop early. One more point would be too many in each region that's still the
+  // drain's.
+  claim if succeeds and result is not none {
+    every name, region in seen.table.regions {
+      if record.owns(name, region) {
+        (weight(region, target.site) + 1) * 100
+          > weight(record.baselines[name].region, target.site) * target.percent
+      }
+    }
   }
 
   // The record is kept for as long as the routing table has a region that it could restore, now or

@@ -52,6 +52,10 @@ fn furthest_above(region: Region, baseline: Region) -> Text {
 }
 
 fn excesses(region: Region, baseline: Region) -> Excesses {
+  claim every site, excess in result {
+    excess > 0 and excess == weight(region, site) - weight(baseline, site)
+  }
+
   var found = Excesses()
   for site, share in region.weights {
     excess = share - baseline.share(site)
