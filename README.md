@@ -19,6 +19,7 @@ server, which has to be on https or on this machine.
 | `--residual MBPS` | 0 | For `drain`: how much lingering traffic still counts as empty. `preview` accepts it too |
 | `--headroom N` | 0 | For `drain` and `preview`: the percentage of each site's capacity to leave free, from 0 to 99 |
 | `--anyway` | | For `drain`: start without a preview. Each step is still checked |
+| `--percent N` | 100 | For `restore`: how much of the site's old weight to bring back, from 1 to 100. Less than 100 is a trial |
 
 It exits with 0 when it's done, 1 if it stopped unfinished, 2 for a bad option or setting, 3 if it
 restored all but some regions that someone else had changed, which it lists, and 4 if a drain would
@@ -60,6 +61,25 @@ A preview has its limits:
 A preview can run beside a drain or a restoring. It answers as soon as that run's latest step has
 been measured, while a drain's first look also waits until the weights have stood for an interval.
 
+## Trials
+A trial sends a site some of its viewers, so that you can watch it before it gets the rest.
+
+    $ sitedrain restore fra --percent 25
+    Reopened fra.
+    Shifted 1 region: the weights of fra went from 0 to 5 points in all.
+    Shifted 1 region: the weights of fra went from 5 to 10 points in all.
+    Shifted 1 region: the weights of fra went from 10 to 15 points in all.
+    Restored fra to 25% in 1 of 1 regions.
+
+It stops in each region once the site has that percentage of its old weight, rounded down. The old
+weights are those that a full restoring would go back to. Where the site has that much already, it
+takes no step, so a smaller percentage doesn't take viewers away. Each site that's above its old
+weight when the run starts gives back the same fraction of that excess, to within a point. Regions
+that someone else has changed are listed, don't count as done, and make it exit with 3.
+
+**After a trial the site is open, so another drain may send it viewers,** beyond the percentage.
+The record stays, so another trial, a full restoring or a new drain can follow.
+
 ## Try it
 `stet build` writes the program to tmp/main, and `stet release` writes one to ship to out/.
 
@@ -68,6 +88,7 @@ been measured, while a drain's first look also waits until the weights have stoo
     export TRAFFIC_URL=http://127.0.0.1:8471 ROUTING_URL=http://127.0.0.1:8471 ROUTING_TOKEN=demo
     tmp/main preview fra --step 20 --interval 1s
     tmp/main drain fra --step 20 --interval 1s
+    tmp/main restore fra --percent 25 --step 20 --interval 1s
     tmp/main restore fra --step 20 --interval 1s
     kill $!
 
@@ -137,6 +158,16 @@ two is only as exact as that server's clock.
 takes weight only off its own site, and that restoring only moves each weight toward the recorded
 one, and never past it. It's only tested that steps make progress, and that restoring gets there.
 
+**A trial stops at its percentage.** It's proved that:
+- No step of a trial leaves the site above that percentage of its recorded weight, in any region
+  that the step changes.
+- It only finishes after a reading in which the site has that much, rounded down, in every region
+  that the record recognizes as the drain's own.
+- It never sets the record aside, and the record recognizes whatever it writes.
+
+It's only tested that the neighbors are relieved alike, which regions are counted as done, and that
+a full restoring gets back to the old weights after a series of trials and drains.
+
 **An engineer's change is left alone.** It's proved that:
 - Restoring only changes regions that the record recognizes as the drain's own.
 - A region stops being recognized if its weights are changed under the same label, if its label no
@@ -176,7 +207,7 @@ if its last reading shows no region routed to the site that the command line nam
 `--residual` there, in a measurement that meets the conditions above.
 
 **A preview changes nothing.** It's proved that it sends no PATCH, takes no lock, and creates or
-alters no file or folder.
+alters no file or folder. It's also proved that its measurement meets the conditions above.
 
 **A drain looks first.** It's proved that a drain saves no record and sends no PATCH until a preview
 of its site, with its options and a measurement that meets the conditions above, has found nothing
@@ -191,7 +222,7 @@ which checks each write, each site's real load and what it's sent in each minute
 cuts, rollbacks and every answer that a step can get on one fixed network. They also use generated
 networks of four sites and up to four regions of unequal size. There intervals vary, demand changes,
 engineers edit weights and figures or sites go unreported, or runs overlap, are killed and lose
-their replies, or the figures stand still and a drain is compared with its preview. Parsing the
-options and the servers' answers, patience, the messages' words and restoring's exit code are only
-tested. Scripts run the built program on 20,000 regions and 200 sites, where a step takes a few
-seconds, and so does a preview of 40 steps.
+their replies, or trials and drains take turns, or the figures stand still and a drain is compared
+with its preview. Parsing the options and the servers' answers, patience, the messages' words and
+restoring's exit code are only tested. Scripts run the built program on 20,000 regions and 200
+sites, where a step takes a few seconds, and so does a preview of 40 steps.
