@@ -134,6 +134,11 @@ intervals.
 ## What's proved, and what's tested
 The proofs are about what one run reads, saves and sends. They take the servers' answers as true.
 
+A drain leaves a label on each region that it writes, by which its record later *recognizes* the
+region as the drain's own. A step is *confirmed* once the routing server answers that it was made.
+A region's *recorded weights* are those that restoring goes back to. If an engineer or another drain
+changes a region and it's then drained further, their weights become the recorded ones.
+
 **Weights total 100.** A region is checked when it's read, and every change is proved to keep its
 weights whole and their total 100.
 
@@ -142,9 +147,9 @@ written without passing that check, and what passing means:
 - Each site that gains weight is open, is projected to stay within its limit, and gains no more
   in that step than its share of its ramp. Such steps, an interval apart, never add up to more than
   the ramp in a span shorter than a minute, so long as the ramp stays the same.
-- The measurement was recent when it was read, and is later than the last change. It has a figure
-  for each region at every site that the region lists, unless that site is left out and has no
-  weight.
+- The measurement is *usable*: it was recent when it was read, is later than the last change, and
+  has a figure for each region at every site that the region lists, unless that site is left out and
+  has no weight.
 
 The projection can't see demand that rises after the measurement, or viewers whose figure may be
 left out and is. It's only tested that the measurement's age is checked again after the record is
@@ -161,27 +166,34 @@ one, and never past it. It's only tested that steps make progress, and that rest
 **A trial stops at its percentage.** It's proved that:
 - No step of a trial leaves the site above that percentage of its recorded weight, in any region
   that the step changes.
-- It only finishes after a reading in which the site has that much, rounded down, in every region
-  that the record recognizes as the drain's own.
-- It never sets the record aside, and the record recognizes whatever it writes.
+- A reading only counts as a finished trial if the site has at least that much, rounded down, in
+  every region that the record recognizes.
+- A trial never sets the record aside, and the record recognizes whatever it writes.
 
-It's only tested that the neighbors are relieved alike, which regions are counted as done, and that
-a full restoring gets back to the old weights after a series of trials and drains.
+The recorded weight may be one that another drain gave the site, and far above its usual one. It's
+only tested that a trial keeps going until it's finished, that the neighbors are relieved alike,
+which regions are counted as done, and that a full restoring gets back to the old weights after a
+series of trials and drains.
 
 **An engineer's change is left alone.** It's proved that:
 - Restoring only changes regions that the record recognizes as the drain's own.
 - A region stops being recognized if its weights are changed under the same label, if its label no
   longer names the drain, or if it's given another region's label. That last case doesn't cover
   regions that were drained by a release whose labels didn't name the region.
-- Once a step is confirmed, the record stops recognizing what that step replaced, so a rollback is
-  left alone too, even with its label.
+- When a step is confirmed, the record stops recognizing what that step replaced, even with its
+  label.
 - Each write sends exactly its step, with `If-Match` on the version that the step was planned from,
   which is the latest one read. No other call sends weights.
 
-The routing server has to honor `If-Match`. A rollback that keeps the label isn't noticed if the
-step that it undoes was never confirmed and recorded. It's only tested that a rollback of several
-steps is noticed, and that an old copy of the record doesn't recognize a region that has a newer
-baseline.
+The routing server has to honor `If-Match`. It's only tested that a rollback of several steps is
+noticed, and that an old copy of the record doesn't recognize a region that has newer recorded
+weights.
+
+**Clear the label when you roll a region back.** If you put its earlier label back too, restoring
+overwrites the rollback when either:
+- The step that you undid was never confirmed and recorded.
+- You went back to how this site's drain or trial left the region, just before another site's drain
+  changed it. That holds even if this site has been drained again since (bug 1 in REVIEWS.md).
 
 **The record comes first.** It's proved that a drain changes no region until a record has been
 synced to SITE.json, in a form that reads back, and that this record:
@@ -192,9 +204,9 @@ synced to SITE.json, in a form that reads back, and that this record:
   A step that's answered with a conflict only counts as unmade if a new reading shows none of it.
 
 It's also proved that restoring only sets the record aside after a reading in which it recognizes no
-region, and finds none that another drain has changed since. Telling another drain's label, taking
-up the earlier weights again once that drain is restored, the lock against a second run, and
-recovery after a crash are only tested.
+region, and finds none that another drain has changed since. Telling another drain's change from an
+engineer's, going back to the earlier recorded weights once that drain is restored, the lock against
+a second run, and recovery after a crash are only tested.
 
 **A record stays with its table.** It's proved that a run saves, sets aside and writes nothing until
 it has accepted the record on disk, if there is one, and that a record with another query's digest
@@ -204,18 +216,22 @@ is never printed or saved.
 
 **Empty means empty.** It's proved that a drain only says that the site is empty, and only succeeds,
 if its last reading shows no region routed to the site that the command line named, and no more than
-`--residual` there, in a measurement that meets the conditions above.
+`--residual` there, in a usable measurement. That doesn't count viewers who were sent there just
+before, as by a trial, and have yet to show in the figures.
 
 **A preview changes nothing.** It's proved that it sends no PATCH, takes no lock, and creates or
-alters no file or folder. It's also proved that its measurement meets the conditions above.
+alters no file or folder. It's also proved that its measurement is usable. How soon it answers isn't
+proved, and beside a running drain it can wait until the last step (bug 2 in REVIEWS.md).
 
-**A drain looks first.** It's proved that a drain saves no record and sends no PATCH until a preview
-of its site, with its options and a measurement that meets the conditions above, has found nothing
-stuck, unless it has `--anyway` or found the site closed. It's also proved that a preview only finds
-nothing stuck if its final weights leave nothing at the site, and that its loads for now are the
-projected ones. It's only tested that a drain takes the steps that its preview said and ends at its
-weights, though both use one planner. The loads at the end, the printed lines, exit code 4 and
-refusing someone else's closure are only tested too.
+**A drain looks first.** It's proved that:
+- A drain saves no record and sends no PATCH until a preview of its site, with its options and a
+  usable measurement, has found nothing stuck, unless it has `--anyway` or found the site closed.
+- A preview only finds nothing stuck if its final weights leave nothing at the site.
+- Each site's starting load in a preview is its projected load.
+
+It's only tested that a drain takes the steps that its preview said and ends at its weights, though
+both use one planner. The loads at the end, the printed lines, exit code 4 and refusing someone
+else's closure are only tested too.
 
 **The tests** run the whole program against a fake network with slow viewers and late measurements,
 which checks each write, each site's real load and what it's sent in each minute. They cover power
@@ -225,4 +241,5 @@ engineers edit weights and figures or sites go unreported, or runs overlap, are 
 their replies, or trials and drains take turns, or the figures stand still and a drain is compared
 with its preview. Parsing the options and the servers' answers, patience, the messages' words and
 restoring's exit code are only tested. Scripts run the built program on 20,000 regions and 200
-sites, where a step takes a few seconds, and so does a preview of 40 steps.
+sites, with up to 16 in a region. There a step takes a few seconds, and so does a preview of 40
+steps.
