@@ -83,3 +83,91 @@ These limits are settled already, but can hurt:
   write that arrives after its time limit, and errors that echo a key in the query.
 - 20,000 regions and 200 sites. With 6 sites in a region, a preview of 40 steps takes 1.5 s. With all
   200 in every region it takes 56 s, and a drain, trial or restoring of one step about 25 s and 2 GB.
+
+## 2027-01-08, second review, at f8b9680
+Four more bugs, all seen in the built program against fake servers. None of them overfills a site or
+overwrites an engineer's change. Bugs and gaps are numbered on from the first review, and its setup
+holds, except that de starts at fra 60, ams 40. The interval and patience were shortened, except in
+previews and where a case gives a time.
+
+### Bugs, worst first
+**5. A switched-off site makes a drain that fits stall.**
+- Input: de is fra 60, ams 40, par 0, and nl is fra 20, ams 0, lon 80. Ams and lon each have a
+  capacity of 1,100. Par is switched off, so the measurements leave it out. Run `drain fra`.
+- Right: 12 steps take de to ams 100 and nl to lon 100, with exit 0. README.md says that such a site
+  "holds nothing up". The program gives that answer if de doesn't list par, or if par is closed.
+- Seen: it exits 4 with "Draining fra would stall: 10 steps, 100 Mbps left.", and so does the
+  preview. Both blame ams. With `--anyway` it gives nl the room at ams that de needs, and gives up
+  with fra closed and de at fra 10, while lon has 300 Mbps free.
+
+**6. Restoring doesn't end when the weights are back.**
+- Input: `drain fra`, then `restore fra`. Once its last step has brought back fra 60, ams 40 and been
+  confirmed, do one of the things below.
+- Right: it has printed "Restored fra in 1 of 1 regions.", renamed the record and exited 0 by then.
+  NOTES.md says "Restoring ends when the weights are back".
+- Seen: it says nothing for another interval, and then needs both servers again.
+  - If the traffic server goes down, it waits out its patience, exits 1 and keeps the record.
+  - If an engineer edits de 20 s later, it exits 3 with "Region de was left alone" and "Restored fra
+    in 0 of 1 regions."
+  - If you press Ctrl-C 3 s later, the record stays. Change de to fra 30, ams 70, and only then
+    drain and restore fra again. The weights rightly return to fra 30, but it exits 3, and says that
+    someone gave them "during the drain. Before the drain: fra=60 ams=40".
+
+**7. A preview takes minutes when the ramps set the pace.**
+- Input: 20,000 regions of 100 Mbps, each with 40 at fra and 12 at each of the same five other sites.
+  Capacities are ample, and each ramp is 400, as in README.md. Run `preview fra --interval 5s`.
+- Right: an answer in seconds. With ample ramps it places the same 800,000 points in 0.8 s, and the
+  previews ticket allowed 15 s for as many regions and points, in 40 steps.
+- Seen: "4856 steps, 24280 seconds." after 106 s without a word, and after 141 s in another run.
+  `drain` took 112 s to print its first line. At the default interval the preview takes 20 s.
+
+**8. A run gives up "without progress" just after a step was made.**
+- Input: `drain fra --interval 1s --patience 10s`. The routing server makes the third step at once,
+  but takes 11 s to answer it. Every other answer is prompt.
+- Right: the drain finishes. NOTES.md says "Progress is a step that's been made."
+- Seen: it exits 1 at fra 45, with "gave up after 10s without progress". A restoring did the same
+  when it had spent most of its patience waiting for room, and its first step was then made but
+  answered late with a 504. With a 200 that was just as late, it finished.
+
+### Gaps for the owner to decide
+Each of these was seen too.
+
+6. **Should a run refuse a table that's older than its own confirmed write?** README.md requires the
+   current table, which a replica or a cache may not give. One reading that was a version behind
+   ended a restoring at fra 10. It said that someone had changed de, exited 3 and set the record
+   aside, so that there was then "nothing to restore". A drain rode out the same reading.
+7. **Should a copy of the table open the record?** Drain under `?env=prod`, copy that table to
+   staging, and restore under `?env=staging`. It passes for a replaced key, and exits 0. Production
+   is left drained and closed, with "nothing to restore".
+8. **Should a restoring that can't start leave the site open?** With a `TRAFFIC_URL` that answers
+   404, `restore fra` reopened fra and exited 1 without a step. From fra 0, ams 50, lon 50,
+   `drain ams` then sent the untried fra 500 Mbps.
+9. **Should a drain warn that it takes away room that a running one needs?** De is fra 60, ams 40,
+   lon 0, uk is lon 50, man 50, and ams has a capacity of 800 and lon of 700. `drain fra` says that
+   it would finish. `drain lon`, started after its first step, exits 0 with no warning, and fra's
+   drain gives up at fra 20.
+10. **Should saving a region unchanged count as an edit?** An engineer saved de's weights as they
+    were, without the label, when the drain was at fra 5. The drain said nothing, and restoring
+    stopped at fra 5, with exit 3.
+11. **Should one bad region stop everything?** If au has only syd 99, `restore fra` exits 1, and its
+    message calls the region `"regions.*"`, so nobody is told which to mend. A bad figure isn't
+    named either.
+
+These limits are settled already, but can hurt:
+- A site that dies and goes unreported while it has weight can't be drained, even with `--anyway`.
+  Nor can any other, even one that shares no region with it.
+- A region that's measured at 0 Mbps is sent in full to a site whose capacity and ramp are 0.
+- As in gap 5, closing or reopening a site drops any extra field from other people's closures.
+
+### Tried, with no bug found
+- 1,000 random series of drains, trials and restorings with kills, in which engineers made about
+  1,000 edits between any two requests, keeping or clearing labels and adding or removing sites.
+  Restoring everything always ended at each region's last edit, or else at its first weights.
+- 800 random previews against their drains, with headroom, tight ramps and lingering viewers. The
+  steps, weights and loads agreed, and no step broke a limit or a ramp.
+- Four signals, a full standard output, odd durations and records folders, and records of finished
+  and half-done drains that the program made at 04dd0a4.
+- HTTPS, an untrusted certificate, proxy settings, paths and queries in both URLs, and dropped idle
+  connections. The token never went to the traffic server.
+- Answers that are chunked, gzipped or without a length, a PATCH answered with 204 or with a table of
+  23 MB, a 429 with an hour's Retry-After, and JSON with nulls, exponents or repeated keys.
