@@ -684,6 +684,10 @@ fn is_record_kept() -> Bool {
   read_file("drains/fra.json") is not none and read_file("drains/fra.json.done") is none
 }
 
+fn is_record_set_aside() -> Bool {
+  read_file("drains/fra.json") is none and read_file("drains/fra.json.done") is not none
+}
+
 // Gives de's two sites a second region of 1,000 Mbps.
 fn add_nl(fra: Int) {
   shares: Map<Text, Int> = Map.of_pairs([("fra", fra), ("ams", 100 - fra)])
@@ -1238,6 +1242,42 @@ test "after a long series of commands, restoring every site brings back the firs
 ) {
   set_time_limit(120s)
   expect_undone(turns, is_one_pair)
+}
+
+// ## Rollbacks across drains
+
+fn give_de_two_neighbors() {
+  Peers.routing.regions["de"].weights = Map.of_pairs([("fra", 60), ("ams", 30), ("lon", 10)])
+  Peers.sites["ams"] = roomy_site(300)
+  Peers.sites["lon"] = roomy_site(100)
+}
+
+// Drains fra again, over a drain of ams that followed fra's trial. Returns de as that trial left
+// it.
+fn drain_over_another() -> Entry {
+  give_de_two_neighbors()
+  drain_fra()
+  expect_ending("restore fra --percent 25", 0, `{"fra":15,"ams":45,"lon":40}`)
+  after_trial = copy Peers.routing.regions["de"]
+  expect_ending("drain ams", 0, `{"fra":50,"ams":0,"lon":50}`)
+  expect_ending("drain fra", 0, `{"fra":0,"ams":0,"lon":100}`)
+  after_trial
+}
+
+fn expect_ending(command: Str, exit_code: Int, weights_of_de: Str) {
+  expect run_command(command).exit_code == exit_code and Peers.weights_of("de") == weights_of_de
+}
+
+test "a rollback of the site's own steps is left alone, even if it undid another drain too" {
+  with_de_alone(() => {
+    after_trial = drain_over_another()
+    Peers.set_entry("de", after_trial, Clock.now())
+    listed =
+      "Region de was left alone, as someone has changed it. Before the drain: fra=60 ams=30 lon=10"
+    expect_partial_trial([listed, "Restored fra to 50% in 0 of 1 regions."])
+    expect_lines("restore fra", 3, ["Reopened fra.", listed, "Restored fra in 0 of 1 regions."])
+    expect Peers.routing.regions["de"] == after_trial and is_record_set_aside()
+  })
 }
 
 // ## Any network

@@ -305,7 +305,7 @@ pub fn Network.roll_back(edit self, region: Str, steps: Int, now: Moment) {
   @set_entry(region, earlier[max(earlier.size - steps, 0)], now)
 }
 
-fn Network.set_entry(edit self, region: Str, take entry: Entry, now: Moment) {
+pub fn Network.set_entry(edit self, region: Str, take entry: Entry, now: Moment) {
   @advance(now)
   @routing.regions[region] = entry
   @moved_from.swap_remove(region)
