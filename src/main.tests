@@ -1185,11 +1185,14 @@ fn Turn.command(self) -> Text {
 }
 
 // Each round undoes at least the latest drain in each region.
-fn expect_restores_to(start: Map<Text, Entry>, rounds: Int) {
+fn restore_every_site(rounds: Int) {
   for _ in 0..rounds {
     for site in SiteName.all { _ = run_command("restore {site.name} --step 100") }
   }
+}
 
+fn expect_restores_to(start: Map<Text, Entry>, rounds: Int) {
+  restore_every_site(rounds)
   expect Peers.routing.regions == start and Peers.routing.closed.is_empty()
   expect SiteName.all.all(site => read_file("drains/{site.name}.json") is none)
 }
@@ -1277,6 +1280,60 @@ test "a rollback of the site's own steps is left alone, even if it undid another
     expect_partial_trial([listed, "Restored fra to 50% in 0 of 1 regions."])
     expect_lines("restore fra", 3, ["Reopened fra.", listed, "Restored fra in 0 of 1 regions."])
     expect Peers.routing.regions["de"] == after_trial and is_record_set_aside()
+  })
+}
+
+// How a command on this site left de.
+data Stage { site: SiteName, entry: Entry }
+
+// Runs a command, and keeps `stages` as those that haven't been restored, oldest first.
+fn run_stage(edit stages: List<Stage>, command: Str, site: SiteName) {
+  _ = run_command("{command} {site.name} --step 100 --patience 2m")
+  entry = copy Peers.routing.regions["de"]
+  if entry.label.is_empty() { return stages.clear() }
+  match stages.find_where(stage => stage.entry == entry) {
+    some(at) => stages.truncate(at + 1)
+    none => stages.push(Stage { site, entry })
+  }
+}
+
+type Pick = Int where 0 <= it <= 11
+
+test "after any drains, a rollback stands unless it undid nothing but other sites' drains" (
+  drained: [SiteName; 5],
+  restored: [SiteName?; 2],
+  pick: Pick,
+  later: [Turn?; 3],
+) {
+  set_time_limit(120s)
+  with_de_alone(() => {
+    give_de_two_neighbors()
+    var stages = List<Stage>()
+    for site in drained {
+      run_stage(edit stages, "drain", site)
+      run_stage(edit stages, "restore --percent 50", site)
+    }
+
+    for choice in restored {
+      if choice is some(site) { run_stage(edit stages, "restore", site) }
+    }
+
+    if stages.is_empty() { return }
+    at = pick % stages.size
+    Stage { site, entry } = stages[at]
+    Peers.set_entry("de", entry, Clock.now())
+    if stages[at + 1..].all(undone => undone.site != site) {
+      run_stage(edit stages, "restore", site)
+      expect stages.size <= at
+      return
+    }
+
+    for choice in later {
+      if choice is some(turn) { _ = run_command("{turn.command()} --step 100 --patience 2m") }
+    }
+
+    restore_every_site(rounds: later.size + 1)
+    expect Peers.routing.regions["de"] == entry
   })
 }
 
