@@ -150,10 +150,15 @@ fn take_step(edit job: Job, seen: Snapshot, edit record: Record) {
 
   // The next step starts from that record, unless this one is known not to have happened.
   claim if succeeds {
-    (last Job.follow returned :unmade and identical(record, old record))
-      or (last Job.follow returned :unconfirmed | :confirmed
+    (last Job.follow returned :unsent(_) | :refused(_) and identical(record, old record))
+      or (last Job.follow returned :unconfirmed(_) | :confirmed
         and last RecordFile.save(_, saved) returned _
         and identical(record, saved))
+  }
+
+  // Every step is followed by its pause.
+  claim if succeeds {
+    after Job.follow returned sent { Job.pause_after(_, sent) returned _ }
   }
 
   var updated = record.unearthed(seen.table)
@@ -162,8 +167,9 @@ fn take_step(edit job: Job, seen: Snapshot, edit record: Record) {
 
   // A step that didn't happen mustn't settle what a region had before the drain.
   sent = job.follow(seen, step)
-  if sent != :unmade { record = updated }
-  if sent == :confirmed { job.settle(seen.table, step.changes, edit record) }
+  if not sent.is_unmade() { record = updated }
+  if sent is :confirmed { job.settle(seen.table, step.changes, edit record) }
+  job.pause_after(sent)
 }
 
 // Its preview would finish, or the site was closed already when the run began.

@@ -125,9 +125,15 @@ pub fn Job.refuse_if_hopeless(self, table: Table) {
 }
 
 // What's known of a step. One that's unconfirmed may have been made, or may yet be.
-pub type Sent = unmade | unconfirmed | confirmed
+pub type Sent =
+  | unsent(reason: LogLine)
+  | refused(reason: LogLine)
+  | unconfirmed(reason: LogLine)
+  | confirmed
 
-// Sends a plan's changes. Unless they're confirmed, it then waits for whatever is in the way.
+pub fn Sent.is_unmade(self) -> Bool { self is :unsent(_) | :refused(_) }
+
+// Sends a plan's changes. The caller brings the record up to date, and then calls `pause_after`.
 pub fn Job.follow(edit self, seen: Snapshot, plan: Plan) -> Sent {
   claim before Servers.write_weights(_, table, changes) {
     identical(table, seen.table)
@@ -136,59 +142,48 @@ pub fn Job.follow(edit self, seen: Snapshot, plan: Plan) -> Sent {
       and safety.is_safe_step(seen, changes, old @pace)
   }
 
-  claim if succeeds { (result == :confirmed) == (Servers.write_weights returned _) }
+  claim if succeeds { (result is :confirmed) == (Servers.write_weights returned _) }
 
   // A step is unmade just when nothing was sent, or the routing server called it a conflict and
   // then showed none of it.
   claim if succeeds {
-    (result == :unmade)
+    result.is_unmade()
       == (Servers.write_weights never called
         or (Servers.write_weights failed Setback { is_conflict: true, .. }
           and last Servers.read_table returned table
           and every name, region in plan.changes { table.regions.get(name) != region }))
   }
 
-  // An unconfirmed step uses up an interval's share of each ramp too.
-  claim if succeeds and result == :unconfirmed {
-    any sleep(length) returned _ { length == old @pace.interval }
-  }
-
   if plan.changes.is_empty() {
     obstacle = plan.obstacles.first() else panic("a plan with work left moves or says why not")
-    @wait("{obstacle}")
-    return :unmade
+    return :unsent("{obstacle}")
   }
 
   if not seen.allows(plan.changes, @pace) { panic("the planner proposed an unsafe step") }
 
   // Saving the record may have taken a long time.
-  if Clock.now() - seen.traffic.measured_at > @pace.max_age {
-    @wait("{Hold.stale}")
-    return :unmade
-  }
+  if Clock.now() - seen.traffic.measured_at > @pace.max_age { return :unsent("{Hold.stale}") }
 
   // Even a write that wasn't confirmed may have moved viewers.
   @servers.write_weights(seen.table, plan.changes) catch Setback(setback) {
     // The conflict may be with the write itself, if a gateway sent it twice.
-    may_be_made = not setback.is_conflict or @may_show(plan.changes)
-    if may_be_made { @unconfirmed = plan.changes }
-    @wait(setback.reason, @pace.interval)
-    return if may_be_made { :unconfirmed } else { :unmade }
+    if setback.is_conflict and not @may_show(plan.changes) { return :refused(setback.reason) }
+    @unconfirmed = plan.changes
+    return :unconfirmed(setback.reason)
   }
 
   Console.line(describe_step(@site, seen.table, plan.changes))
   :confirmed
 }
 
-// Records a confirmed step, and waits an interval. That's when an engineer is likeliest to stop the
-// run and roll the step back, so the record is saved first.
-pub fn Job.settle(edit self, table: Table, changes: Changes, edit record: Record) {
+// Records a confirmed step.
+pub fn Job.settle(self, table: Table, changes: Changes, edit record: Record) {
   claim before Record.confirm(had, given, made) {
     identical(had, old record) and identical(given, table) and identical(made, changes)
   }
 
   claim before RecordFile.save(file, saved) {
-    file.path == old @file.path
+    file.path == @file.path
       and last Record.confirm(confirmed, _, _) returned _
       and identical(saved, confirmed)
   }
@@ -197,14 +192,26 @@ pub fn Job.settle(edit self, table: Table, changes: Changes, edit record: Record
     last RecordFile.save(_, saved) returned _ and identical(record, saved)
   }
 
-  claim if succeeds {
+  record.confirm(table, changes)
+  @file.save(record)
+}
+
+// This is when an engineer is likeliest to stop the run and roll a step back, so the record has to
+// be saved by now.
+pub fn Job.pause_after(edit self, sent: Sent) {
+  // An unconfirmed step uses up an interval's share of each ramp too.
+  claim if succeeds and not sent.is_unmade() {
     any sleep(length) returned _ { length == old @pace.interval }
   }
 
-  record.confirm(table, changes)
-  @file.save(record)
-  sleep(@pace.interval)
-  @note_progress()
+  match sent {
+    :unsent(reason) => @wait(reason)
+    :refused(reason) | :unconfirmed(reason) => @wait(reason, @pace.interval)
+    :confirmed => {
+      sleep(@pace.interval)
+      @note_progress()
+    }
+  }
 }
 
 fn Job.may_show(self, changes: Changes) -> Bool {

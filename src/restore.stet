@@ -107,6 +107,11 @@ fn take_turn(edit job: Job, seen: Snapshot, edit record: Record, edit target: Ta
       or (Job.settle never called and identical(record, (old record).unearthed(seen.table)))
   }
 
+  // Every step is followed by its pause.
+  claim if succeeds {
+    after Job.follow returned sent { Job.pause_after(_, sent) returned _ }
+  }
+
   record = record.unearthed(seen.table)
   if not has_work_left(seen.table, record, target) {
     return finish(job, seen.table, record, target)
@@ -116,7 +121,9 @@ fn take_turn(edit job: Job, seen: Snapshot, edit record: Record, edit target: Ta
     job.wait("{hold}")
   } else {
     step = plan.restore_step(seen, job.pace, record, edit target)
-    if job.follow(seen, step) == :confirmed { job.settle(seen.table, step.changes, edit record) }
+    sent = job.follow(seen, step)
+    if sent is :confirmed { job.settle(seen.table, step.changes, edit record) }
+    job.pause_after(sent)
   }
 
   none
