@@ -1,10 +1,11 @@
 # Notes
 
 ## Open questions about the spec
-1. Does a region that someone changed during the drain count as done in a trial? The trial takes it
-   part of the way to their weights. It's then listed and makes the trial exit 3, as it would a full
-   restoring. Today's line would say that it has those weights, so a trial's says that it "is part
-   of the way back to" them. The same goes for a region that was drained again over another drain.
+1. What should restoring do when it can't tell a rollback from a restoring? Say that fra was drained
+   again over a drain of ams, and a region is back as fra left it before that one. It's left alone
+   if the record says that fra's later steps still stood. But the record can't say if an older
+   release took those steps, or if the step that would have undone them is still in doubt. Rules 4
+   and 8 then clash, and restoring goes on, as the ticket's case 2 needs.
 
 ## Rules that must always hold
 1. Each region's weights are whole numbers that total exactly 100.
@@ -13,7 +14,8 @@
    that the measurements don't show yet.
 3. In any span shorter than a minute, a run never gives a site more than its ramp. A closed site is
    sent nothing.
-4. Restoring never overwrites an engineer's later change. Rolling back a confirmed step is one.
+4. Restoring never overwrites an engineer's later change. Rolling back a confirmed step of its own
+   site is one, whatever other drains came between.
 5. No weight is changed before the record that can undo it is safely on disk.
 6. A site is only called empty when no region is routed to it and its viewers have left.
 7. A step moves at most `--step` points in a region. A drain only takes weight off its own site, and
@@ -42,6 +44,10 @@
 - A site may be filled exactly to its limit. Restoring keeps no headroom.
 - A rollback that keeps the label isn't noticed if its step was never confirmed, as when the reply
   was lost or the run was killed before recording it. Clearing the label prevents that.
+- A rollback of nothing but another site's drain, label and all, counts as restoring that drain.
+- If a site's second drain is rolled back to just how another drain left a region, restoring the
+  site before the other one and after it brings back the first weights. If it's only restored after,
+  the region is left alone and listed.
 - Each point goes to the region's open site with the most room under its limit, and room is kept for
   regions that have only one. Points aren't moved a second time.
 - A region whose single point is more than a step's share of a site's ramp can't move there.
@@ -73,7 +79,8 @@
 - A trial relieves a region's other sites alike after every step, and so also if it gives up. Each
   run measures their excess afresh.
 - In a trial, a region that someone else has changed doesn't count as done however much the site has
-  there, unless they gave it exactly its weights from before the drain.
+  there, unless they gave it exactly its weights from before the drain. One that an engineer or
+  another drain changed during the drain goes part of the way to their weights.
 - After a run's first reading, it waits out a server that's down or makes no sense, for as long as
   its patience lasts. A redirect, or a 4xx other than 408, 409, 412 or 429, ends it at once.
 - The three clocks have to agree to a few seconds. A measurement more than 5 s ahead isn't used.

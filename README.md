@@ -190,10 +190,12 @@ noticed, and that an old copy of the record doesn't recognize a region that has 
 weights.
 
 **Clear the label when you roll a region back.** If you put its earlier label back too, restoring
-overwrites the rollback when either:
+overwrites the rollback when:
 - The step that you undid was never confirmed and recorded.
-- You went back to how this site's drain or trial left the region, just before another site's drain
-  changed it. That holds even if this site has been drained again since (bug 1 in REVIEWS.md).
+- You undid nothing but another site's drain, which counts as restoring that drain.
+- You undid another site's drain and this site's steps on top of it, and the record can't say that
+  those steps still stood. Either an older release took them, or restoring has sent the step that
+  undoes the last of them, and no answer or reading has shown that it wasn't made.
 
 **The record comes first.** It's proved that a drain changes no region until a record has been
 synced to SITE.json, in a form that reads back, and that this record:

@@ -56,6 +56,7 @@ pub fn run(edit job: Job, residual: Mbps, skips_preview: Bool) {
   is_carried_on = table.is_closed(job.site)
   if not skips_preview and not is_carried_on { refuse_if_it_would_stall(edit job, record) }
 
+  job.catch_up(table, edit record)
   job.file.save(record)
   job.set_closed(record, true)
   Console.line("Closed {job.site}. Its record is {job.file.path}.")
@@ -68,6 +69,7 @@ pub fn run(edit job: Job, residual: Mbps, skips_preview: Bool) {
       fail error.other("someone has reopened {job.site}, so its drain has stopped")
     }
 
+    job.catch_up(seen.table, edit record)
     if is_empty(seen, job.site, job.pace, residual) { break }
     if seen.table.routes_to(job.site) { lowest_load = none }
 

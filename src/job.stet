@@ -3,7 +3,7 @@ import error
 import system
 import tasks
 import ./plan { Plan }
-import ./record { Record }
+import ./record { Record, has_same_baselines }
 import ./record_file { RecordFile }
 import ./safety { Hold, Pace, Period, Snapshot }
 import ./servers { Servers, Setback }
@@ -80,6 +80,16 @@ pub fn Job.look(edit self) -> Snapshot {
     if seen.table.shows_any(@unconfirmed) { @note_progress() }
     return seen
   }
+}
+
+// Saves whatever a reading has to tell the record.
+pub fn Job.catch_up(self, table: Table, edit record: Record) {
+  claim has_same_baselines(record, old record)
+  claim before RecordFile.save(file, saved) {
+    file.path == @file.path and has_same_baselines(saved, old record)
+  }
+
+  if record.learn_from(table) { @file.save(record) }
 }
 
 // Closes or reopens the site. This writes even if there's nothing to change, since a new version

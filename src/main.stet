@@ -20,9 +20,9 @@ claim never uses drain.announce_empty except [drain.run]
 claim never uses drain.take_step except [drain.run]
 claim never uses restore.take_turn except [restore.run]
 
-// Only a drain or a confirmed step saves a record, and only restoring sets one aside.
+// Only a drain, a step or news of one saves a record, and only restoring sets one aside.
 claim never uses files except [RecordFile.open, RecordFile.load, RecordFile.save, RecordFile.retire]
-claim never uses RecordFile.save except [drain.run, Job.settle]
+claim never uses RecordFile.save except [drain.run, restore.send, Job.settle, Job.catch_up]
 claim never uses Job.settle except [drain.take_step, restore.take_turn]
 claim never uses RecordFile.retire except [restore.take_turn]
 

@@ -1283,6 +1283,86 @@ test "a rollback of the site's own steps is left alone, even if it undid another
   })
 }
 
+test "if the site is drained again after such a rollback, restoring stops at the rollback" {
+  with_de_alone(() => {
+    Peers.set_entry("de", drain_over_another(), Clock.now())
+    drain_fra()
+    expect_ending("restore fra", 3, `{"fra":15,"ams":45,"lon":40}`)
+  })
+}
+
+// Kills a restoring when its only step has reached the routing server, and hasn't been answered.
+fn kill_during_last_step(fate: Fate) {
+  (Peers.patch_count, Peers.fates, Peers.reply_delay) = (0, [fate], 5s)
+  run = start_command("restore fra --step 100")
+  while Peers.patch_count < 2 { wait(1s) }
+  run.signal(:kill)
+  _ = run.wait_for_exit(1s)
+  Peers.reply_delay = 0s
+}
+
+// Rewrites fra's record as it was saved before baselines said what had become of their steps.
+fn age_the_record() {
+  saved = read_file("drains/fra.json") else panic("a drain leaves a record")
+  var compact = saved.lines().map(line => line.trim()).join("")
+  for word in ["standing", "undone"] { compact = compact.replace(",\"steps\": \"{word}\"", "") }
+  expect saved.contains(`"steps"`) and not compact.contains(`"steps"`)
+  write_file("drains/fra.json", compact)
+}
+
+type Undoing = confirmed | killed | by_older_release | by_hand
+
+test "once a site's later drain is undone, restoring the one beneath isn't taken for a rollback" {
+  with_de_alone(() => {
+    after_trial = drain_over_another()
+    how = each(Undoing.all)
+    if how == :by_hand { Peers.roll_back("de", 10, Clock.now()) }
+    if how == :killed {
+      kill_during_last_step(:confirmed)
+    } else {
+      expect_ending("restore fra", 3, `{"fra":50,"ams":0,"lon":50}`)
+    }
+
+    if how == :by_older_release { age_the_record() }
+    if each(false, true) { Peers.set_entry("de", after_trial, Clock.now()) }
+    expect_ending("restore ams", 0, `{"fra":15,"ams":45,"lon":40}`)
+    expect_ending("restore fra", 0, `{"fra":60,"ams":30,"lon":10}`)
+  })
+}
+
+test "a last step that was never made doesn't hide a rollback that comes straight after it" {
+  with_de_alone(() => {
+    after_trial = drain_over_another()
+    fate: Fate = each(:failed_early, :turned_away, :conflict)
+    if each(false, true) {
+      kill_during_last_step(fate)
+    } else {
+      Peers.fates = List.filled(9, fate)
+      expect_failure("restore fra --step 100 --patience 1m", "without progress")
+      Peers.fates = []
+    }
+
+    Peers.set_entry("de", after_trial, Clock.now())
+    _ = run_command(each("preview fra", "restore fra --percent 50", "drain fra"))
+    expect_ending("restore fra", 3, `{"fra":15,"ams":45,"lon":40}`)
+  })
+}
+
+test "nor a later one, once the step has been refused or another run has found it unmade" {
+  with_de_alone(() => {
+    after_trial = drain_over_another()
+    kill_during_last_step(:failed_early)
+    Peers.fates = List.filled(9, Fate.conflict)
+    _ = run_command(
+      "{each("restore --step 100", "restore --percent 1", "drain")} fra --patience 1m"
+    )
+    Peers.fates = []
+    Peers.routing.version += 7
+    Peers.set_entry("de", after_trial, Clock.now())
+    expect_ending("restore fra", 3, `{"fra":15,"ams":45,"lon":40}`)
+  })
+}
+
 // How a command on this site left de.
 data Stage { site: SiteName, entry: Entry }
 

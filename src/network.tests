@@ -66,6 +66,7 @@ pub shared type Network {
   moved_from: Map<Text, Map<Text, Int>> = Map(),  // for each region that the program wrote last
   replaced: Map<Text, List<Entry>> = Map(),  // what each of the program's writes took the place of
   pub fates: List<Fate> = [],  // of the next steps, after which they're all confirmed
+  pub reply_delay: Duration = 0s,  // from when a write is made until it's answered
   pub step_count: Int = 0,
   pub patch_count: Int = 0,  // whether or not they were made
   history: List<Report> = [],
@@ -119,7 +120,7 @@ pub Network is Peers {
         is_fated = not change.regions.is_empty() and not @fates.is_empty()
         fate = if is_fated { @fates.remove(0) } else { Fate.confirmed }
         if fate.is_made { @apply(change, request.at) }
-        FakeResponse { status: fate.status }
+        FakeResponse { status: fate.status, delay_ms: @reply_delay.ms() }
       }
       else => FakeResponse { status: 404 }
     }

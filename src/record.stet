@@ -6,6 +6,12 @@
 import json { Json }
 import ./weights { Changes, Region, Table }
 
+// What has become of the confirmed steps that were taken from a baseline.
+pub type Steps =
+  | undone  // or there were none, or an earlier release's record doesn't say
+  | standing
+  | undoing(version: Int)  // The step that undoes them may have been made, from this version.
+
 pub data Baseline {
   version: Int,      // of the table that `region` was read from
   region: Region,    // as someone else last left it, which is what restoring goes back to
@@ -14,7 +20,11 @@ pub data Baseline {
   label_names_region: Bool = false,
   // An earlier step's label can only be there because someone put it back.
   confirmed_step: Int = 0,
+  // While they're standing, the same goes for the label of any baseline that's buried beneath.
+  steps: Steps = :undone,
 }
+
+fn Baseline.is_standing(self) -> Bool { @steps is :standing }
 
 pub data Record {
   id: Text,
@@ -93,11 +103,17 @@ pub fn Record.waits_for_another(self, name: Str, region: Region) -> Bool {
   @is_another_drains(region) and (has_buried or region != baseline.region)
 }
 
+// Whether a region that no drain wrote last was changed by hand while this one's steps stood there.
+fn Record.is_overruled(self, name: Str, region: Region) -> Bool {
+  @baselines.get(name) is some(baseline) and baseline.is_standing() and region != baseline.region
+}
+
 fn Record.is_another_drains(self, region: Region) -> Bool {
   last_drain(region) is some(id) and id != @id
 }
 
-// Goes back to a buried baseline in each region where what was written from it is on top again.
+// Goes back to a buried baseline in each region where what was written from it is on top again,
+// unless it got there by a rollback of this drain's later steps.
 pub fn Record.unearthed(self, table: Table) -> Record {
   claim is_same_drain(result, self)
   claim every name: Text {
@@ -111,6 +127,9 @@ pub fn Record.unearthed(self, table: Table) -> Record {
   for name, earlier in @buried {
     region = table.regions.get(name) else continue
     at = earlier.find_last_where(baseline => @wrote(name, baseline, region)) else continue
+    latest = @baselines.get(name) else continue
+    if latest.is_standing() or earlier[at + 1..].any(later => later.is_standing()) { continue }
+
     record.baselines[name] = earlier[at]
     record.buried[name] = copy earlier[..at]
   }
@@ -129,7 +148,12 @@ pub fn Record.adopt(edit self, name: Str, table: Table) {
   region = table.regions[name]
   if @owns(name, region) { return }
 
-  if @is_covered(name, region) { @buried.get_or_insert(name, []).push(@baselines[name]) }
+  if @is_covered(name, region) {
+    @buried.get_or_insert(name, []).push(@baselines[name])
+  } else if @is_overruled(name, region) {
+    // These weights may have a buried baseline's label, and restoring still has to stop at them.
+    _ = @buried.swap_remove(name)
+  }
 
   original = copy (@baselines.get(name)?.original else region)
   @baselines[name] = Baseline { version: table.version, region, original, label_names_region: true }
@@ -160,30 +184,82 @@ pub fn Record.confirm(edit self, table: Table, changes: Changes) {
     if is_next_write(old self, name, table, now) { @owns(name, now) }
   }
 
-  // Only the step numbers change, and only in those regions.
+  // The drain's steps stand in each region, unless this one brought it all the way back.
+  claim every name, now in changes {
+    @baselines.get(name) is some(baseline) and baseline.is_standing() == (now != baseline.region)
+  }
+
+  // Only what it knows of the steps changes, and only in those regions.
   claim is_same_drain(self, old self) and identical(@buried, old @buried)
   claim every name: Text {
     identical(@baselines.get(name), (old @baselines).get(name))
       or (changes.has(name)
         and @baselines.get(name) is some(now)
         and (old @baselines).get(name) is some(had)
-        and identical(now, Baseline { ..had, confirmed_step: now.confirmed_step }))
+        and identical(now, Baseline {
+          ..had,
+          confirmed_step: now.confirmed_step,
+          steps: now.steps,
+        }))
   }
 
-  for name, _ in changes {
+  for name, changed in changes {
     invariant every each, _ in _rest { identical(@baselines.get(each), (old @baselines).get(each)) }
     invariant every each, now in changes {
       if is_next_write(old self, each, table, now) { @owns(each, now) }
     }
 
     step = @next_step(name, table)
-    @baselines[name].confirmed_step = step
+    edit baseline = @baselines[name]
+    baseline.confirmed_step = step
+    baseline.steps = if changed == baseline.region { :undone } else { :standing }
   }
+}
+
+// The record as it has to be while a restoring step is in doubt, if that's any different.
+pub fn Record.in_doubt_of(self, table: Table, changes: Changes) -> Record? {
+  claim if result is some(record) { has_same_baselines(record, self) }
+
+  ending = @buried.keys()
+    .filter(name => @baselines.get(name) is some(latest) and changes.get(name) == latest.region)
+  if ending.is_empty() { return none }
+
+  var record = copy self
+  for name in ending { record.baselines[name].steps = :undoing(table.version) }
+  record
+}
+
+// Notes what a table shows of the steps above buried baselines, and says whether any of it is news.
+// It goes by the table's version, so that needn't be the latest.
+pub fn Record.learn_from(edit self, table: Table) -> Bool {
+  claim has_same_baselines(self, old self)
+
+  var has_news = false
+  for name in @buried.keys() {
+    region = table.regions.get(name) else continue
+    latest = @baselines.get(name) else continue
+    steps = @steps_shown(name, latest, region, table.version)
+    has_news = has_news or steps != latest.steps
+    @baselines[name].steps = steps
+  }
+
+  has_news
+}
+
+fn Record.steps_shown(self, name: Str, baseline: Baseline, region: Region, version: Int) -> Steps {
+  if version > baseline.version and region == baseline.region { return :undone }
+
+  // Had that step been made, the very next version would show it, and no later one what it undid.
+  is_unmade = baseline.steps is :undoing(sent)
+    and version > sent
+    and (version - 1 == sent or @owns(name, region))
+  if is_unmade { :standing } else { baseline.steps }
 }
 
 // The record holds the weights to go back to. If the drain wrote the region last, those are the
 // ones that it `had` already. Otherwise they're the ones in the table, and if another drain wrote
-// those, the ones that it had are kept beneath them.
+// those, the ones that it had are kept beneath them. Nothing is kept beneath weights that a person
+// put in place of its confirmed steps.
 pub spec fn has_baseline_for(record: Record, had: Record, name: Str, table: Table) -> Bool {
   current = table.regions.get(name) else return false
   baseline = record.baselines.get(name) else return false
@@ -195,7 +271,13 @@ pub spec fn has_baseline_for(record: Record, had: Record, name: Str, table: Tabl
       and baseline.label_names_region
       and identical(
         buried_of(record, name),
-        if had.is_covered(name, current) { stack_of(had, name) } else { buried_of(had, name) },
+        if had.is_covered(name, current) {
+          stack_of(had, name)
+        } else if had.is_overruled(name, current) {
+          []
+        } else {
+          buried_of(had, name)
+        },
       )
   }
 }
@@ -228,12 +310,25 @@ spec fn has_same_entry(record: Record, had: Record, name: Str) -> Bool {
     and identical(record.buried.get(name), had.buried.get(name))
 }
 
+// The two only differ in what they say has become of each region's latest steps.
+pub spec fn has_same_baselines(record: Record, had: Record) -> Bool {
+  is_same_drain(record, had) and identical(record.buried, had.buried) and every name: Text {
+    match (record.baselines.get(name), had.baselines.get(name)) {
+      (some(now), some(was)) => identical(now, Baseline { ..was, steps: now.steps })
+      (none, none) => true
+      else => false
+    }
+  }
+}
+
 // The region's baseline is one that was buried, and all those beneath that one are still there.
+// **No confirmed step was still standing above it.**
 spec fn is_unearthed(record: Record, had: Record, name: Str) -> Bool {
   depth = buried_of(record, name).size
   depth < buried_of(had, name).size
     and identical(buried_of(record, name), buried_of(had, name)[..depth])
     and identical(record.baselines.get(name), some(buried_of(had, name)[depth]))
+    and every later in stack_of(had, name)[depth + 1..] { later.steps is not :standing }
 }
 
 // The record can undo these changes, since it has their baselines and will know them for its own.

@@ -1,7 +1,7 @@
 // The command that brings a drained site's viewers back, or some of them as a trial.
 import error
-import ./job { Job }
-import ./plan
+import ./job { Job, Sent }
+import ./plan { Plan }
 import ./record { Baseline, Record }
 import ./record_file { RecordFile }
 import ./safety { Snapshot }
@@ -33,7 +33,9 @@ pub fn run(edit job: Job, percent: Percent) -> Outcome {
   var record = job.load_record()
     else fail error.other("there's nothing to restore, as {job.file.path} doesn't exist")
 
-  job.refuse_if_closed_by_another(job.servers.read_table(), record.id)
+  table = job.servers.read_table()
+  job.refuse_if_closed_by_another(table, record.id)
+  job.catch_up(table, edit record)
   job.set_closed(record, false)
   Console.line("Reopened {job.site}.")
 
@@ -44,6 +46,7 @@ pub fn run(edit job: Job, percent: Percent) -> Outcome {
       fail error.other("someone has closed {job.site} again, so restoring it has stopped")
     }
 
+    job.catch_up(seen.table, edit record)
     if take_turn(edit job, seen, edit record, edit target) is some(outcome) { return outcome }
   }
 }
@@ -121,12 +124,23 @@ fn take_turn(edit job: Job, seen: Snapshot, edit record: Record, edit target: Ta
     job.wait("{hold}")
   } else {
     step = plan.restore_step(seen, job.pace, record, edit target)
-    sent = job.follow(seen, step)
+    sent = send(edit job, seen, step, edit record)
     if sent is :confirmed { job.settle(seen.table, step.changes, edit record) }
     job.pause_after(sent)
   }
 
   none
+}
+
+// If a region's last step went unrecorded, restoring the drain beneath it would look like a
+// rollback. So the record says beforehand that the step may have been made.
+fn send(edit job: Job, seen: Snapshot, step: Plan, edit record: Record) -> Sent {
+  in_doubt = record.in_doubt_of(seen.table, step.changes) else return job.follow(seen, step)
+  job.file.save(in_doubt)
+  sent = job.follow(seen, step)
+  if sent.is_unmade() { job.file.save(record) }
+  if sent is :unconfirmed(_) { record = in_doubt }
+  sent
 }
 
 fn has_work_left(table: Table, record: Record, target: Target) -> Bool {
