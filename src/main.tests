@@ -5,7 +5,7 @@ import server/scenarios {
   write_file,
 }
 import ./drawn { Story }
-import ./network { Closed, Entry, Fate, Happening, Network, Pop }
+import ./network { Closed, Entry, Fate, Happening, Network, Pop, Replica }
 
 with scenarios
 with Peers = Network.new()
@@ -1414,6 +1414,44 @@ test "after any drains, a rollback stands unless it undid nothing but other site
 
     restore_every_site(rounds: later.size + 1)
     expect Peers.routing.regions["de"] == entry
+  })
+}
+
+// ## Outdated tables
+
+const outdated = "the routing server gave an outdated table"
+
+test "restoring waits out a table from before its latest step" {
+  with_de_alone(() => {
+    drain_fra()
+    Peers.replica = Replica { after_patches: Peers.patch_count + 3 }
+    expect restore_in(steps: 12) == "Restored fra in 1 of 1 regions."
+    expect Peers.weights_of("de") == `{"fra":60,"ams":40}`
+  })
+}
+
+test "restoring gives up on a table that stays outdated, and keeps its record" {
+  with_de_alone(() => {
+    drain_fra()
+    Peers.replica = Replica { after_patches: Peers.patch_count + 3, readings: 1_000_000 }
+    run = run_command("restore fra")
+    expect run.exit_code == 1 and run.stderr.contains(outdated)
+    expect run.stdout.ends_with("to 10 points in all.\nWaiting: {outdated}.\n")
+    expect Peers.weights_of("de") == `{"fra":10,"ams":90}` and is_record_kept()
+
+    Peers.replica = none
+    expect restore_in(steps: 10) == "Restored fra in 1 of 1 regions."
+  })
+}
+
+test "a table from before a site was closed or reopened isn't taken for someone's change" {
+  with_de_alone(() => {
+    for command in ["drain fra", "restore fra"] {
+      Peers.replica = Replica { after_patches: Peers.patch_count + 1 }
+      Peers.step_count = 0
+      run = run_command(command)
+      expect run.exit_code == 0 and run.stdout.contains(outdated) and Peers.step_count == 12
+    }
   })
 }
 

@@ -48,6 +48,14 @@ pub table Fate | is_made: Bool | status: u16 {
   conflict     | false         | 412
 }
 
+// A replica of the routing server, which answers some readings with an earlier table.
+pub data Replica {
+  after_patches: Int,       // It starts once `patch_count` has reached this,
+  after_readings: Int = 0,  // and this many more readings have been current.
+  writes_behind: Int = 1,
+  readings: Int = 1,
+}
+
 const tick = 10s
 
 pub shared type Network {
@@ -67,6 +75,8 @@ pub shared type Network {
   replaced: Map<Text, List<Entry>> = Map(),  // what each of the program's writes took the place of
   pub fates: List<Fate> = [],  // of the next steps, after which they're all confirmed
   pub reply_delay: Duration = 0s,  // from when a write is made until it's answered
+  pub replica: Replica? = none,
+  earlier_tables: List<Routing> = [],  // from before each of the program's writes
   pub step_count: Int = 0,
   pub patch_count: Int = 0,  // whether or not they were made
   history: List<Report> = [],
@@ -110,7 +120,7 @@ pub Network is Peers {
       ["GET", "traffic"] => FakeResponse { body: json.encode(@report(request.at)) }
       ["GET", "routing"] => {
         @follow_script(request.at)
-        FakeResponse { body: json.encode(@routing) }
+        FakeResponse { body: json.encode(@table_to_serve()) }
       }
       ["PATCH", "routing"] => {
         @patch_count += 1
@@ -125,6 +135,18 @@ pub Network is Peers {
       else => FakeResponse { status: 404 }
     }
   }
+}
+
+fn Network.table_to_serve(edit self) -> Routing {
+  edit replica = @replica else return @routing
+  if @patch_count < replica.after_patches or replica.readings == 0 { return @routing }
+  if replica.after_readings > 0 {
+    replica.after_readings -= 1
+    return @routing
+  }
+
+  replica.readings -= 1
+  @earlier_tables[max(@earlier_tables.size - replica.writes_behind, 0)]
 }
 
 fn Network.report(edit self, now: Moment) -> Report {
@@ -185,6 +207,7 @@ fn Network.follow_script(edit self, now: Moment) {
 }
 
 fn Network.apply(edit self, change: Edit, now: Moment) {
+  @earlier_tables.push(@routing)
   @routing.version += 1
   if change.closed is some(closed) { @routing.closed = closed }
   if change.regions.is_empty() { return }
