@@ -1455,6 +1455,62 @@ test "a table from before a site was closed or reopened isn't taken for someone'
   })
 }
 
+type Few = Int where 0 <= it <= 3
+
+data Lapse { after_patches: Few, after_readings: Few, writes_behind: Pick, readings: Pick }
+
+test "whichever readings after its first write are outdated, each command ends as it would have" (
+  lapses: [Lapse; 3],
+  fates: [Fate; 3],
+) {
+  with_network(() => {
+    Peers.script = [(0, :make_room)]
+    commands = [("drain fra", 3, 0), ("restore fra --percent 50", 2, 45), ("restore fra", 2, 90)]
+    for at, (command, steps, points) in commands {
+      Peers.replica = Replica {
+        after_patches: Peers.patch_count + 1 + lapses[at].after_patches,
+        after_readings: lapses[at].after_readings,
+        writes_behind: 1 + lapses[at].writes_behind,
+        readings: 1 + lapses[at].readings,
+      }
+
+      (Peers.fates, Peers.step_count) = (copy fates[..], 0)
+      expect run_command("{command} --step 20").exit_code == 0
+      expect Peers.step_count == steps and Peers.points_at("fra") == points
+    }
+
+    expect Peers.is_as_new() and is_record_set_aside()
+  })
+}
+
+test "a step that was answered with a conflict isn't taken for unmade by a table from before it" {
+  with_network(() => {
+    Peers.fates = [:sent_twice]
+    Peers.replica = Replica { after_patches: 2, writes_behind: each(1, 2) }
+    drain_fra()
+    expect run_command("restore fra").exit_code == 0 and Peers.is_as_new()
+  })
+}
+
+test "no command gives a verdict or changes anything by a table that's older than its first" {
+  with_de_alone(() => {
+    drain_fra("--step 100")
+    _ = restore_in(3, "--percent 25")
+    (record, patch_count) = (read_file("drains/fra.json"), Peers.patch_count)
+    Peers.replica = Replica {
+      after_patches: 0,
+      after_readings: 1,
+      writes_behind: each(1..7),
+      readings: 1000,
+    }
+
+    verb = each("preview", "drain", "restore")
+    run = run_command(under(each("", "?key=pomegranate"), "{verb} fra --patience 2m"))
+    expect run.exit_code == 1 and run.stdout == "Waiting: {outdated}.\n"
+    expect Peers.patch_count == patch_count and read_file("drains/fra.json") == record
+  })
+}
+
 // ## Any network
 
 fn set_up(story: Story) {
