@@ -32,6 +32,8 @@
 14. A trial never raises its site above `--percent` of its old weight in any region.
 15. However many trials and drains of a site come between, a full restoring brings back the old
     weights in every region that nobody else changed.
+16. A run never writes, finishes or sets a record aside because of a table that it can tell is
+    outdated.
 
 ## Other rules and limits
 - The servers' API is the one in README.md.
@@ -48,6 +50,7 @@
 - If a site's second drain is rolled back to just how another drain left a region, restoring the
   site before the other one and after it brings back the first weights. If it's only restored after,
   the region is left alone and listed.
+- A step that's answered with a conflict stays in doubt unless the next reading has a later version.
 - Each point goes to the region's open site with the most room under its limit, and room is kept for
   regions that have only one. Points aren't moved a second time.
 - A region whose single point is more than a step's share of a site's ramp can't move there.

@@ -119,6 +119,12 @@ closed.
 applies the whole patch at once and raises the version, even if nothing differs. It only has to
 store `closed` and the labels, and to replace a region's label whenever anyone writes that region.
 
+A table is **outdated**, as one from a replica may be, if its version is lower than one that the run
+has read, or no higher than one that the run's own confirmed write replaced. No command concludes
+anything from it. It says "the routing server gave an outdated table" and waits within its patience.
+If it gives up, it exits with 1 and keeps the record. A run's first reading can't be checked, so a
+preview's answer, a drain's first look or a refusal to start may still go by an old table.
+
 A site's **projected load** takes, for each region, the larger of what's measured there and the
 region's whole traffic times the site's weight. So it counts both the viewers who linger and those
 who have yet to arrive. It supposes that each region's traffic stays as it was measured.

@@ -49,7 +49,7 @@ pub fn run(edit job: Job, residual: Mbps, skips_preview: Bool) {
   }
 
   var record = job.load_record() else new_record(job.servers)
-  table = job.servers.read_table()
+  table = job.read_table()
   job.refuse_if_closed_by_another(table, record.id)
   job.refuse_if_hopeless(table)
 

@@ -44,7 +44,7 @@ pub fn Job.new(
 
 // Another query in the routing URL may choose another table, or may only have a new key. So a
 // record that was made under one is refused unless the table shows its drain.
-pub fn Job.load_record(self) -> Record? {
+pub fn Job.load_record(edit self) -> Record? {
   claim if succeeds {
     last RecordFile.load returned found and identical(result, found)
   }
@@ -56,13 +56,28 @@ pub fn Job.load_record(self) -> Record? {
 
   record = try @file.load(@servers.routing_address)
   digest = record.query_digest else return record
-  if digest != @servers.query_digest(record.id) and not record.shows_in(@servers.read_table()) {
+  if digest != @servers.query_digest(record.id) and not record.shows_in(@read_table()) {
     fail error.other(
       "{@file.path} is from another query in ROUTING_URL, and this table doesn't show its drain"
     )
   }
 
   record
+}
+
+// Waits out any trouble that may pass, unless this is the run's first reading.
+pub fn Job.read_table(edit self) -> Table {
+  claim if succeeds {
+    last Servers.read_table returned table and identical(result, table)
+  }
+
+  loop {
+    return @servers.read_table() catch Setback(setback) {
+      if not @servers.has_read_table() { fail setback }
+      @wait(setback.reason)
+      continue
+    }
+  }
 }
 
 // Reads both servers, and waits out any trouble that may pass.
@@ -155,12 +170,13 @@ pub fn Job.follow(edit self, seen: Snapshot, plan: Plan) -> Sent {
   claim if succeeds { (result is :confirmed) == (Servers.write_weights returned _) }
 
   // A step is unmade just when nothing was sent, or the routing server called it a conflict and
-  // then showed none of it.
+  // then showed none of it in a later table.
   claim if succeeds {
     result.is_unmade()
       == (Servers.write_weights never called
         or (Servers.write_weights failed Setback { is_conflict: true, .. }
           and last Servers.read_table returned table
+          and table.version > seen.table.version
           and every name, region in plan.changes { table.regions.get(name) != region }))
   }
 
@@ -177,7 +193,10 @@ pub fn Job.follow(edit self, seen: Snapshot, plan: Plan) -> Sent {
   // Even a write that wasn't confirmed may have moved viewers.
   @servers.write_weights(seen.table, plan.changes) catch Setback(setback) {
     // The conflict may be with the write itself, if a gateway sent it twice.
-    if setback.is_conflict and not @may_show(plan.changes) { return :refused(setback.reason) }
+    if setback.is_conflict and not @may_have_made(seen.table, plan.changes) {
+      return :refused(setback.reason)
+    }
+
     @unconfirmed = plan.changes
     return :unconfirmed(setback.reason)
   }
@@ -224,9 +243,10 @@ pub fn Job.pause_after(edit self, sent: Sent) {
   }
 }
 
-fn Job.may_show(self, changes: Changes) -> Bool {
+// After a conflict, only a later table than the one that was refused can show a step unmade.
+fn Job.may_have_made(edit self, refused: Table, changes: Changes) -> Bool {
   table = @servers.read_table() catch Setback(_) { return true }
-  table.shows_any(changes)
+  table.version <= refused.version or table.shows_any(changes)
 }
 
 fn describe_step(site: Str, table: Table, changes: Changes) -> LogLine {

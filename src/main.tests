@@ -1352,7 +1352,7 @@ test "nor a later one, once the step has been refused or another run has found i
   with_de_alone(() => {
     after_trial = drain_over_another()
     kill_during_last_step(:failed_early)
-    Peers.fates = List.filled(9, Fate.conflict)
+    Peers.fates = List.filled(9, Fate.overtaken)
     _ = run_command(
       "{each("restore --step 100", "restore --percent 1", "drain")} fra --patience 1m"
     )

@@ -45,7 +45,8 @@ pub table Fate | is_made: Bool | status: u16 {
   failed_late  | true          | 504
   failed_early | false         | 504
   turned_away  | false         | 429
-  conflict     | false         | 412
+  conflict     | false         | 412  // though no reading shows another version
+  overtaken    | false         | 412  // by someone else's write
 }
 
 // A replica of the routing server, which answers some readings with an earlier table.
@@ -130,6 +131,7 @@ pub Network is Peers {
         is_fated = not change.regions.is_empty() and not @fates.is_empty()
         fate = if is_fated { @fates.remove(0) } else { Fate.confirmed }
         if fate.is_made { @apply(change, request.at) }
+        if fate == :overtaken { @routing.version += 1 }
         FakeResponse { status: fate.status, delay_ms: @reply_delay.ms() }
       }
       else => FakeResponse { status: 404 }

@@ -10,14 +10,14 @@ pub data WouldStall {}
 pub fn run(edit job: Job) {
   claim before Forecast.new(seen, _, _) { safety.is_well_measured(seen, old job.pace.max_age) }
 
-  var drain_id = recorded_id(job)
-  table = job.servers.read_table()
-  check_closure(job, table, edit drain_id)
+  var drain_id = recorded_id(edit job)
+  table = job.read_table()
+  check_closure(edit job, table, edit drain_id)
   job.refuse_if_hopeless(table)
 
   loop {
     seen = job.look()
-    check_closure(job, seen.table, edit drain_id)
+    check_closure(edit job, seen.table, edit drain_id)
     if seen.measurement_hold(job.pace.max_age) is some(hold) {
       job.wait("{hold}")
       continue
@@ -41,9 +41,9 @@ pub fn give_verdict(forecast: Forecast) {
 
 // A preview holds no lock, so a drain may have begun since it read the record. A drain saves its
 // record before it closes the site, so reading that again settles whose closure it is.
-fn check_closure(job: Job, table: Table, edit drain_id: Text?) {
-  if table.is_closed_by_another(job.site, drain_id) { drain_id = recorded_id(job) }
+fn check_closure(edit job: Job, table: Table, edit drain_id: Text?) {
+  if table.is_closed_by_another(job.site, drain_id) { drain_id = recorded_id(edit job) }
   job.refuse_if_closed_by_another(table, drain_id)
 }
 
-fn recorded_id(job: Job) -> Text? { job.load_record()?.id }
+fn recorded_id(edit job: Job) -> Text? { job.load_record()?.id }

@@ -33,7 +33,7 @@ pub fn run(edit job: Job, percent: Percent) -> Outcome {
   var record = job.load_record()
     else fail error.other("there's nothing to restore, as {job.file.path} doesn't exist")
 
-  table = job.servers.read_table()
+  table = job.read_table()
   job.refuse_if_closed_by_another(table, record.id)
   job.catch_up(table, edit record)
   job.set_closed(record, false)

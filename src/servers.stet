@@ -9,11 +9,13 @@ import ./safety { Snapshot }
 import ./traffic { Traffic }
 import ./weights { Changes, Closure, Table }
 
-pub type Servers {
+// It can't be copied, so all of a run's calls go by one `least_version`.
+pub unique type Servers {
   traffic: web.Client,
   routing: web.Client,
   pub readonly routing_address: Text,
   routing_query: Text? = none,  // It may hold a secret, so only its digest leaves this module.
+  least_version: i128? = none,  // that the current table can have, by what's been read and written
 }
 
 // A drain's labels can double the table's size, and it still has to be readable to be restored.
@@ -38,6 +40,12 @@ pub fn Servers.query_digest(self, drain_id: Str) -> Text {
   codec.hex(sha256.sha256(salted))
 }
 
+pub fn Servers.has_read_table(self) -> Bool { @least_version is not none }
+
+fn Servers.is_outdated(self, version: Int) -> Bool {
+  @least_version is some(least) and version < least
+}
+
 // A call that went wrong in a way that may pass. If it was a write, it may have been carried out.
 // After a conflict it can't be any more, so the routing table says whether it was.
 pub data Setback { reason: LogLine, is_conflict: Bool = false }
@@ -45,7 +53,7 @@ pub data Setback { reason: LogLine, is_conflict: Bool = false }
 // A call that will keep being refused.
 pub data Refusal { reason: LogLine }
 
-pub fn Servers.snapshot(self) -> Snapshot {
+pub fn Servers.snapshot(edit self) -> Snapshot {
   // Both readings are new, and their age is judged by the clock once they've both arrived.
   claim if succeeds {
     (last Servers.read_table returned table and identical(result.table, table))
@@ -65,11 +73,24 @@ fn Servers.read_traffic(self) -> Traffic {
   read<Traffic>(@traffic, "/traffic") catch e { give_up("can't read the traffic", e) }
 }
 
-pub fn Servers.read_table(self) -> Table {
+pub fn Servers.read_table(edit self) -> Table {
+  // **No outdated table gets out,** and one that does makes every earlier version outdated.
+  claim if succeeds {
+    not (old self).is_outdated(result.version)
+      and every version: Int { @is_outdated(version) == (version < result.version) }
+  }
+
+  claim if fails { @least_version == old @least_version }
   claim before web.Client.request(_, _, call) { call.method == "GET" }
   claim never uses Http except [web.Client.request]
 
-  read<Table>(@routing, "/routing") catch e { give_up("can't read the weights", e) }
+  table = read<Table>(@routing, "/routing") catch e { give_up("can't read the weights", e) }
+  if @is_outdated(table.version) {
+    fail Setback { reason: "the routing server gave an outdated table" }
+  }
+
+  @least_version = i128(table.version)
+  table
 }
 
 fn read<T: Json + Owned>(api: web.Client, path: Url) -> T {
@@ -82,7 +103,7 @@ fn read<T: Json + Owned>(api: web.Client, path: Url) -> T {
 data Patch is Json { regions: Changes? = none, closed: List<Closure>? = none }
 
 // Both writes take effect only if the routing table is still `table`.
-pub fn Servers.write_weights(self, table: Table, changes: Changes) {
+pub fn Servers.write_weights(edit self, table: Table, changes: Changes) {
   // **No lost update.** What's sent is exactly `changes`, on condition of `table`'s version.
   claim before web.Client.request(_, _, call) {
     is_conditional_patch(call, table.version, Patch { regions: changes })
@@ -95,23 +116,25 @@ pub fn Servers.write_weights(self, table: Table, changes: Changes) {
     any web.Client.request(_, _, _) failed e { e.code == "412" }
   }
 
+  claim outdates(self, old self, table, succeeds)
   claim never uses Http except [web.Client.request]
 
   @write(table.version, Patch { regions: changes })
 }
 
-pub fn Servers.write_closures(self, table: Table, closed: [Closure]) {
+pub fn Servers.write_closures(edit self, table: Table, closed: [Closure]) {
   // Closing or reopening a site changes no region.
   claim before web.Client.request(_, _, call) {
     is_conditional_patch(call, table.version, Patch { closed: copy closed })
   }
 
+  claim outdates(self, old self, table, succeeds)
   claim never uses Http except [web.Client.request]
 
   @write(table.version, Patch { closed: copy closed })
 }
 
-fn Servers.write(self, version: Int, patch: Patch) {
+fn Servers.write(edit self, version: Int, patch: Patch) {
   (body, tag) = (json.encode(patch), "\"{version}\"")
   call = web.Request { method: "PATCH", headers: [("if-match", tag)], body: :json(body) }
   _ = @routing.request("/routing", call) catch e {
@@ -120,6 +143,16 @@ fn Servers.write(self, version: Int, patch: Patch) {
     }
 
     give_up("the routing server didn't confirm the change", e)
+  }
+
+  if not @is_outdated(version) { @least_version = i128(version) + 1 }
+}
+
+// A confirmed write makes the table that it replaced outdated, and every earlier one.
+spec fn outdates(now: Servers, was: Servers, replaced: Table, is_confirmed: Bool) -> Bool {
+  every version: Int {
+    now.is_outdated(version)
+      == (was.is_outdated(version) or (is_confirmed and version <= replaced.version))
   }
 }
 

@@ -10,7 +10,8 @@ fn servers() -> Servers {
 
 fn write_de() {
   changes: Changes = Map.of_pairs([("de", region(`{"ams": 100}`))])
-  servers().write_weights(table_of([("de", `{"fra": 100}`)]), changes)
+  var both = servers()
+  both.write_weights(table_of([("de", `{"fra": 100}`)]), changes)
 }
 
 test "a write names the version that it was planned from, and only what it changes" {
@@ -29,6 +30,17 @@ test "a write that may work later is a setback, and isn't sent again" {
 test "a write that won't ever work is a refusal" {
   with Http = web.FakeHttp { replies: [web.reply(each(301, 400, 401, 403, 404))] } {
     expect write_de() fails Refusal { .. }
+  }
+}
+
+test "any version will do at first, and is outdated once a write on it has been confirmed" {
+  version = each(Int.min_value(), -1, 0, Int.max_value())
+  var both = servers()
+  table = web.reply(200, json.encode(Table { ..table_of([]), version }))
+  with Http = web.FakeHttp { replies: [table, web.reply(504), table, web.reply(204), table] } {
+    expect both.write_closures(both.read_table(), []) fails Setback { .. }
+    both.write_closures(both.read_table(), [])
+    expect both.read_table() fails Setback { .. }
   }
 }
 
