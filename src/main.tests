@@ -933,6 +933,51 @@ test "whatever drops out of the measurements, and whenever, both commands wait u
   })
 }
 
+// ## Switched-off sites
+
+// Par is open, and is either left out of the measurements or reported with no capacity.
+fn switch_off_par(is_reported: Bool) {
+  load = Map.of(Peers.routing.regions.keys(), name => (copy name, 0))
+  Peers.sites["par"] = Pop { ..roomy_site(0), capacity: 0, load }
+  if not is_reported { Peers.dropped_sites.add("par") }
+}
+
+test "a switched-off site doesn't stall a drain that fits" {
+  with_de_alone(() => {
+    Peers.routing.regions["de"].weights["par"] = 0
+    Peers.routing.regions["nl"] = Entry {
+      weights: Map.of_pairs([("fra", 20), ("ams", 0), ("lon", 80)]),
+    }
+
+    for (site, capacity, de, nl) in [
+      ("fra", 2000, 600, 200),
+      ("ams", 1100, 400, 0),
+      ("lon", 1100, 0, 800),
+    ] {
+      Peers.sites[site] = Pop { ..roomy_site(de), capacity }
+      Peers.sites[site].load["nl"] = nl
+    }
+
+    switch_off_par(is_reported: each(false, true))
+    expect_to_finish("preview fra", "12 steps, 360 seconds.")
+    expect_ending("drain fra", 0, `{"fra":0,"ams":100,"par":0}`)
+    expect Peers.weights_of("nl") == `{"fra":0,"ams":0,"lon":100}`
+  })
+}
+
+test "a region that lists no other site is stuck on a switched-off one, and says so" {
+  with_de_alone(() => {
+    Peers.routing.regions["de"].weights = Map.of_pairs([("fra", 100), ("par", 0)])
+    Peers.sites = Map.of_pairs([("fra", roomy_site(1000))])
+    (is_reported, words) =
+      each((false, "isn't reported by the traffic server"), (true, "would be over its capacity"))
+    switch_off_par(is_reported)
+    run = run_command("drain fra")
+    expect run.exit_code == 4
+      and run.stdout.contains("Stuck: region de can't move, as par {words}.")
+  })
+}
+
 // ## Queries in ROUTING_URL
 
 fn under(query: Str, command: Str) -> Text {
