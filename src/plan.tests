@@ -128,6 +128,52 @@ test "any drain step is safe and small, and only stalls if no single point could
   }
 }
 
+data SwitchedOff { is_reported: Bool, is_listed: [Bool; 3] }
+
+test "any drain takes the same steps with sites switched off as with them closed" (
+  sites: [DrawnSite; 3],
+  regions: [DrawnRegion; 3],
+  has_idle_region: Bool,
+  others: [SwitchedOff; 2],
+) {
+  var open = drawn_snapshot(sites, regions), closures = List<Closure>()
+  if has_idle_region {
+    for _, edit measured in open.traffic.sites { measured.load["r0"] = 0 }
+  }
+
+  for at, other in others {
+    name = "off{at}"
+    closures.push(Closure { site: name, by: "someone" })
+    if other.is_reported {
+      open.traffic.sites[name] = site(0, `{"r0": 0, "r1": 0, "r2": 0}`)
+    }
+
+    for n, is_listed in other.is_listed {
+      edit region = open.table.regions["r{n}"]
+      if is_listed {
+        region = samples.region(region.weights_text().replace("}", ",\"{name}\":0}"))
+      }
+    }
+  }
+
+  loop {
+    var closed = copy open
+    closed.table.closed = closures
+    plan = drain_fra(open)
+    expect plan.changes == drain_fra(closed).changes
+    if plan.changes.is_empty() { break }
+    apply(edit open, plan)
+  }
+}
+
+test "not even an idle region is sent to a switched-off site for want of another" {
+  seen = snapshot_of(
+    [("de", `{"fra": 100, "lon": 0, "par": 0}`)],
+    [("fra", site(9, `{"de": 0}`)), ("par", site(0, `{"de": 0}`))],
+  )
+  expect drain_fra(seen) == Plan { obstacles: [:no_room("de", "par", :capacity)] }
+}
+
 // ## Restoring
 
 fn apply(edit seen: Snapshot, plan: Plan) {
