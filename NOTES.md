@@ -6,6 +6,9 @@
    if the record says that fra's later steps still stood. But the record can't say if an older
    release took those steps, or if the step that would have undone them is still in doubt. Rules 4
    and 8 then clash, and restoring goes on, as the ticket's case 2 needs.
+2. Should a region with no traffic be drained to a site whose capacity is 0, if it has no other? The
+   reviews list that as a settled limit, but the ticket has a drain step as if that site were closed.
+   So the region is stuck. Restoring still sends such a region back.
 
 ## Rules that must always hold
 1. Each region's weights are whole numbers that total exactly 100.
@@ -52,7 +55,8 @@
   the region is left alone and listed.
 - A step that's answered with a conflict stays in doubt unless the next reading has a later version.
 - Each point goes to the region's open site with the most room under its limit, and room is kept for
-  regions that have only one. Points aren't moved a second time.
+  regions that have only one. A site that's full, or has a ramp of 0, still counts as one of a
+  region's sites, unlike one that's switched off. Points aren't moved a second time.
 - A region whose single point is more than a step's share of a site's ramp can't move there.
 - A drain is refused at the start if no region lists the site, or one has no other open site.
 - A preview reads the site's record, to tell its drain's closure from someone else's, and refuses

@@ -104,7 +104,8 @@ It has to send its zeros: each region needs a figure at every site that it lists
 of 0. While one is missing, no step is taken or previewed, and no site is called empty. The run
 waits within its patience, and names the site and the region. But a site with no weight in any
 region may be left out altogether, as when it's switched off. It holds nothing up, is sent nothing,
-and isn't called empty. Viewers who linger there go uncounted.
+and isn't called empty. Viewers who linger there go uncounted. A drain takes the same steps as if
+such a site were closed, and the same goes for one that's reported with a capacity of 0.
 
 `GET /routing` on the routing server gives the current table. `changed_at` is when any weights last
 changed. A region can be sent to any site that it lists, even with a weight of 0, unless it's

@@ -47,7 +47,7 @@ pub fn Budget.place(
 
   point = @demands[name]
   var refusal: Placement? = none
-  for site in choices.filter(site => @rooms.has(site)).sorted_by(site => -@rooms[site].capacity) {
+  for site in @roomiest_first(choices) {
     // Viewers who still linger at the site are in its projection already.
     measured = traffic.sites[site].load_from(name) * 100
     due = point * region.share(site)
@@ -61,12 +61,20 @@ pub fn Budget.place(
     }
 
     if refusal is none {
-      full: Shortage = if @headroom > 0 { :limit } else { :capacity }
-      refusal = :refused(site, if growth > room.capacity { full } else { :warm_up })
+      refusal = :refused(site, if growth > room.capacity { @lack_of_room() } else { :warm_up })
     }
   }
 
   refusal else :refused(choices[0], :unmeasured)
+}
+
+// This leaves out the sites that aren't reported.
+pub fn Budget.roomiest_first(self, sites: [Text]) -> List<Text> {
+  sites.filter(site => @rooms.has(site)).sorted_by(site => -@rooms[site].capacity)
+}
+
+pub fn Budget.lack_of_room(self) -> Shortage {
+  if @headroom > 0 { :limit } else { :capacity }
 }
 
 // Keeps capacity for points that a later step will have to send to this site.

@@ -69,11 +69,12 @@ pub fn shift_off(seen: Snapshot, site: Str, demands: Demands, pace: Pace) -> Pla
     }
 
     if region.share(site) == 0 { continue }
-    choices = destinations(seen.table, region, site)
+    var choices = destinations(seen.table, region, site)
+    choices.retain(other => not seen.traffic.is_switched_off(other))
     if unfinished_drain(seen.table, region, site) is some(other) {
       plan.obstacles.push(:other_drain(name, other))
     } else if choices.is_empty() {
-      plan.obstacles.push(:no_destination(name))
+      plan.obstacles.push(dead_end(name, destinations(seen.table, region, site), budget))
     } else if choices.size == 1 {
       confined.push((name, choices))
     } else {
@@ -103,6 +104,15 @@ pub fn shift_off(seen: Snapshot, site: Str, demands: Demands, pace: Pace) -> Pla
   }
 
   plan
+}
+
+// Why a region can't move, when any open sites that it has are switched off.
+fn dead_end(name: Str, open_sites: [Text], budget: Budget) -> Obstacle {
+  if open_sites.is_empty() { return :no_destination(name) }
+  match budget.roomiest_first(open_sites).first() {
+    some(site) => :no_room(name, site, budget.lack_of_room())
+    none => :no_room(name, open_sites[0], :unmeasured)
+  }
 }
 
 fn adopt_and_sign(changes: Changes, table: Table, edit record: Record) -> Changes {

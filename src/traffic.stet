@@ -17,6 +17,10 @@ pub fn Site.load_from(self, region: Str) -> Mbps { @load.get(region) else 0 }
 
 pub fn Site.total_load(self) -> Int { @load.values().sum() }
 
+pub fn Traffic.is_switched_off(self, site: Str) -> Bool {
+  @sites.get(site) is not some(measured) or measured.capacity == 0
+}
+
 // Each routed region's traffic, at whichever sites it's served. A share is a percentage, so demand
 // times share is exact in hundredths of a Mbps, which is the unit of every projection.
 pub type Demands = Map<Text, Int>
