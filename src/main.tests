@@ -833,6 +833,24 @@ test "restoring 100 percent is a full restoring" {
   })
 }
 
+// ## The end of a restoring
+
+test "a restoring or a trial ends with its last step, even if both servers then go down" {
+  with_de_alone(() => {
+    drain_fra()
+    (percent, steps, last_line) = each(
+      (100, 12, "Restored fra in 1 of 1 regions.\n"),
+      (25, 3, "Restored fra to 25% in 1 of 1 regions.\n"),
+    )
+    Peers.step_count = 0
+    run = start_command("restore fra --percent {percent}")
+    while Peers.step_count < steps { wait(500ms) }
+    for server in ["routing", "traffic"] { set_peer(server, :status(503), optional: true) }
+    expect run.wait_for_exit(1s) == 0 and run.stdout().ends_with(last_line)
+    expect if percent == 100 { is_record_set_aside() } else { is_record_kept() }
+  })
+}
+
 // ## Missing figures
 
 fn expect_no_figure(command: Str, site: Str) {
