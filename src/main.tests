@@ -835,6 +835,13 @@ test "restoring 100 percent is a full restoring" {
 
 // ## The end of a restoring
 
+// For a restoring that has just exited. If it made the table's last change, that was its last act.
+fn expect_prompt_end() {
+  step = copy Peers.last_step else return
+  if step.version != Peers.routing.version { return }
+  expect step.later_requests == 0 and Clock.monotonic() - step.at < 2s
+}
+
 test "a restoring or a trial ends with its last step, even if both servers then go down" {
   with_de_alone(() => {
     drain_fra()
@@ -848,6 +855,20 @@ test "a restoring or a trial ends with its last step, even if both servers then 
     for server in ["routing", "traffic"] { set_peer(server, :status(503), optional: true) }
     expect run.wait_for_exit(1s) == 0 and run.stdout().ends_with(last_line)
     expect if percent == 100 { is_record_set_aside() } else { is_record_kept() }
+  })
+}
+
+test "whichever command follows a restoring at once, its first step waits for an interval" {
+  with_de_alone(() => {
+    Peers.least_gap = 30s
+    drain_fra()
+    (first, second) = each(
+      ("restore fra --percent 25", each("restore fra", "drain fra", "drain ams")),
+      ("restore fra", "drain fra --anyway"),
+    )
+    expect run_command(first).exit_code == 0
+    expect_prompt_end()
+    expect run_command(second).exit_code == 0
   })
 }
 
@@ -1589,6 +1610,7 @@ test "any network is drained and restored safely, whatever changes meanwhile" (s
   set_time_limit(120s)
   with_network(() => {
     set_up(story)
+    Peers.least_gap = Duration.from_seconds(story.interval)
     fra = copy Peers.sites["fra"]
     options = "--step {story.step} --interval {story.interval}s --patience 24h"
 
@@ -1610,6 +1632,7 @@ test "any network is drained and restored safely, whatever changes meanwhile" (s
     Peers.moves = []
     Peers.script = story.script(story.while_restoring)
     run = run_command("restore fra {options}")
+    expect_prompt_end()
     for move in copy Peers.moves {
       expect not move.is_first  // That would overwrite a person's change.
       expect 1 <= move.now["fra"] - move.was["fra"] <= story.step
@@ -1648,6 +1671,7 @@ fn run_trial(trial: Trial, options: Str) {
   } else {
     run = run_command(command)
     expect run.exit_code == if run.stdout.contains("\nRegion ") { 3 } else { 0 }
+    expect_prompt_end()
   }
 
   expect is_record_kept()
@@ -1673,6 +1697,7 @@ test "any network comes back from any trials and drains, whatever changes meanwh
   set_time_limit(120s)
   with_network(() => {
     set_up(story)
+    Peers.least_gap = Duration.from_seconds(story.interval)
     fra = copy Peers.sites["fra"]
     options = "--step {max(story.step, 5)} --interval {story.interval}s --patience 24h"
     Peers.script = story.script(story.while_draining)

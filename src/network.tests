@@ -57,6 +57,9 @@ pub data Replica {
   readings: Int = 1,
 }
 
+// When the latest step was made, the version that it made, and the requests that have come since.
+pub data LastStep { at: MonotonicTime, version: Int, later_requests: Int = 0 }
+
 const tick = 10s
 
 pub shared type Network {
@@ -79,7 +82,9 @@ pub shared type Network {
   pub replica: Replica? = none,
   earlier_tables: List<Routing> = [],  // from before each of the program's writes
   pub step_count: Int = 0,
-  pub patch_count: Int = 0,  // whether or not they were made
+  pub patch_count: Int = 0,      // whether or not they were made
+  pub least_gap: Duration = 0s,  // that any two steps have to keep, whichever runs take them
+  pub last_step: LastStep? = none,
   history: List<Report> = [],
   last_served: Report? = none,  // with all the viewers that the program has to count
   // The sites that something other than the program may have overloaded, and when that was. A site
@@ -114,6 +119,7 @@ pub fn Network.new() -> Network {
 pub Network is Peers {
   fn respond(edit self, request: PeerRequest) -> FakeResponse {
     @advance(request.at)
+    if edit @last_step is some(step) { step.later_requests += 1 }
     is_signed_in = request.header("authorization") == "Bearer placeholder-token"
     expect is_signed_in == (request.peer == "routing")
 
@@ -214,6 +220,8 @@ fn Network.apply(edit self, change: Edit, now: Moment) {
   if change.closed is some(closed) { @routing.closed = closed }
   if change.regions.is_empty() { return }
   expect not @is_figure_owed
+  if @last_step is some(step) { expect Clock.monotonic() - step.at >= @least_gap }
+  @last_step = LastStep { at: Clock.monotonic(), version: @routing.version }
 
   // Nobody can know of a change in demand until it's been measured.
   measured = copy @last_served else panic("a step follows a measurement")
