@@ -80,6 +80,7 @@
   first is restored first, it leaves those regions and keeps its record, to be restored again later.
   That goes even for a region that the second happened to leave at its first weights. A site that's
   drained again in the meantime has to be restored both before the other one and after it.
+- If restoring's last step isn't confirmed, it waits an interval and reads both servers again.
 - Restoring ends when the weights are back, without waiting for the viewers. A full restoring then
   renames the record to SITE.json.done, in place of any earlier one. Until then, a new drain carries
   it on. A trial keeps the record even if there's nothing left to restore.

@@ -25,6 +25,9 @@ It exits with 0 when it's done, 1 if it stopped unfinished, 2 for a bad option o
 restored all but some regions that someone else had changed, which it lists, and 4 if a drain would
 stall. Any command can be interrupted and run again, and a half-done drain can be restored.
 
+A restoring or a trial ends as soon as its last step is confirmed, and reports on the table as that
+step left it. The next run waits out the rest of the interval, by the table's `changed_at`.
+
 A record belongs to the `ROUTING_URL` that it was made under. With another host, path or query, all
 commands exit with 1 and touch nothing. Queries are compared as written, and having none counts as
 one. So that a key can be replaced, another query is accepted if, when the run starts, the table
@@ -162,9 +165,9 @@ The projection can't see demand that rises after the measurement, or viewers who
 left out and is. It's only tested that the measurement's age is checked again after the record is
 saved, and that the planner's steps pass the check. One that didn't would end the run, unsent.
 
-It's proved that a run waits an interval once a step is confirmed or left in doubt. If the routing
-server makes a step later than that, the next is timed from `changed_at`, so the gap between those
-two is only as exact as that server's clock.
+It's proved that once a step is confirmed or left in doubt, a run waits an interval or ends. The next
+run's first step is timed from `changed_at`, and so is one after a step that the routing server made
+late. So those gaps are only as exact as that server's clock.
 
 **Steps are small.** It's proved that a step moves at most `--step` points in a region, that a drain
 takes weight only off its own site, and that restoring only moves each weight toward the recorded

@@ -24,7 +24,8 @@ claim never uses restore.take_turn except [restore.run]
 claim never uses files except [RecordFile.open, RecordFile.load, RecordFile.save, RecordFile.retire]
 claim never uses RecordFile.save except [drain.run, restore.send, Job.settle, Job.catch_up]
 claim never uses Job.settle except [drain.take_step, restore.take_turn]
-claim never uses RecordFile.retire except [restore.take_turn]
+claim never uses RecordFile.retire except [restore.finish_if_done]
+claim never uses restore.finish_if_done except [restore.take_turn]
 
 // A preview's RecordFile has no lock, so only a run that has taken one may change a record.
 claim before RecordFile.save(_, _) { RecordFile.open returned _ }

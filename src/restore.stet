@@ -2,7 +2,7 @@
 import error
 import ./job { Job, Sent }
 import ./plan { Plan }
-import ./record { Baseline, Record }
+import ./record { Baseline, Record, has_same_baselines }
 import ./record_file { RecordFile }
 import ./safety { Snapshot }
 import ./target { Percent, Target }
@@ -74,29 +74,22 @@ fn take_turn(edit job: Job, seen: Snapshot, edit record: Record, edit target: Ta
       or plan.is_trial_step(seen.table, step.changes, current, old target.site, old target.percent)
   }
 
-  claim before RecordFile.retire(_) { old target.percent == 100 }
-
-  // Nor does it stop early. One more point would be too many in each region that's still the
-  // drain's.
-  claim if succeeds and result is not none {
-    every name, region in seen.table.regions {
-      if record.owns(name, region) {
-        (weight(region, target.site) + 1) * 100
-          > weight(record.baselines[name].region, target.site) * target.percent
-      }
-    }
+  // It finishes by the table as it was read, or as its own confirmed step left that.
+  claim before finish_if_done(_, table, _, given) {
+    given.site == old target.site
+      and given.percent == old target.percent
+      and ((Job.follow never called and identical(table, seen.table))
+        or (last Job.follow(_, _, step) returned :confirmed
+          and identical(table, seen.table.changed_by(step.changes))))
   }
 
-  // The record is kept for as long as the routing table has a region that it could restore, now or
-  // after another drain has been restored.
-  claim before RecordFile.retire(_) {
-    current = (old record).unearthed(seen.table)
-    every name, region in seen.table.regions {
-      not current.owns(name, region) and not current.waits_for_another(name, region)
-    }
+  claim if succeeds {
+    last finish_if_done(_, _, left, _) returned outcome
+      and result == outcome
+      and has_same_baselines(record, left)
   }
 
-  // A step is settled just when it's confirmed, and nothing else changes the record.
+  // A step is settled just when it's confirmed, and nothing else changes the baselines.
   claim before Job.settle(_, table, changes, given) {
     identical(table, seen.table)
       and last Job.follow(_, _, step) returned :confirmed
@@ -105,30 +98,31 @@ fn take_turn(edit job: Job, seen: Snapshot, edit record: Record, edit target: Ta
   }
 
   claim if succeeds { (Job.settle called) == (last Job.follow returned :confirmed) }
-  claim if succeeds {
-    (last Job.settle(_, _, _, left) returned _ and identical(record, left))
-      or (Job.settle never called and identical(record, (old record).unearthed(seen.table)))
+  claim before finish_if_done(_, _, given, _) {
+    (last Job.settle(_, _, _, left) returned _ and identical(given, left))
+      or (Job.settle never called and identical(given, old record))
   }
 
-  // Every step is followed by its pause.
-  claim if succeeds {
+  // Every step but the last is followed by its pause.
+  claim if succeeds and result is none {
     after Job.follow returned sent { Job.pause_after(_, sent) returned _ }
   }
 
-  record = record.unearthed(seen.table)
-  if not has_work_left(seen.table, record, target) {
-    return finish(job, seen.table, record, target)
-  }
-
+  if finish_if_done(job, seen.table, edit record, target) is some(outcome) { return outcome }
   if seen.hold(job.pace) is some(hold) {
     job.wait("{hold}")
-  } else {
-    step = plan.restore_step(seen, job.pace, record, edit target)
-    sent = send(edit job, seen, step, edit record)
-    if sent is :confirmed { job.settle(seen.table, step.changes, edit record) }
-    job.pause_after(sent)
+    return none
   }
 
+  step = plan.restore_step(seen, job.pace, record, edit target)
+  sent = send(edit job, seen, step, edit record)
+  if sent is :confirmed {
+    job.settle(seen.table, step.changes, edit record)
+    table = seen.table.changed_by(step.changes)
+    if finish_if_done(job, table, edit record, target) is some(outcome) { return outcome }
+  }
+
+  job.pause_after(sent)
   none
 }
 
@@ -141,6 +135,34 @@ fn send(edit job: Job, seen: Snapshot, step: Plan, edit record: Record) -> Sent 
   if sent.is_unmade() { job.file.save(record) }
   if sent is :unconfirmed(_) { record = in_doubt }
   sent
+}
+
+fn finish_if_done(job: Job, table: Table, edit record: Record, target: Target) -> Outcome? {
+  claim identical(record, (old record).unearthed(table))
+  claim never uses Http
+
+  // A trial doesn't stop early. One more point would be too many in each region that's still the
+  // drain's.
+  claim if succeeds and result is not none {
+    every name, region in table.regions {
+      if record.owns(name, region) {
+        (weight(region, target.site) + 1) * 100
+          > weight(record.baselines[name].region, target.site) * target.percent
+      }
+    }
+  }
+
+  // The record is kept after a trial, and for as long as the routing table has a region that it
+  // could restore, now or after another drain has been restored.
+  claim before RecordFile.retire(_) {
+    current = (old record).unearthed(table)
+    target.percent == 100 and every name, region in table.regions {
+      not current.owns(name, region) and not current.waits_for_another(name, region)
+    }
+  }
+
+  record = record.unearthed(table)
+  if has_work_left(table, record, target) { none } else { finish(job, table, record, target) }
 }
 
 fn has_work_left(table: Table, record: Record, target: Target) -> Bool {

@@ -84,6 +84,17 @@ pub fn Table.shows_any(self, changes: Changes) -> Bool {
   changes.any((name, region) => @regions.get(name) == region)
 }
 
+// It keeps its version and `changed_at`, since only the routing server knows the new ones.
+pub fn Table.changed_by(self, changes: Changes) -> Table {
+  claim every name: Text {
+    identical(result.regions.get(name), changes.get(name) else @regions.get(name))
+  }
+
+  var table = copy self
+  for name, region in changes { table.regions[name] = region }
+  table
+}
+
 // ## The terms that claims use
 
 pub spec fn weight(region: Region, site: Str) -> Int { region.weights.get(site) else 0 }
