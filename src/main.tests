@@ -438,6 +438,25 @@ test "beside a drain, a preview answers as soon as the latest step has been meas
   })
 }
 
+// The first measurement is made now.
+fn measure_every(ticks: Int) {
+  Peers.ticks_per_report = ticks
+  expect_to_finish("preview fra", "12 steps, 360 seconds.")
+}
+
+test "beside a drain that steps just after each minute's measurement, a preview answers in one" {
+  with_de_alone(() => {
+    measure_every(ticks: 6)
+    wait(each(3s, 100ms))
+    drain = start_command("drain fra")
+    wait(10.5s + 1s * each(0..5))
+    preview = start_command("preview fra")
+    expect preview.wait_for_exit(1m) == 0
+    expect preview.stdout().ends_with("Draining fra would finish: 11 steps, 330 seconds.\n")
+    expect drain.wait_for_exit(1h) == 0
+  })
+}
+
 test "a drain can begin while a preview waits, and isn't taken for someone else's closure" {
   with_de_alone(() => {
     Peers.lag = 20s

@@ -65,7 +65,8 @@ const tick = 10s
 pub shared type Network {
   pub routing: Routing,
   pub sites: Map<Text, Pop>,  // as they really are
-  pub lag: Duration = 20s,  // how far the measurements are behind
+  pub lag: Duration = 20s,    // how far the measurements are behind
+  pub ticks_per_report: Int = 1,
   pub drift: Int = 50,  // how many Mbps of a region follow the weights in a tick
   pub headroom: Int = 0,  // the percentage of a site's capacity that each step has to leave free
   pub left_out: Set<Text> = Set(),  // regions that the traffic server doesn't report
@@ -158,7 +159,8 @@ fn Network.table_to_serve(edit self) -> Routing {
 }
 
 fn Network.report(edit self, now: Moment) -> Report {
-  latest = @history.last_where(each => each.measured_at <= now - @lag) else @history[0]
+  due = @history.find_last_where(each => each.measured_at <= now - @lag) else 0
+  latest = @history[due - due % @ticks_per_report]
   var report = copy latest, counted = copy latest
   @is_figure_owed = false
   for site, edit pop in report.sites {
