@@ -457,6 +457,54 @@ test "beside a drain that steps just after each minute's measurement, a preview 
   })
 }
 
+type Ticks = Int where 1 <= it <= 9
+type Tenths = Int where 1 <= it <= 99  // of a second
+
+test "however a drain and a preview are timed, the preview answers by the next measurement" (
+  ticks: Ticks,
+  drain_start: Tenths,
+  preview_start: Tenths,
+) {
+  with_de_alone(() => {
+    measure_every(ticks + 2)
+    next_measurement = Clock.now() + 10s * (ticks + 2)
+    wait(100ms * drain_start)
+    drain = start_command("drain fra --interval 10s")
+    wait(100ms * preview_start)
+    expect_to_finish("preview fra", "11 steps, 330 seconds.")
+    expect Clock.now() < next_measurement + 6s and drain.wait_for_exit(1h) == 0
+  })
+}
+
+type Flaw = flawless | too_old | incomplete | before_the_weights | second_change
+
+test "only a preview goes by replaced weights, and only if they were measured and replaced once" {
+  with_de_alone(() => {
+    (verb, flaw) = (each("preview", "drain"), each(Flaw.all))
+    measure_every(ticks: 6)
+    wait(3s)
+    Peers.set_weights("de", `{"fra": 50, "ams": 50}`, Clock.now())
+    run = start_command("{verb} fra --max-age {if flaw == :too_old { 2s } else { 2m }}")
+
+    // It last reads the table 2 s before the measurement, and next reads it 3 s after.
+    wait(58s)
+    Peers.set_weights("de", `{"fra": 40, "ams": 60}`, Clock.now())
+    match flaw {
+      :incomplete => { Peers.left_out.add("de") }
+      :before_the_weights => Peers.lag = 30s
+      :second_change => Peers.set_weights("de", `{"fra": 30, "ams": 70}`, Clock.now())
+      :flawless | :too_old => {}
+    }
+
+    if verb == "preview" and flaw == :flawless {
+      expect run.wait_for_exit(3s) == 0 and run.stdout().ends_with(": 10 steps, 300 seconds.\n")
+    } else {
+      expect run.wait_for_exit(50s) is none and not run.stdout().contains("Draining")
+      run.signal(:kill)
+    }
+  })
+}
+
 test "a drain can begin while a preview waits, and isn't taken for someone else's closure" {
   with_de_alone(() => {
     Peers.lag = 20s
