@@ -61,8 +61,7 @@
 - A drain is refused at the start if no region lists the site, or one has no other open site.
 - A preview reads the site's record, to tell its drain's closure from someone else's, and refuses
   the records that a drain would. It doesn't find out whether one could be saved.
-- A preview needs a recent, complete measurement from after the last change, but doesn't wait for
-  the weights to stand for an interval. A drain's first look waits for both.
+- A measurement with the very same time as a change counts as made before it.
 - A preview stops, as does a drain's first look, if someone else closes the site while it waits.
 - A drain's patience starts again after its first look.
 - Progress is a step that's been made, or a new low in the site's load once nothing is routed to it.

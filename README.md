@@ -61,8 +61,12 @@ A preview has its limits:
 - Steps follow the order in which the table lists regions and weights. If the routing server changes
   that order, a drain may differ from its preview.
 
-A preview can run beside a drain or a restoring. It answers as soon as that run's latest step has
-been measured, while a drain's first look also waits until the weights have stood for an interval.
+A preview can run beside a drain or a restoring, and answers once a step of that run has been
+measured. If the table has changed just once since the preview last read it, and only after a recent,
+complete measurement of those earlier weights, it answers for those weights. Otherwise it waits for
+the next measurement. So it can still miss them all if the table changes twice between its readings,
+which are up to 5 s apart, or if a change raises the version by more than 1. A drain's first look
+always waits until the current weights have been measured, and have stood for an interval.
 
 ## Trials
 A trial sends a site some of its viewers, so that you can watch it before it gets the rest.

@@ -8,7 +8,7 @@ import ./job { Job }
 import ./preview { WouldStall }
 import ./record_file { RecordFile }
 import ./restore
-import ./safety { Headroom, Pace, Period, Points }
+import ./safety { Headroom, Pace, Period, Points, Snapshot }
 import ./servers { Refusal, Servers, Setback }
 import ./target { Percent }
 import ./traffic { Mbps }
@@ -31,6 +31,9 @@ claim never uses restore.finish_if_done except [restore.take_turn]
 claim before RecordFile.save(_, _) { RecordFile.open returned _ }
 claim before RecordFile.retire(_) { RecordFile.open returned _ }
 
+// Nothing but a preview goes by weights that have been replaced.
+claim never uses Snapshot.backdated_to except [preview.run]
+
 // Nothing is saved or sent until any record on disk has been accepted for this routing table.
 claim never uses RecordFile.load except [Job.load_record]
 claim before RecordFile.save(_, _) { Job.load_record returned _ }
@@ -40,7 +43,7 @@ claim before Servers.write_weights(_, _, _) { Job.load_record returned _ }
 
 claim never uses Http except [
   Servers.read_table,
-  Servers.snapshot,
+  Servers.measure,
   Servers.write_weights,
   Servers.write_closures,
 ]

@@ -2,6 +2,7 @@
 import ./forecast { Forecast }
 import ./job { Job }
 import ./safety
+import ./servers { Setback }
 import ./weights { Table }
 
 // The preview has been printed, and says why.
@@ -11,16 +12,24 @@ pub fn run(edit job: Job) {
   claim before Forecast.new(seen, _, _) { safety.is_well_measured(seen, old job.pace.max_age) }
 
   var drain_id = recorded_id(edit job)
-  table = job.read_table()
+  var table = job.read_table()
   check_closure(edit job, table, edit drain_id)
   job.refuse_if_hopeless(table)
 
   loop {
-    seen = job.look()
-    check_closure(edit job, seen.table, edit drain_id)
-    if seen.measurement_hold(job.pace.max_age) is some(hold) {
-      job.wait("{hold}")
+    earlier = replace(edit table, job.read_table())
+    check_closure(edit job, table, edit drain_id)
+    var seen = job.servers.measure(table) catch Setback(setback) {
+      job.wait(setback.reason)
       continue
+    }
+
+    // A running drain may take its next step as soon as there's a new measurement.
+    if seen.measurement_hold(job.pace.max_age) is some(hold) {
+      seen = seen.backdated_to(earlier, job.pace.max_age) else {
+        job.wait("{hold}")
+        continue
+      }
     }
 
     forecast = Forecast(seen, job.site, job.pace)

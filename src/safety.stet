@@ -80,6 +80,20 @@ pub fn Snapshot.measurement_hold(self, max_age: Period) -> Hold? {
   none
 }
 
+// The same measurement with an earlier table, if that one was still current when it was made. Only
+// the very next version shows that no other weights came between.
+pub fn Snapshot.backdated_to(self, earlier: Table, max_age: Period) -> Snapshot? {
+  claim if result is some(seen) {
+    identical(seen, Snapshot { ..self, table: earlier }) and is_well_measured(seen, max_age)
+  }
+
+  is_one_change = earlier.version.checked_add(1) == @table.version
+  if not is_one_change or @traffic.measured_at > @table.changed_at { return none }
+
+  seen = Snapshot { ..self, table: earlier }
+  if seen.measurement_hold(max_age) is none { seen } else { none }
+}
+
 // The most that a step may fill a site to, in hundredths of a Mbps.
 pub fn load_limit(capacity: Mbps, headroom: Headroom) -> Int { capacity * (100 - headroom) }
 

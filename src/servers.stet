@@ -61,10 +61,14 @@ pub fn Servers.snapshot(edit self) -> Snapshot {
       and after Servers.read_traffic returned _ { Clock.now returned result.taken_at }
   }
 
+  @measure(@read_table())
+}
+
+// Adds the latest measurement to a table that has just been read.
+pub fn Servers.measure(self, take table: Table) -> Snapshot {
   claim before web.Client.request(_, _, call) { call.method == "GET" }
   claim never uses Http except [web.Client.request]
 
-  table = @read_table()
   traffic = @read_traffic()
   Snapshot { table, traffic, taken_at: Clock.now() }
 }
