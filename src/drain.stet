@@ -5,7 +5,7 @@ import ./forecast { Forecast }
 import ./job { Job }
 import ./plan
 import ./preview
-import ./record { Record, can_undo }
+import ./record { Record, can_undo, has_same_baselines }
 import ./record_file { RecordFile }
 import ./safety { Pace, Snapshot }
 import ./servers { Servers }
@@ -20,15 +20,12 @@ pub fn run(edit job: Job, residual: Mbps, skips_preview: Bool) {
 
   // **No baseline is forgotten.** The first step starts from the record that was on disk, if there
   // was one, and each later step from what the one before it left.
-  claim before take_step(_, _, record) {
-    (last take_step(_, _, left) returned _ and identical(record, left))
-      or (take_step never called and is_as_loaded(record))
-  }
+  claim before take_step(_, _, record) { is_handed_on(record) }
 
   // Nothing is saved over it but that same record, or the one that goes with the latest plan,
   // before or after its step is confirmed.
   claim before RecordFile.save(_, record) {
-    (plan.drain_step never called and is_as_loaded(record))
+    is_handed_on(record)
       or (last plan.drain_step(_, _, _, planned) returned _ and identical(record, planned))
       or (last Record.confirm(confirmed, _, _) returned _ and identical(record, confirmed))
   }
@@ -63,6 +60,8 @@ pub fn run(edit job: Job, residual: Mbps, skips_preview: Bool) {
 
   var lowest_load: Int? = none  // since a region was last routed to the site
   loop {
+    invariant is_handed_on(record)
+
     seen = job.look()
     job.refuse_if_closed_by_another(seen.table, record.id)
     if not seen.table.is_closed(job.site) {
@@ -180,8 +179,14 @@ spec fn is_cleared(site: Str) -> Bool {
     or (last Job.refuse_if_hopeless(_, table) returned _ and table.is_closed(site))
 }
 
+spec fn is_handed_on(record: Record) -> Bool {
+  (last take_step(_, _, left) returned _ and has_same_baselines(record, left))
+    or (take_step never called and is_as_loaded(record))
+}
+
 spec fn is_as_loaded(record: Record) -> Bool {
-  last RecordFile.load returned found and (found is none or identical(found, some(record)))
+  last RecordFile.load returned found
+    and (found is not some(loaded) or has_same_baselines(record, loaded))
 }
 
 fn is_empty(seen: Snapshot, site: Str, pace: Pace, residual: Mbps) -> Bool {

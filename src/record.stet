@@ -234,6 +234,13 @@ pub fn Record.in_doubt_of(self, table: Table, changes: Changes) -> Record? {
 pub fn Record.learn_from(edit self, table: Table) -> Bool {
   claim has_same_baselines(self, old self)
 
+  // Steps only stop standing if the table shows just what they were taken from.
+  claim every name, was in old @baselines {
+    if was.is_standing() {
+      @baselines[name].is_standing() or table.regions.get(name) == was.region
+    }
+  }
+
   var has_news = false
   for name in @buried.keys() {
     region = table.regions.get(name) else continue

@@ -13,12 +13,7 @@ pub type Outcome = complete | partial
 
 pub fn run(edit job: Job, percent: Percent) -> Outcome {
   // The first turn starts from the record on disk, and each later one from what the last one left.
-  claim before take_turn(_, _, record, _) {
-    (last take_turn(_, _, left, _) returned _ and identical(record, left))
-      or (take_turn never called
-        and last RecordFile.load returned some(loaded)
-        and identical(record, loaded))
-  }
+  claim before take_turn(_, _, record, _) { is_handed_on(record) }
 
   // Each step is planned from the latest reading, whose version its write names.
   claim before take_turn(_, seen, _, _) {
@@ -41,6 +36,8 @@ pub fn run(edit job: Job, percent: Percent) -> Outcome {
 
   var target = Target(job.site, percent)
   loop {
+    invariant is_handed_on(record)
+
     seen = job.look()
     if seen.table.is_closed(job.site) {
       fail error.other("someone has closed {job.site} again, so restoring it has stopped")
@@ -49,6 +46,13 @@ pub fn run(edit job: Job, percent: Percent) -> Outcome {
     job.catch_up(seen.table, edit record)
     if take_turn(edit job, seen, edit record, edit target) is some(outcome) { return outcome }
   }
+}
+
+spec fn is_handed_on(record: Record) -> Bool {
+  (last take_turn(_, _, left, _) returned _ and has_same_baselines(record, left))
+    or (take_turn never called
+      and last RecordFile.load returned some(loaded)
+      and has_same_baselines(record, loaded))
 }
 
 // Takes a step, waits or finishes.
@@ -129,6 +133,15 @@ fn take_turn(edit job: Job, seen: Snapshot, edit record: Record, edit target: Ta
 // If a region's last step went unrecorded, restoring the drain beneath it would look like a
 // rollback. So the record says beforehand that the step may have been made.
 fn send(edit job: Job, seen: Snapshot, step: Plan, edit record: Record) -> Sent {
+  claim before RecordFile.save(file, saved) {
+    file.path == old job.file.path and has_same_baselines(saved, old record)
+  }
+
+  claim before Job.follow(_, _, _) {
+    (old record).in_doubt_of(seen.table, step.changes) is not some(needed)
+      or (last RecordFile.save(_, saved) returned _ and identical(saved, needed))
+  }
+
   in_doubt = record.in_doubt_of(seen.table, step.changes) else return job.follow(seen, step)
   job.file.save(in_doubt)
   sent = job.follow(seen, step)

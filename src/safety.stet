@@ -82,9 +82,9 @@ pub fn Snapshot.measurement_hold(self, max_age: Period) -> Hold? {
 
 // The same measurement with an earlier table, if that one was still current when it was made. Only
 // the very next version shows that no other weights came between.
-pub fn Snapshot.backdated_to(self, earlier: Table, max_age: Period) -> Snapshot? {
+pub fn Snapshot.backdated_to(take self, earlier: Table, max_age: Period) -> Snapshot? {
   claim if result is some(seen) {
-    identical(seen, Snapshot { ..self, table: earlier }) and is_well_measured(seen, max_age)
+    identical(seen, Snapshot { ..old self, table: earlier }) and is_well_measured(seen, max_age)
   }
 
   is_one_change = earlier.version.checked_add(1) == @table.version
