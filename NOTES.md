@@ -7,8 +7,8 @@
    release took those steps, or if the step that would have undone them is still in doubt. Rules 4
    and 8 then clash, and restoring goes on, as the ticket's case 2 needs.
 2. Should a region with no traffic be drained to a site whose capacity is 0, if it has no other? The
-   reviews list that as a settled limit, but the ticket has a drain step as if that site were closed.
-   So the region is stuck. Restoring still sends such a region back.
+   reviews list that as a settled limit, but the ticket has a drain step as if that site were
+   closed. So the region is stuck. Restoring still sends such a region back.
 
 ## Rules that must always hold
 1. Each region's weights are whole numbers that total exactly 100.

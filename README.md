@@ -36,8 +36,8 @@ under any. Of the query, a record holds only a salted SHA-256 digest. That can't
 guess can be checked against it, so a key should be long and random.
 
 ## Previews
-A preview waits for a recent, complete measurement from after the last change to the weights. It
-then works out a drain's steps as if every later measurement gave the same figures.
+A preview waits for a recent, complete measurement of the weights. It then works out a drain's steps
+as if every later measurement gave the same figures.
 
     $ sitedrain preview fra
     Region de: ams=70 fra=30
@@ -62,11 +62,12 @@ A preview has its limits:
   that order, a drain may differ from its preview.
 
 A preview can run beside a drain or a restoring, and answers once a step of that run has been
-measured. If the table has changed just once since the preview last read it, and only after a recent,
-complete measurement of those earlier weights, it answers for those weights. Otherwise it waits for
-the next measurement. So it can still miss them all if the table changes twice between its readings,
-which are up to 5 s apart, or if a change raises the version by more than 1. A drain's first look
-always waits until the current weights have been measured, and have stood for an interval.
+measured. If the table has changed just once since the preview last read it, and only after a
+recent, complete measurement of those earlier weights, it answers for those weights. Otherwise it
+waits for the next measurement. So it can still miss them all if the table changes twice between its
+readings, which are up to 5 s apart, or if a change raises the version by more than 1. A drain's
+first look always waits until the current weights have been measured, and have stood for an
+interval.
 
 ## Trials
 A trial sends a site some of its viewers, so that you can watch it before it gets the rest.
@@ -169,9 +170,9 @@ The projection can't see demand that rises after the measurement, or viewers who
 left out and is. It's only tested that the measurement's age is checked again after the record is
 saved, and that the planner's steps pass the check. One that didn't would end the run, unsent.
 
-It's proved that once a step is confirmed or left in doubt, a run waits an interval or ends. The next
-run's first step is timed from `changed_at`, and so is one after a step that the routing server made
-late. So those gaps are only as exact as that server's clock.
+It's proved that once a step is confirmed or left in doubt, a run waits an interval or ends. The
+next run's first step is timed from `changed_at`, and so is one after a step that the routing server
+made late. So those gaps are only as exact as that server's clock.
 
 **Steps are small.** It's proved that a step moves at most `--step` points in a region, that a drain
 takes weight only off its own site, and that restoring only moves each weight toward the recorded
@@ -180,7 +181,7 @@ one, and never past it. It's only tested that steps make progress, and that rest
 **A trial stops at its percentage.** It's proved that:
 - No step of a trial leaves the site above that percentage of its recorded weight, in any region
   that the step changes.
-- A reading only counts as a finished trial if the site has at least that much, rounded down, in
+- A table only counts as a finished trial if the site has at least that much, rounded down, in
   every region that the record recognizes.
 - A trial never sets the record aside, and the record recognizes whatever it writes.
 
@@ -196,12 +197,14 @@ series of trials and drains.
   regions that were drained by a release whose labels didn't name the region.
 - When a step is confirmed, the record stops recognizing what that step replaced, even with its
   label.
+- The record doesn't go back to a region's earlier recorded weights while it says that confirmed
+  steps from later ones still stand.
 - Each write sends exactly its step, with `If-Match` on the version that the step was planned from,
   which is the latest one read. No other call sends weights.
 
 The routing server has to honor `If-Match`. It's only tested that a rollback of several steps is
-noticed, and that an old copy of the record doesn't recognize a region that has newer recorded
-weights.
+noticed, that the record is right about which steps still stand after any series of runs, and that
+an old copy of the record doesn't recognize a region that has newer recorded weights.
 
 **Clear the label when you roll a region back.** If you put its earlier label back too, restoring
 overwrites the rollback when:
@@ -214,15 +217,22 @@ overwrites the rollback when:
 **The record comes first.** It's proved that a drain changes no region until a record has been
 synced to SITE.json, in a form that reads back, and that this record:
 - Holds the region's weights as they were just read, or, if the drain wrote the region last, the
-  ones that it held already. If another drain wrote it last, it holds both.
+  ones that it held already. If another drain wrote it last, it holds both. If an engineer changed
+  what the drain's confirmed steps had left, it holds only their weights to go back to.
 - Will recognize the new weights as the drain's own.
 - Keeps every other entry, from the file that was loaded and from each step that may have been made.
-  A step that's answered with a conflict only counts as unmade if a new reading shows none of it.
+  A step that's answered with a conflict only counts as unmade if a later version shows none of it.
 
-It's also proved that restoring only sets the record aside after a reading in which it recognizes no
-region, and finds none that another drain has changed since. Telling another drain's change from an
-engineer's, going back to the earlier recorded weights once that drain is restored, the lock against
-a second run, and recovery after a crash are only tested.
+It's also proved that restoring only sets the record aside if it recognizes no region, and finds
+none that another drain has changed since, in the table as it last read it or as its confirmed step
+left that. Telling another drain's change from an engineer's, going back to the earlier recorded
+weights once that drain is restored, ending at once after the last step, the lock against a second
+run, and recovery after a crash are only tested.
+
+**An outdated table is never used.** Each reading's version is checked at run time. It's proved that
+the one call that reads the table gives none that's known to be outdated, and that each reading and
+each confirmed write makes just the right versions outdated. It's only tested that the commands then
+wait, and how they give up.
 
 **A record stays with its table.** It's proved that a run saves, sets aside and writes nothing until
 it has accepted the record on disk, if there is one, and that a record with another query's digest
@@ -236,8 +246,8 @@ if its last reading shows no region routed to the site that the command line nam
 before, as by a trial, and have yet to show in the figures.
 
 **A preview changes nothing.** It's proved that it sends no PATCH, takes no lock, and creates or
-alters no file or folder. It's also proved that its measurement is usable. How soon it answers isn't
-proved, and beside a running drain it can wait until the last step (bug 2 in REVIEWS.md).
+alters no file or folder. It's also proved that its measurement is usable for the weights that it
+answers for. How soon it answers, and when it may go by earlier weights, are only tested.
 
 **A drain looks first.** It's proved that:
 - A drain saves no record and sends no PATCH until a preview of its site, with its options and a
@@ -246,8 +256,8 @@ proved, and beside a running drain it can wait until the last step (bug 2 in REV
 - Each site's starting load in a preview is its projected load.
 
 It's only tested that a drain takes the steps that its preview said and ends at its weights, though
-both use one planner. The loads at the end, the printed lines, exit code 4 and refusing someone
-else's closure are only tested too.
+both use one planner. The loads at the end, the printed lines, exit code 4, refusing someone else's
+closure and treating a switched-off site as closed are only tested too.
 
 **The tests** run the whole program against a fake network with slow viewers and late measurements,
 which checks each write, each site's real load and what it's sent in each minute. They cover power
@@ -255,7 +265,8 @@ cuts, rollbacks and every answer that a step can get on one fixed network. They 
 networks of four sites and up to four regions of unequal size. There intervals vary, demand changes,
 engineers edit weights and figures or sites go unreported, or runs overlap, are killed and lose
 their replies, or trials and drains take turns, or the figures stand still and a drain is compared
-with its preview. Parsing the options and the servers' answers, patience, the messages' words and
-restoring's exit code are only tested. Scripts run the built program on 20,000 regions and 200
-sites, with up to 16 in a region. There a step takes a few seconds, and so does a preview of 40
-steps.
+with its preview. Other tests generate rollbacks into stacks of drains, outdated readings, and the
+timing of a preview beside a drain. Parsing the options and the servers' answers, patience, the
+messages' words and restoring's exit code are only tested. Scripts run the built program on 20,000
+regions and 200 sites, with up to 16 in a region. There a step takes a few seconds, and so does a
+preview of 40 steps.
