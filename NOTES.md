@@ -1,42 +1,28 @@
 # Notes
 
-## Open questions about the spec
-1. What should restoring do when it can't tell a rollback from a restoring? Say that fra was drained
-   again over a drain of ams, and a region is back as fra left it before that one. It's left alone
-   if the record says that fra's later steps still stood. But the record can't say if an older
-   release took those steps, or if the step that would have undone them is still in doubt. Rules 4
-   and 8 then clash, and restoring goes on, as the ticket's case 2 needs.
-2. Should a region with no traffic be drained to a site whose capacity is 0, if it has no other? The
-   reviews list that as a settled limit, but the ticket has a drain step as if that site were
-   closed. So the region is stuck. Restoring still sends such a region back.
-
 ## Rules that must always hold
 1. Each region's weights are whole numbers that total exactly 100.
-2. No step sends viewers to a site whose projected load would then be over its limit, which is its
-   capacity less a drain's `--headroom`. The projection counts viewers who linger there, and shifts
-   that the measurements don't show yet.
-3. In any span shorter than a minute, a run never gives a site more than its ramp. A closed site is
-   sent nothing.
+2. No step sends viewers to a site that's closed, or whose projected load would then be over its
+   limit. In any span shorter than a minute, a run never gives a site more than its ramp.
+3. A step moves at most `--step` points in a region. A drain only takes weight off its own site.
+   Restoring only moves toward the old weights, and a trial never raises its site above `--percent`
+   of its old weight in any region.
 4. Restoring never overwrites an engineer's later change. Rolling back a confirmed step of its own
-   site is one, whatever other drains came between.
+   site is one, whatever other drains came between. But where the record can't tell a rollback from
+   a restoring, restoring goes on. README.md's limits list those cases.
 5. No weight is changed before the record that can undo it is safely on disk.
-6. A site is only called empty when no region is routed to it and its viewers have left.
-7. A step moves at most `--step` points in a region. A drain only takes weight off its own site, and
-   restoring only moves toward the old weights.
-8. However drains overlap, restoring them all brings back every region that no engineer changed.
-9. No step is taken, and no site is called empty, while a needed figure is missing.
-10. A record that has a query's digest is never touched by a run that starts under another query and
-    finds nothing of that drain. The query is never readable in a record or a message.
-11. A preview sends no PATCH, and creates or alters no file or folder.
-12. While the figures stay the same and nobody else changes the table, a drain with the same options
+6. However drains and trials overlap or repeat, restoring them all in full brings back the old
+   weights in every region that no engineer changed.
+7. A site is only called empty when no region is routed to it and its viewers have left.
+8. No step is taken, and no site is called empty, while a needed figure is missing. A run never
+   writes, finishes or sets a record aside because of a table that it can tell is outdated.
+9. A record that has a query's digest is never touched by a run that starts under another query and
+   finds nothing of that drain. The query is never readable in a record or a message.
+10. A preview sends no PATCH, and creates or alters no file or folder.
+11. While the figures stay the same and nobody else changes the table, a drain with the same options
     takes exactly as many steps as its preview said, and ends at its weights.
-13. A drain sends and saves nothing until its own preview says that it would finish, unless it has
+12. A drain sends and saves nothing until its own preview says that it would finish, unless it has
     `--anyway` or its closure is still in the table.
-14. A trial never raises its site above `--percent` of its old weight in any region.
-15. However many trials and drains of a site come between, a full restoring brings back the old
-    weights in every region that nobody else changed.
-16. A run never writes, finishes or sets a record aside because of a table that it can tell is
-    outdated.
 
 ## Other rules and limits
 - The servers' API is the one in README.md.
@@ -57,6 +43,7 @@
 - Each point goes to the region's open site with the most room under its limit, and room is kept for
   regions that have only one. A site that's full, or has a ramp of 0, still counts as one of a
   region's sites, unlike one that's switched off. Points aren't moved a second time.
+- A drain never sends even an idle region to a site whose capacity is 0. Restoring sends one back.
 - A region whose single point is more than a step's share of a site's ramp can't move there.
 - A drain is refused at the start if no region lists the site, or one has no other open site.
 - A preview reads the site's record, to tell its drain's closure from someone else's, and refuses
