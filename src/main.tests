@@ -4,13 +4,22 @@ import server/scenarios {
   read_file, run_command, set_disk_fault, set_peer, set_peer_behavior, start_command, wait,
   write_file,
 }
-import ./drawn { Story }
-import ./network { Closed, Entry, Fate, Happening, Network, Pop, Replica }
+import ./scenes/commands {
+  drain_fra, each_start, expect_ending, expect_failure, expect_lines, expect_no_verdict,
+  expect_partial_trial, expect_prompt_end, expect_refused, expect_to_finish, is_record_kept,
+  is_record_set_aside, restore_in, run_one_step, under,
+}
+import ./scenes/drawn { Pick, Story }
+import ./scenes/layouts {
+  add_nl, give_de_two_neighbors, list_lon_without_weight, roomy_site, with_de_alone,
+}
+import ./scenes/turns { SiteName, TrialPercent, Turn, expect_restores_to, restore_every_site }
+import ./scenes/network { Closed, Entry, Fate, Happening, Network, Pop, Replica }
 
 with scenarios
 with Peers = Network.new()
 
-fn with_network(story: fn()) {
+pub fn with_network(story: fn()) {
   settings: [Str] = [
     "TRAFFIC_URL={peer_address("traffic")}",
     "ROUTING_URL={peer_address("routing")}",
@@ -18,37 +27,6 @@ fn with_network(story: fn()) {
   ]
   scenarios.run(main, autostart: false, settings: settings, story)
 }
-
-fn roomy_site(from_de: Int) -> Pop {
-  Pop { capacity: 2000, ramp: 100_000, load: Map.of_pairs([("de", from_de)]) }
-}
-
-// The only region is de, with 1,000 Mbps whose viewers follow the weights at once.
-fn with_de_alone(story: fn()) {
-  with_network(() => {
-    de = Entry { weights: Map.of_pairs([("fra", 60), ("ams", 40)]) }
-    Peers.routing.regions = Map.of_pairs([("de", de)])
-    Peers.sites = Map.of_pairs([("fra", roomy_site(600)), ("ams", roomy_site(400))])
-    Peers.drift = 1000
-    Peers.lag = 0s
-    story()
-  })
-}
-
-fn expect_failure(command: Str, message: Str) {
-  run = run_command(command)
-  expect run.exit_code == 1 and run.stderr.contains(message)
-  expect not run.stdout.contains("is empty")
-}
-
-fn drain_fra(options: Str = "") {
-  run = run_command("drain fra {options}")
-  expect run.exit_code == 0 and run.stdout.ends_with("Site fra is empty.\n")
-  expect Peers.points_at("fra") == 0 and Peers.load_at("fra") == 0 and not Peers.is_figure_owed
-}
-
-// A drain's options for starting with its first look, and without.
-fn each_start() -> Str { each("", "--anyway") }
 
 // ## Draining
 
@@ -233,15 +211,6 @@ test "a drain stops short of a site's limit, which no later run remembers" {
 
 // ## Previews
 
-fn expect_lines(command: Str, exit_code: Int, lines: [Str]) {
-  expect run_command(command) == CommandResult { exit_code, stdout: "{lines.join("\n")}\n" }
-}
-
-fn expect_to_finish(command: Str, ending: Str) {
-  run = run_command(command)
-  expect run.exit_code == 0 and run.stdout.ends_with("Draining fra would finish: {ending}\n")
-}
-
 // How many changes the disk has been asked for, and what's on it.
 fn disk_state() -> (Int, List<Text>) {
   var state = (0, List<Text>())
@@ -345,12 +314,6 @@ test "a preview waits for a complete measurement" {
       "Draining fra would finish: 12 steps, 360 seconds.",
     ])
   })
-}
-
-fn expect_no_verdict(command: Str, message: Str) {
-  run = run_command(command)
-  expect run.exit_code == 1 and run.stderr.contains(message) and not run.stdout.contains("Draining")
-  expect Peers.patch_count == 0 and read_file("drains/fra.json") is none
 }
 
 test "there's no verdict without a usable measurement" {
@@ -738,30 +701,6 @@ test "a region that's been removed isn't brought back" {
 
 // ## Trials
 
-// Runs a restoring that's to finish, and returns its last line.
-fn restore_in(steps: Int, options: Str = "") -> Text {
-  Peers.step_count = 0
-  run = run_command("restore fra {options}")
-  expect run.exit_code == 0 and run.stdout.starts_with("Reopened fra.\n")
-  expect Peers.step_count == steps and Peers.routing.closed.is_empty()
-  run.stdout.lines().last() else panic("it has a first line")
-}
-
-fn is_record_kept() -> Bool {
-  read_file("drains/fra.json") is not none and read_file("drains/fra.json.done") is none
-}
-
-fn is_record_set_aside() -> Bool {
-  read_file("drains/fra.json") is none and read_file("drains/fra.json.done") is not none
-}
-
-// Gives de's two sites a second region of 1,000 Mbps.
-fn add_nl(fra: Int) {
-  shares: Map<Text, Int> = Map.of_pairs([("fra", fra), ("ams", 100 - fra)])
-  for site, share in shares { Peers.sites[site].load["nl"] = share * 10 }
-  Peers.routing.regions["nl"] = Entry { weights: shares }
-}
-
 test "each trial stops at its percentage, never goes back, and keeps the record" {
   with_de_alone(() => {
     drain_fra()
@@ -833,12 +772,6 @@ test "a site can be drained again after a trial, and still gets its old weights 
   })
 }
 
-fn expect_partial_trial(last_lines: [Str]) {
-  run = run_command("restore fra --percent 50")
-  expect run.exit_code == 3 and run.stdout.ends_with("\n{last_lines.join("\n")}\n")
-  expect is_record_kept()
-}
-
 test "a trial lists a region that an engineer changed, however much the site has there" {
   with_de_alone(() => {
     add_nl(fra: 40)
@@ -901,13 +834,6 @@ test "restoring 100 percent is a full restoring" {
 }
 
 // ## The end of a restoring
-
-// For a restoring that has just exited. If it made the table's last change, that was its last act.
-fn expect_prompt_end() {
-  step = copy Peers.last_step else return
-  if step.version != Peers.routing.version { return }
-  expect step.later_requests == 0 and Clock.monotonic() - step.at < 2s
-}
 
 test "a restoring or a trial ends with its last step, even if both servers then go down" {
   with_de_alone(() => {
@@ -987,11 +913,6 @@ test "restoring takes no step while a figure is missing, and keeps its record" {
     expect_no_figure("restore fra", "ams")
     expect Peers.step_count == 1 and read_file("drains/fra.json") == record
   })
-}
-
-fn list_lon_without_weight() {
-  Peers.routing.regions["de"].weights["lon"] = 0
-  Peers.sites["lon"] = roomy_site(0)
 }
 
 test "a site with no weight may be left out, and one that isn't listed needs no figure" {
@@ -1085,17 +1006,6 @@ test "a region that lists no other site is stuck on a switched-off one, and says
 }
 
 // ## Queries in ROUTING_URL
-
-fn under(query: Str, command: Str) -> Text {
-  "ROUTING_URL='{peer_address("routing")}{query}' {command}"
-}
-
-fn expect_refused(command: Str) {
-  record = read_file("drains/fra.json") else panic("a drain leaves a record")
-  patch_count = Peers.patch_count
-  expect_failure(command, "another query")
-  expect Peers.patch_count == patch_count and read_file("drains/fra.json") == record
-}
 
 test "a run on staging leaves production's record alone" {
   with_de_alone(() => {
@@ -1259,15 +1169,6 @@ test "two sites can be drained at once, and restored in either order" {
   })
 }
 
-// Interrupts a command once it has had time for one step.
-fn run_one_step(command: Str) {
-  wait(1m)
-  run = start_command(command)
-  wait(10s)
-  run.signal(:kill)
-  _ = run.wait_for_exit(1s)
-}
-
 test "a region isn't taken for restored when another drain has happened on its old weights" {
   with_network(() => {
     Peers.script = [(0, :make_room)]
@@ -1314,38 +1215,6 @@ test "after a trial, another drain may fill the site, and the next trial leaves 
     _ = restore_in(3, "--percent 50")
     expect Peers.weights_of("de") == `{"fra":30,"ams":70}`
   })
-}
-
-type SiteName = fra | ams | lon
-
-type TrialPercent = Int where 1 <= it <= 99
-
-// A site is drained if it's open, and restored if it's closed, in full or as a trial.
-data Turn {
-  site: SiteName,
-  is_interrupted: Bool,
-  looks_first: Bool = false,
-  trial: TrialPercent? = none,
-}
-
-fn Turn.command(self) -> Text {
-  is_closed = Peers.routing.closed.any(closed => closed.site == @site.name)
-  if is_closed and @trial is some(percent) { return "restore {@site.name} --percent {percent}" }
-  verb = if is_closed { "restore" } else if @looks_first { "drain" } else { "drain --anyway" }
-  "{verb} {@site.name}"
-}
-
-// Each round undoes at least the latest drain in each region.
-fn restore_every_site(rounds: Int) {
-  for _ in 0..rounds {
-    for site in SiteName.all { _ = run_command("restore {site.name} --step 100") }
-  }
-}
-
-fn expect_restores_to(start: Map<Text, Entry>, rounds: Int) {
-  restore_every_site(rounds)
-  expect Peers.routing.regions == start and Peers.routing.closed.is_empty()
-  expect SiteName.all.all(site => read_file("drains/{site.name}.json") is none)
 }
 
 fn expect_undone(turns: [Turn], is_one_pair: Bool) {
@@ -1400,12 +1269,6 @@ test "after a long series of commands, restoring every site brings back the firs
 
 // ## Rollbacks across drains
 
-fn give_de_two_neighbors() {
-  Peers.routing.regions["de"].weights = Map.of_pairs([("fra", 60), ("ams", 30), ("lon", 10)])
-  Peers.sites["ams"] = roomy_site(300)
-  Peers.sites["lon"] = roomy_site(100)
-}
-
 // Drains fra again, over a drain of ams that followed fra's trial. Returns de as that trial left
 // it.
 fn drain_over_another() -> Entry {
@@ -1416,10 +1279,6 @@ fn drain_over_another() -> Entry {
   expect_ending("drain ams", 0, `{"fra":50,"ams":0,"lon":50}`)
   expect_ending("drain fra", 0, `{"fra":0,"ams":0,"lon":100}`)
   after_trial
-}
-
-fn expect_ending(command: Str, exit_code: Int, weights_of_de: Str) {
-  expect run_command(command).exit_code == exit_code and Peers.weights_of("de") == weights_of_de
 }
 
 test "a rollback of the site's own steps is left alone, even if it undid another drain too" {
@@ -1527,8 +1386,6 @@ fn run_stage(edit stages: List<Stage>, command: Str, site: SiteName) {
     none => stages.push(Stage { site, entry })
   }
 }
-
-type Pick = Int where 0 <= it <= 11
 
 test "after any drains, a rollback stands unless it undid nothing but other sites' drains" (
   drained: [SiteName; 5],

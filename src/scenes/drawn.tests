@@ -8,7 +8,7 @@ type Hundreds = Int where 0 <= it <= 30    // of Mbps, so a region is idle or ha
 type Spare = Int where -200 <= it <= 3000  // Mbps
 type Headroom = Int where 0 <= it <= 99
 type Ramp = Int where 0 <= it <= 2000
-type Pick = Int where 0 <= it <= 11
+pub type Pick = Int where 0 <= it <= 11
 type Seconds = Int where 0 <= it <= 90
 type Interval = Int where 1 <= it <= 90  // seconds
 type Drift = Int where 20 <= it <= 1000
