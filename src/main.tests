@@ -5,9 +5,9 @@ import server/scenarios {
   write_file,
 }
 import ./scenes/commands {
-  drain_fra, each_start, expect_ending, expect_failure, expect_lines, expect_no_verdict,
-  expect_partial_trial, expect_prompt_end, expect_refused, expect_to_finish, is_record_kept,
-  is_record_set_aside, restore_in, run_one_step, under,
+  drain_fra, each_start, expect_ending, expect_failure, expect_lines, expect_partial_trial,
+  expect_prompt_end, expect_refusal, expect_to_finish, is_record_kept, is_record_set_aside,
+  restore_in, run_one_step, under,
 }
 import ./scenes/drawn { Pick, Story }
 import ./scenes/layouts {
@@ -319,22 +319,22 @@ test "a preview waits for a complete measurement" {
 test "there's no verdict without a usable measurement" {
   with_de_alone(() => {
     Peers.dropped_figures.add(("fra", "de"))
-    expect_no_verdict("{each("preview", "drain")} fra", "no figure for region de at fra")
+    expect_refusal("{each("preview", "drain")} fra", "no figure for region de at fra")
   })
 }
 
 test "a preview refuses the sites and records that a drain would" {
   with_de_alone(() => {
-    expect_no_verdict("preview syd", "no region lists a site called syd")
+    expect_refusal("preview syd", "no region lists a site called syd")
     Peers.routing.closed = [Closed { site: "fra", by: "someone" }]
-    expect_no_verdict("preview fra", "closed by someone else")
-    expect_no_verdict("preview ams", "region de has no other open site")
+    expect_refusal("preview fra", "closed by someone else")
+    expect_refusal("preview ams", "region de has no other open site")
 
     Peers.routing.closed = []
     untouched = copy Peers.routing
     drain_fra("--step 100")
     Peers.routing = untouched
-    expect_refused(under("?env=staging", "preview fra"))
+    expect_refusal(under("?env=staging", "preview fra"), "another query")
     write_file("drains/fra.json", "")
     expect_failure("preview fra", "is damaged")
   })
@@ -1014,8 +1014,8 @@ test "a run on staging leaves production's record alone" {
     production = copy Peers.routing
 
     Peers.routing = staging
-    expect_refused(under("?env=staging", "restore fra --step 100"))
-    expect_refused(under("?env=staging", "drain fra --step 100"))
+    expect_refusal(under("?env=staging", "restore fra --step 100"), "another query")
+    expect_refusal(under("?env=staging", "drain fra --step 100"), "another query")
 
     Peers.routing = production
     expect run_command(under("?env=prod", "restore fra --step 100")).exit_code == 0
@@ -1051,7 +1051,7 @@ test "on a table that shows nothing of a drain, its record only opens under the 
     if first == second {
       expect run_command(command).exit_code == 0
     } else {
-      expect_refused(command)
+      expect_refusal(command, "another query")
     }
   })
 }
@@ -1077,7 +1077,7 @@ test "under another query, a record opens just if the table has its drain's clos
     verb = each("drain", "restore")
     command = under("?key=pomegranate", "{verb} fra --step 100")
     if remnant == :nothing or not is_its_own {
-      expect_refused(command)
+      expect_refusal(command, "another query")
       message = run_command(command).stderr
       expect not message.contains("tangerine") and not message.contains("pomegranate")
     } else {
@@ -1095,7 +1095,7 @@ test "a record that's been opened under another query still belongs to its first
     expect run_command(under("?key=pomegranate", "drain fra")).exit_code == 0
 
     Peers.routing = untouched
-    expect_refused(under("?key=pomegranate", "restore fra"))
+    expect_refusal(under("?key=pomegranate", "restore fra"), "another query")
     expect run_command(under("?key=tangerine", "restore fra")).exit_code == 0
   })
 }

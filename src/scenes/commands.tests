@@ -30,23 +30,21 @@ pub fn expect_ending(command: Str, exit_code: Int, weights_of_de: Str) {
   expect run_command(command).exit_code == exit_code and Peers.weights_of("de") == weights_of_de
 }
 
-pub fn expect_failure(command: Str, message: Str) {
+// The command stops unfinished, and may have taken steps by then.
+pub fn expect_failure(command: Str, message: Str) { check_failure(run_command(command), message) }
+
+// It fails before it gives a verdict, sends a PATCH, or creates or changes fra's record.
+pub fn expect_refusal(command: Str, message: Str) {
+  (record, patch_count) = (read_file("drains/fra.json"), Peers.patch_count)
   run = run_command(command)
+  check_failure(run, message)
+  expect not run.stdout.contains("Draining")
+  expect Peers.patch_count == patch_count and read_file("drains/fra.json") == record
+}
+
+fn check_failure(run: CommandResult, message: Str) {
   expect run.exit_code == 1 and run.stderr.contains(message)
   expect not run.stdout.contains("is empty")
-}
-
-pub fn expect_no_verdict(command: Str, message: Str) {
-  run = run_command(command)
-  expect run.exit_code == 1 and run.stderr.contains(message) and not run.stdout.contains("Draining")
-  expect Peers.patch_count == 0 and read_file("drains/fra.json") is none
-}
-
-pub fn expect_refused(command: Str) {
-  record = read_file("drains/fra.json") else panic("a drain leaves a record")
-  patch_count = Peers.patch_count
-  expect_failure(command, "another query")
-  expect Peers.patch_count == patch_count and read_file("drains/fra.json") == record
 }
 
 // ## Previews and drains of fra
