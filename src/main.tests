@@ -11,10 +11,10 @@ import ./scenes/commands {
 }
 import ./scenes/drawn { Pick, Story }
 import ./scenes/layouts {
-  add_nl, give_de_two_neighbors, list_lon_without_weight, roomy_site, with_de_alone,
+  add_site, give_de_two_neighbors, put_region, with_de_alone, with_empty_network,
 }
 import ./scenes/turns { SiteName, TrialPercent, Turn, expect_restores_to, restore_every_site }
-import ./scenes/network { Closed, Entry, Fate, Happening, Network, Pop, Replica }
+import ./scenes/network { Closed, Entry, Fate, Happening, Network, Replica }
 
 with scenarios
 with Peers = Network.new()
@@ -255,17 +255,11 @@ test "a preview says where a drain would stall" {
 }
 
 test "headroom changes which site a preview finds roomiest" {
-  with_de_alone(() => {
-    Peers.routing.regions["de"].weights = Map.of_pairs([("fra", 10), ("ams", 90), ("lon", 0)])
-    Peers.routing.regions["uk"] = Entry { weights: Map.of_pairs([("lon", 100)]) }
-    for (site, capacity, de, uk) in [
-      ("fra", 2000, 100, 0),
-      ("ams", 1500, 900, 0),
-      ("lon", 5000, 0, 3900),
-    ] {
-      Peers.sites[site] = Pop { ..roomy_site(de), capacity }
-      Peers.sites[site].load["uk"] = uk
-    }
+  with_empty_network(() => {
+    put_region("de", `{"fra": 10, "ams": 90, "lon": 0}`)
+    put_region("uk", `{"lon": 100}`, load: `{"lon": 3900}`)
+    Peers.sites["ams"].capacity = 1500
+    Peers.sites["lon"].capacity = 5000
 
     verdict = "Draining fra would finish: 2 steps, 60 seconds."
     expect_lines("preview fra", 0, [
@@ -282,18 +276,11 @@ test "headroom changes which site a preview finds roomiest" {
 }
 
 test "a preview counts viewers who linger or have yet to arrive, and sorts its regions" {
-  with_de_alone(() => {
+  with_empty_network(() => {
     Peers.drift = 0
-    Peers.routing.regions = Map.of_pairs([
-      ("nl", Entry { weights: Map.of_pairs([("fra", 50), ("ams", 50)]) }),
-      ("uk", Entry { weights: Map.of_pairs([("ams", 0), ("lon", 100)]) }),
-      ("de", copy Peers.routing.regions["de"]),
-    ])
-    Peers.sites["lon"] = roomy_site(0)
-    for (site, nl, uk) in [("fra", 167, 0), ("ams", 166, 250), ("lon", 0, 0)] {
-      Peers.sites[site].load["nl"] = nl
-      Peers.sites[site].load["uk"] = uk
-    }
+    put_region("nl", `{"fra": 50, "ams": 50}`, load: `{"fra": 167, "ams": 166}`)
+    put_region("uk", `{"ams": 0, "lon": 100}`, load: `{"ams": 250}`)
+    put_region("de", `{"fra": 60, "ams": 40}`)
 
     expect_lines("preview fra", 0, [
       "Region de: ams=100 fra=0",
@@ -354,7 +341,7 @@ test "a closure that someone makes during the wait for a measurement is refused 
 
 test "previews work while a drain or its restoring is running" {
   with_de_alone(() => {
-    list_lon_without_weight()
+    put_region("de", `{"fra": 60, "ams": 40, "lon": 0}`)
     Peers.sites["ams"].capacity = 5000
     drain = start_command("drain fra")
     wait(165s)
@@ -718,9 +705,9 @@ test "each trial stops at its percentage, never goes back, and keeps the record"
 
 // Leaves ams 40 points above its old weight, and lon 20.
 fn drain_to_two_neighbors() {
-  Peers.routing.regions["de"].weights = Map.of_pairs([("fra", 60), ("ams", 30), ("lon", 10)])
-  Peers.sites["ams"] = Pop { ..roomy_site(300), capacity: 700 }
-  Peers.sites["lon"] = Pop { ..roomy_site(100), capacity: 300 }
+  give_de_two_neighbors()
+  Peers.sites["ams"].capacity = 700
+  Peers.sites["lon"].capacity = 300
   drain_fra()
   expect Peers.weights_of("de") == `{"fra":0,"ams":70,"lon":30}`
 }
@@ -749,7 +736,7 @@ test "so does a trial that gives up, while a full restoring starts with the larg
 
 test "a trial rounds down, even to nothing" {
   with_de_alone(() => {
-    add_nl(fra: 3)
+    put_region("nl", `{"fra": 3, "ams": 97}`)
     drain_fra()
     expect restore_in(4, "--percent 33") == "Restored fra to 33% in 2 of 2 regions."
     expect Peers.weights_of("de") == `{"fra":19,"ams":81}`
@@ -774,7 +761,7 @@ test "a site can be drained again after a trial, and still gets its old weights 
 
 test "a trial lists a region that an engineer changed, however much the site has there" {
   with_de_alone(() => {
-    add_nl(fra: 40)
+    put_region("nl", `{"fra": 40, "ams": 60}`)
     drain_fra()
     edited = each(`{"fra":5,"ams":95}`, `{"fra":20,"ams":80}`, `{"fra":90,"ams":10}`)
     Peers.set_weights("nl", edited, Clock.now())
@@ -917,10 +904,10 @@ test "restoring takes no step while a figure is missing, and keeps its record" {
 
 test "a site with no weight may be left out, and one that isn't listed needs no figure" {
   with_de_alone(() => {
-    list_lon_without_weight()
+    put_region("de", `{"fra": 60, "ams": 40, "lon": 0}`)
     Peers.dropped_sites.add("lon")
     if each(false, true) {
-      Peers.sites["syd"] = roomy_site(0)
+      add_site("syd")
       Peers.dropped_figures.add(("syd", "de"))
     }
 
@@ -931,7 +918,7 @@ test "a site with no weight may be left out, and one that isn't listed needs no 
 
 test "a site that's reported needs a figure even where its weight is 0" {
   with_de_alone(() => {
-    list_lon_without_weight()
+    put_region("de", `{"fra": 60, "ams": 40, "lon": 0}`)
     Peers.dropped_figures.add(("lon", "de"))
     expect_no_figure("drain fra", "lon")
     expect Peers.step_count == 0
@@ -964,27 +951,16 @@ test "whatever drops out of the measurements, and whenever, both commands wait u
 
 // Par is open, and is either left out of the measurements or reported with no capacity.
 fn switch_off_par(is_reported: Bool) {
-  load = Map.of(Peers.routing.regions.keys(), name => (copy name, 0))
-  Peers.sites["par"] = Pop { ..roomy_site(0), capacity: 0, load }
+  Peers.sites["par"].capacity = 0
   if not is_reported { Peers.dropped_sites.add("par") }
 }
 
 test "a switched-off site doesn't stall a drain that fits" {
-  with_de_alone(() => {
-    Peers.routing.regions["de"].weights["par"] = 0
-    Peers.routing.regions["nl"] = Entry {
-      weights: Map.of_pairs([("fra", 20), ("ams", 0), ("lon", 80)]),
-    }
-
-    for (site, capacity, de, nl) in [
-      ("fra", 2000, 600, 200),
-      ("ams", 1100, 400, 0),
-      ("lon", 1100, 0, 800),
-    ] {
-      Peers.sites[site] = Pop { ..roomy_site(de), capacity }
-      Peers.sites[site].load["nl"] = nl
-    }
-
+  with_empty_network(() => {
+    put_region("de", `{"fra": 60, "ams": 40, "par": 0}`)
+    put_region("nl", `{"fra": 20, "ams": 0, "lon": 80}`)
+    Peers.sites["ams"].capacity = 1100
+    Peers.sites["lon"].capacity = 1100
     switch_off_par(is_reported: each(false, true))
     expect_to_finish("preview fra", "12 steps, 360 seconds.")
     expect_ending("drain fra", 0, `{"fra":0,"ams":100,"par":0}`)
@@ -993,9 +969,8 @@ test "a switched-off site doesn't stall a drain that fits" {
 }
 
 test "a region that lists no other site is stuck on a switched-off one, and says so" {
-  with_de_alone(() => {
-    Peers.routing.regions["de"].weights = Map.of_pairs([("fra", 100), ("par", 0)])
-    Peers.sites = Map.of_pairs([("fra", roomy_site(1000))])
+  with_empty_network(() => {
+    put_region("de", `{"fra": 100, "par": 0}`)
     (is_reported, words) =
       each((false, "isn't reported by the traffic server"), (true, "would be over its capacity"))
     switch_off_par(is_reported)
