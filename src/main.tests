@@ -723,7 +723,7 @@ test "a trial relieves the site's neighbors alike, whatever the size of its step
   })
 }
 
-test "so does a trial that gives up, while a full restoring starts with the largest excess" {
+test "when they give up, a trial has relieved neighbors alike, and a restoring the largest excess" {
   with_de_alone(() => {
     drain_to_two_neighbors()
     Peers.sites["fra"].capacity = 150
@@ -1333,7 +1333,7 @@ test "a last step that was never made doesn't hide a rollback that comes straigh
   })
 }
 
-test "nor a later one, once the step has been refused or another run has found it unmade" {
+test "a last step that's known to be unmade doesn't hide a rollback that comes much later" {
   with_de_alone(() => {
     after_trial = drain_over_another()
     kill_during_last_step(:failed_early)
