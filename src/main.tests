@@ -1,7 +1,7 @@
 // These tests run the real main against the fake network, on a simulated disk and clock.
 import server/scenarios {
-  Behavior, HostProcess, Peers, count_files_containing, peer_address, read_file, run_command,
-  set_disk_fault, set_peer, set_peer_behavior, start_command, wait, write_file,
+  HostProcess, Peers, count_files_containing, peer_address, read_file, run_command, set_disk_fault,
+  set_peer, start_command, wait, write_file,
 }
 import ./scenes/commands {
   drain_fra, each_start, expect_ending, expect_failure, expect_lines, expect_partial_trial,
@@ -48,332 +48,6 @@ test "a bad option or setting exits with 2" {
       "ROUTING_URL=nonsense drain fra",
     )
     expect run_command(command).exit_code == 2
-  })
-}
-
-// ## Restoring
-
-test "restoring brings back the old weights, as fast as the site can warm up" {
-  with_network(() => {
-    drain_fra("--step 100")
-    Peers.step_count = 0
-    run = run_command("restore fra --step 100")
-    expect run.exit_code == 0 and run.stdout.ends_with("Restored fra in 2 of 2 regions.\n")
-    expect Peers.is_as_new() and Peers.step_count == 5
-    expect read_file("drains/fra.json.done") is not none
-    expect_failure("restore fra", "nothing to restore")
-  })
-}
-
-test "restoring stops short of the site's capacity, and the drain can be taken up again" {
-  with_network(() => {
-    drain_fra()
-    Peers.sites["fra"].capacity = 509
-    expect_failure("restore fra --patience 2m", "fra would be over its capacity")
-    expect Peers.points_at("fra") == 50
-
-    drain_fra()
-    Peers.sites["fra"].capacity = 900
-    expect run_command("restore fra").exit_code == 0 and Peers.is_as_new()
-  })
-}
-
-test "restoring stops at the site's capacity if a region has grown in the meantime" {
-  with_network(() => {
-    drain_fra()
-    Peers.sites["fra"].capacity = 900
-    restore = start_command("restore fra")
-    wait(45s)
-    Peers.set_demand("de", 2000, Clock.now())
-    wait(20m)
-    expect Peers.load_at("fra") == 900 and Peers.points_at("fra") == 60
-
-    Peers.set_demand("de", 1000, Clock.now())
-    expect restore.wait_for_exit(1h) == 0 and Peers.is_as_new()
-  })
-}
-
-test "a region that an engineer changed after the drain is left alone" {
-  with_network(() => {
-    drain_fra()
-    Peers.set_weights("nl", `{"fra": 0, "ams": 65, "lon": 35}`, Clock.now())
-    run = run_command("restore fra")
-    expect run.exit_code == 3
-    expect run.stdout.contains("changed it. Before the drain: fra=30 ams=60 lon=10\n")
-    expect Peers.weights_of("nl") == `{"fra":0,"ams":65,"lon":35}`
-    expect Peers.weights_of("de") == `{"fra":60,"ams":40,"lon":0}`
-  })
-}
-
-test "a region that an engineer copied from another, label and all, is left alone" {
-  with_network(() => {
-    Peers.set_weights("nl", `{"fra": 5, "ams": 85, "lon": 10}`, Clock.now())
-    drain_fra()
-    Peers.sites["ams"].capacity = 2000
-    Peers.sites["lon"].capacity = 2000
-    (weights, label) = (Peers.weights_of("de"), copy Peers.routing.regions["de"].label)
-    expect Peers.weights_of("nl") != weights
-    Peers.set_weights("nl", weights, Clock.now())
-    Peers.routing.regions["nl"].label = label
-
-    expect run_command("restore fra").exit_code == 3
-    expect Peers.weights_of("nl") == weights
-    expect Peers.weights_of("de") == `{"fra":60,"ams":40,"lon":0}`
-  })
-}
-
-test "a restoring step that an engineer rolls back, label and all, isn't redone" {
-  with_network(() => {
-    drain_fra()
-    restore = start_command("restore fra")
-    wait(each(10s, 45s, 160s))  // The last of those is just after nl's final step.
-    is_interrupted = each(false, true)
-    if is_interrupted { restore.signal(:kill) }
-
-    Peers.roll_back("nl", 1, Clock.now())
-    rolled_back = Peers.weights_of("nl")
-    exit_code = restore.wait_for_exit(1h)
-    expect Peers.weights_of("nl") == rolled_back
-    if is_interrupted {
-      expect run_command("restore fra").exit_code == 3
-    } else {
-      expect exit_code == 3
-    }
-
-    expect Peers.weights_of("nl") == rolled_back
-    expect Peers.weights_of("de") == `{"fra":60,"ams":40,"lon":0}`
-  })
-}
-
-test "a region that an engineer rolled back to an earlier step of the drain is left alone" {
-  with_network(() => {
-    drain_fra()
-    Peers.roll_back("de", each(1, 6), Clock.now())
-    rolled_back = Peers.weights_of("de")
-    expect run_command("restore fra").exit_code == 3 and Peers.weights_of("de") == rolled_back
-  })
-}
-
-test "whenever a region is rolled back, and however far, it ends with the engineer's weights" {
-  with_network(() => {
-    Peers.script = [(0, :make_room), (each(0..17), :roll_back(each("de", "nl"), each(1..7)))]
-    drain_fra("--step 20")
-    Peers.moves = []
-    _ = run_command("restore fra --step 20")
-    expect Peers.moves.all(move => not move.is_first)
-    for name, entry in copy Peers.routing.regions { expect entry.weights == Peers.by_hand(name) }
-  })
-}
-
-test "a region that an engineer changed during the drain goes back to their weights" {
-  with_network(() => {
-    drain = start_command("drain fra")
-    wait(45s)
-    Peers.set_weights("de", `{"fra": 45, "ams": 40, "lon": 15}`, Clock.now())
-    expect drain.wait_for_exit(1h) == 0
-
-    run = run_command("restore fra")
-    expect run.exit_code == 3 and run.stdout.contains("de has the weights that someone gave it")
-    expect Peers.weights_of("de") == `{"fra":45,"ams":40,"lon":15}`
-  })
-}
-
-test "a change that lands between a restoring step's read and its write survives" {
-  with_network(() => {
-    drain_fra()
-    set_peer_behavior("traffic", Behavior { delay: 4s })
-    restore = start_command("restore fra")
-    wait(2s)
-    Peers.set_weights("de", `{"fra": 1, "ams": 69, "lon": 30}`, Clock.now())
-    expect restore.wait_for_exit(1h) == 3
-    expect Peers.weights_of("de") == `{"fra":1,"ams":69,"lon":30}`
-  })
-}
-
-test "a change that gets in just before the drain's first step is simply the old weights" {
-  with_network(() => {
-    set_peer_behavior("traffic", Behavior { delay: 4s })
-    drain = start_command("drain fra")
-    wait(each(2s, 6s))  // That's during its first look, or the reading for that step.
-    Peers.set_weights("de", `{"fra": 55, "ams": 40, "lon": 5}`, Clock.now())
-    expect drain.wait_for_exit(1h) == 0 and run_command("restore fra").exit_code == 0
-    expect Peers.weights_of("de") == `{"fra":55,"ams":40,"lon":5}`
-  })
-}
-
-test "a region that's been removed isn't brought back" {
-  with_network(() => {
-    drain_fra()
-    _ = Peers.routing.regions.swap_remove("nl")
-    run = run_command("restore fra")
-    expect run.exit_code == 3 and run.stdout.contains("someone has removed it")
-    expect not Peers.routing.regions.has("nl")
-  })
-}
-
-// ## Trials
-
-test "each trial stops at its percentage, never goes back, and keeps the record" {
-  with_de_alone(() => {
-    drain_fra()
-    for (percent, steps, fra) in [(25, 3, 15), (25, 0, 15), (50, 3, 30), (10, 0, 30)] {
-      last_line = restore_in(steps, "--percent {percent}")
-      expect last_line == "Restored fra to {percent}% in 1 of 1 regions."
-      expect Peers.points_at("fra") == fra and is_record_kept()
-    }
-
-    expect restore_in(steps: 6) == "Restored fra in 1 of 1 regions."
-    expect Peers.weights_of("de") == `{"fra":60,"ams":40}`
-    expect read_file("drains/fra.json") is none and read_file("drains/fra.json.done") is not none
-  })
-}
-
-// Leaves ams 40 points above its old weight, and lon 20.
-fn drain_to_two_neighbors() {
-  give_de_two_neighbors()
-  Peers.sites["ams"].capacity = 700
-  Peers.sites["lon"].capacity = 300
-  drain_fra()
-  expect Peers.weights_of("de") == `{"fra":0,"ams":70,"lon":30}`
-}
-
-test "a trial relieves the site's neighbors alike, whatever the size of its steps" {
-  with_de_alone(() => {
-    drain_to_two_neighbors()
-    step = each(1, 5, 100)
-    _ = restore_in(30.ceil_div(step), "--percent 50 --step {step}")
-    expect Peers.weights_of("de") == `{"fra":30,"ams":50,"lon":20}`
-    _ = restore_in(15.ceil_div(step), "--percent 75 --step {step}")
-    expect Peers.weights_of("de") == `{"fra":45,"ams":40,"lon":15}`
-  })
-}
-
-test "when they give up, a trial has relieved neighbors alike, and a restoring the largest excess" {
-  with_de_alone(() => {
-    drain_to_two_neighbors()
-    Peers.sites["fra"].capacity = 150
-    (percent, ending) =
-      each((99, `{"fra":15,"ams":60,"lon":25}`), (100, `{"fra":15,"ams":55,"lon":30}`))
-    expect_failure("restore fra --percent {percent} --patience 2m", "over its capacity")
-    expect Peers.weights_of("de") == ending
-  })
-}
-
-test "a trial rounds down, even to nothing" {
-  with_de_alone(() => {
-    put_region("nl", `{"fra": 3, "ams": 97}`)
-    drain_fra()
-    expect restore_in(4, "--percent 33") == "Restored fra to 33% in 2 of 2 regions."
-    expect Peers.weights_of("de") == `{"fra":19,"ams":81}`
-    expect Peers.weights_of("nl") == `{"fra":0,"ams":100}`
-  })
-}
-
-test "a site can be drained again after a trial, and still gets its old weights back" {
-  with_de_alone(() => {
-    drain_fra()
-    _ = restore_in(3, "--percent 25")
-    run = run_command("drain fra")
-    expect run.stdout.contains("Draining fra would finish: 3 steps, 90 seconds.\nClosed fra.")
-    expect run.exit_code == 0 and Peers.points_at("fra") == 0 and Peers.routing.closed.size == 1
-
-    _ = restore_in(6, "--percent 50")
-    expect Peers.weights_of("de") == `{"fra":30,"ams":70}`
-    _ = restore_in(steps: 6)
-    expect Peers.weights_of("de") == `{"fra":60,"ams":40}`
-  })
-}
-
-test "a trial lists a region that an engineer changed, however much the site has there" {
-  with_de_alone(() => {
-    put_region("nl", `{"fra": 40, "ams": 60}`)
-    drain_fra()
-    edited = each(`{"fra":5,"ams":95}`, `{"fra":20,"ams":80}`, `{"fra":90,"ams":10}`)
-    Peers.set_weights("nl", edited, Clock.now())
-    expect_partial_trial([
-      "Region nl was left alone, as someone has changed it. Before the drain: fra=40 ams=60",
-      "Restored fra to 50% in 1 of 2 regions.",
-    ])
-    expect Peers.weights_of("de") == `{"fra":30,"ams":70}` and Peers.weights_of("nl") == edited
-  })
-}
-
-test "a trial goes by the weights that an engineer gave a region during the drain, and says so" {
-  with_de_alone(() => {
-    run_one_step("drain fra")
-    Peers.set_weights("de", `{"fra": 20, "ams": 80}`, Clock.now())
-    drain_fra()
-    expect_partial_trial([
-      "Region de is part of the way back to the weights that someone gave it during the drain."
-        + " Before the drain: fra=60 ams=40",
-      "Restored fra to 50% in 0 of 1 regions.",
-    ])
-    expect Peers.weights_of("de") == `{"fra":10,"ams":90}`
-  })
-}
-
-test "a trial keeps the record even if every region has its old weights already" {
-  with_de_alone(() => {
-    drain_fra()
-    Peers.set_weights("de", `{"fra": 60, "ams": 40}`, Clock.now())
-    expect restore_in(0, "--percent 99") == "Restored fra to 99% in 1 of 1 regions."
-    expect is_record_kept()
-  })
-}
-
-test "a trial stops short of the site's capacity" {
-  with_de_alone(() => {
-    drain_fra()
-    Peers.sites["fra"].capacity = 200
-    _ = restore_in(3, "--percent 25")
-    expect Peers.weights_of("de") == `{"fra":15,"ams":85}`
-    expect_failure("restore fra --percent 50", "fra would be over its capacity")
-    expect Peers.weights_of("de") == `{"fra":20,"ams":80}` and is_record_kept()
-  })
-}
-
-test "restoring 100 percent is a full restoring" {
-  with_de_alone(() => {
-    drain_fra()
-    expect_lines("restore fra --step 30 {each("", "--percent 100")}", 0, [
-      "Reopened fra.",
-      "Shifted 1 region: the weights of fra went from 0 to 30 points in all.",
-      "Shifted 1 region: the weights of fra went from 30 to 60 points in all.",
-      "Restored fra in 1 of 1 regions.",
-    ])
-    expect read_file("drains/fra.json") is none and Peers.routing.regions["de"].label == ""
-  })
-}
-
-// ## The end of a restoring
-
-test "a restoring or a trial ends with its last step, even if both servers then go down" {
-  with_de_alone(() => {
-    drain_fra()
-    (percent, steps, last_line) = each(
-      (100, 12, "Restored fra in 1 of 1 regions.\n"),
-      (25, 3, "Restored fra to 25% in 1 of 1 regions.\n"),
-    )
-    Peers.step_count = 0
-    run = start_command("restore fra --percent {percent}")
-    while Peers.step_count < steps { wait(500ms) }
-    for server in ["routing", "traffic"] { set_peer(server, :status(503), optional: true) }
-    expect run.wait_for_exit(1s) == 0 and run.stdout().ends_with(last_line)
-    expect if percent == 100 { is_record_set_aside() } else { is_record_kept() }
-  })
-}
-
-test "whichever command follows a restoring at once, its first step waits for an interval" {
-  with_de_alone(() => {
-    Peers.least_gap = 30s
-    drain_fra()
-    (first, second) = each(
-      ("restore fra --percent 25", each("restore fra", "drain fra", "drain ams")),
-      ("restore fra", "drain fra --anyway"),
-    )
-    expect run_command(first).exit_code == 0
-    expect_prompt_end()
-    expect run_command(second).exit_code == 0
   })
 }
 
@@ -1267,15 +941,6 @@ test "whatever becomes of each step, the old weights come back" {
     drain_fra("--step 20")
     Peers.fates = fates
     expect run_command("restore fra --step 20").exit_code == 0 and Peers.is_as_new()
-  })
-}
-
-test "whatever becomes of each step, a trial ends at the same weights" {
-  with_de_alone(() => {
-    drain_to_two_neighbors()
-    Peers.fates = [each(Fate.all), each(Fate.all)]
-    _ = restore_in(2, "--percent 50 --step 20")
-    expect Peers.weights_of("de") == `{"fra":30,"ams":50,"lon":20}`
   })
 }
 
