@@ -1,14 +1,7 @@
-// These tests run the real main against the fake network, on a simulated disk and clock.
-import server/scenarios {
-  HostProcess, Peers, peer_address, read_file, run_command, set_disk_fault, set_peer, start_command,
-  wait,
-}
-import ./scenes/commands {
-  drain_fra, expect_failure, expect_prompt_end, is_record_kept, run_one_step,
-}
-import ./scenes/drawn { Story }
-import ./scenes/network { Entry, Fate, Network }
-import ./scenes/turns { TrialPercent, Turn, expect_restores_to }
+// A scene runs the real main against the fake network, on a simulated disk and clock. The scenes
+// are in src/scenes, by subject, along with that network and the helpers that they share.
+import server/scenarios { Peers, peer_address, run_command }
+import ./scenes/network { Network }
 
 with scenarios
 with Peers = Network.new()
@@ -43,364 +36,5 @@ test "a bad option or setting exits with 2" {
       "ROUTING_URL=nonsense drain fra",
     )
     expect run_command(command).exit_code == 2
-  })
-}
-
-// ## Any network
-
-fn set_up(story: Story) {
-  Peers.routing = story.routing()
-  Peers.sites = story.pops()
-  Peers.lag = Duration.from_seconds(story.lag)
-  Peers.drift = story.drift
-  Peers.omits_zeros = story.omits_zeros
-  Peers.excuse_all(Clock.now())  // A site may start out over its capacity, or on its way there.
-}
-
-test "any network is drained and restored safely, whatever changes meanwhile" (story: Story) {
-  set_time_limit(120s)
-  with_network(() => {
-    set_up(story)
-    Peers.least_gap = Duration.from_seconds(story.interval)
-    fra = copy Peers.sites["fra"]
-    options = "--step {story.step} --interval {story.interval}s --patience 24h"
-
-    Peers.script = story.script(story.while_draining)
-    Peers.headroom = story.headroom else 0
-    drain_fra("{options} --anyway --headroom {Peers.headroom}")
-    Peers.headroom = 0
-    var originals = Map<Text, Map<Text, Int>>()
-    for move in copy Peers.moves {
-      expect 1 <= move.was["fra"] - move.now["fra"] <= story.step
-      expect move.was.all((site, share) => site == "fra" or move.now[site] >= share)
-      _ = originals.get_or_insert(move.region, move.was)
-    }
-
-    // Any room that fra was given for the drain's sake is taken away again.
-    Peers.sites["fra"].capacity = fra.capacity
-    Peers.sites["fra"].ramp = fra.ramp
-    wait(2m)
-    Peers.moves = []
-    Peers.script = story.script(story.while_restoring)
-    run = run_command("restore fra {options}")
-    expect_prompt_end()
-    for move in copy Peers.moves {
-      expect not move.is_first  // That would overwrite a person's change.
-      expect 1 <= move.now["fra"] - move.was["fra"] <= story.step
-      for site, share in move.now {
-        ends = [move.was[site], move.by_hand[site]]
-        expect min(ends[0], ends[1]) <= share <= max(ends[0], ends[1])
-      }
-    }
-
-    regions = copy Peers.routing.regions
-    for name, entry in regions { expect entry.weights == Peers.by_hand(name) }
-    is_complete = originals.all((name, weights) => regions[name].weights == weights)
-    expect run.exit_code == if is_complete { 0 } else { 3 }
-    expect Peers.routing.closed.is_empty()
-  })
-}
-
-// Since `start`, each of fra's neighbors has given back the same fraction of its excess.
-fn expect_relieved_alike(start: Map<Text, Int>, now: Map<Text, Int>, old_weights: Map<Text, Int>) {
-  (gained, owed) = (now["fra"] - start["fra"], old_weights["fra"] - start["fra"])
-  for site, share in start {
-    if site == "fra" { continue }
-    (given, excess) = (share - now[site], share - old_weights[site])
-    expect (given * owed - excess * gained).abs() < owed
-  }
-}
-
-data Trial { percent: TrialPercent, is_interrupted: Bool, is_drained_after: Bool }
-
-fn run_trial(trial: Trial, options: Str) {
-  start = copy Peers.routing.regions
-  command = "restore fra --percent {trial.percent} {options}"
-  Peers.moves = []
-  if trial.is_interrupted {
-    run_one_step(command)
-  } else {
-    run = run_command(command)
-    expect run.exit_code == if run.stdout.contains("\nRegion ") { 3 } else { 0 }
-    expect_prompt_end()
-  }
-
-  expect is_record_kept()
-  for move in copy Peers.moves {
-    expect not move.is_first and move.was["fra"] < move.now["fra"]
-    expect move.now["fra"] * 100 <= move.by_hand["fra"] * trial.percent
-  }
-
-  for name, entry in copy Peers.routing.regions {
-    (was, now, old_weights) = (start[name].weights, entry.weights, Peers.by_hand(name))
-    if now == old_weights { continue }  // It was never drained, or a person wrote it last.
-    expect_relieved_alike(was, now, old_weights)
-    if not trial.is_interrupted {
-      expect now["fra"] == max(was["fra"], old_weights["fra"] * trial.percent / 100)
-    }
-  }
-}
-
-test "any network comes back from any trials and drains, whatever changes meanwhile" (
-  story: Story,
-  trials: [Trial; 3],
-) {
-  set_time_limit(120s)
-  with_network(() => {
-    set_up(story)
-    Peers.least_gap = Duration.from_seconds(story.interval)
-    fra = copy Peers.sites["fra"]
-    options = "--step {max(story.step, 5)} --interval {story.interval}s --patience 24h"
-    Peers.script = story.script(story.while_draining)
-    drain_fra("{options} --anyway")
-
-    Peers.sites["fra"].capacity = fra.capacity
-    Peers.sites["fra"].ramp = fra.ramp
-    wait(2m)
-    Peers.script = story.script(story.while_restoring)
-    for trial in trials {
-      run_trial(trial, options)
-      if trial.is_drained_after { drain_fra("{options} --anyway") }
-    }
-
-    _ = run_command("restore fra {options}")
-    for name, entry in copy Peers.routing.regions { expect entry.weights == Peers.by_hand(name) }
-    expect read_file("drains/fra.json") is none
-  })
-}
-
-// What a region's weights route to a site, in hundredths of a Mbps.
-fn routed(regions: Map<Text, Entry>, name: Str, site: Str) -> Int {
-  Peers.sites.values().sum(pop => pop.load[name]) * (regions[name].weights.get(site) else 0)
-}
-
-fn projected_mbps(regions: Map<Text, Entry>, site: Str) -> Int {
-  regions.keys()
-    .sum(name => max(routed(regions, name, site), Peers.sites[site].load[name] * 100))
-    .ceil_div(100)
-}
-
-// The Region and Site lines for what has really happened since the table was `start`.
-fn lines_in_hindsight(start: Map<Text, Entry>) -> List<Text> {
-  end = copy Peers.routing.regions
-  var lines = List<Text>()
-  for name in start.keys().sorted() {
-    if start[name].weights["fra"] == 0 { continue }
-    shares = end[name].weights.map((site, share) => "{site}={share}")
-    lines.push("Region {name}: {shares.sorted().join(" ")}")
-  }
-
-  for site in Peers.sites.keys().sorted() {
-    if site == "fra"
-        or start.all((name, was) => was.weights.get(site) == end[name].weights.get(site)) {
-      continue
-    }
-
-    (was, now) = (projected_mbps(start, site), projected_mbps(end, site))
-    lines.push("Site {site}: {was} to {now} of {Peers.sites[site].capacity} Mbps")
-  }
-
-  lines
-}
-
-test "while any network's figures stay the same, a drain does just what its preview said" (
-  story: Story,
-) {
-  set_time_limit(120s)
-  with_network(() => {
-    set_up(story)
-    Peers.drift = 0
-    Peers.headroom = story.headroom else 0
-    start = copy Peers.routing.regions
-    options = "--step {story.step} --interval {story.interval}s --headroom {Peers.headroom}"
-      + " --residual 1000000 --patience 3m"
-    preview = run_command("preview fra {options}")
-    lines = preview.stdout.lines().map(line => copy line)
-    expect Peers.patch_count == 0
-
-    var drain = run_command("drain fra {options}")
-    if preview.exit_code == 4 {
-      expect drain == preview and Peers.patch_count == 0
-      drain = run_command("drain fra {options} --anyway")
-    }
-
-    end = copy Peers.routing.regions
-    stuck = lines.filter(line => line.starts_with("Stuck: "))
-    expect stuck.size == end.count((_, entry) => entry.weights["fra"] > 0)
-    expect (preview.exit_code, drain.exit_code) == if stuck.is_empty() { (0, 0) } else { (4, 1) }
-    expect stuck.is_empty()
-      or stuck.any(line => drain.stdout.contains(line.replace("Stuck", "Waiting")))
-
-    steps = Peers.step_count.with_noun("step")
-    seconds = (Peers.step_count * story.interval).with_noun("second").replace(",", "")
-    left = end.keys().sum(name => routed(end, name, "fra")).ceil_div(100)
-    verdict = if stuck.is_empty() {
-      "finish: {steps}, {seconds}"
-    } else {
-      "stall: {steps}, {left} Mbps left"
-    }
-
-    expect lines == lines_in_hindsight(start) + stuck + ["Draining fra would {verdict}."]
-  })
-}
-
-type Pause = Int where 0 <= it <= 120  // seconds
-
-test "any network comes back from runs that overlap, are killed and lose their replies" (
-  story: Story,
-  turns: [(Turn, Pause); 10],
-  fates: [Fate; 12],
-) {
-  set_time_limit(120s)
-  with_network(() => {
-    set_up(story)
-    Peers.script = story.script([])
-    Peers.fates = copy fates[..]
-    start = copy Peers.routing.regions
-    var runs = List<HostProcess>()
-    for (turn, pause) in turns {
-      run = start_command("{turn.command()} --step {max(story.step, 10)} --patience 3m")
-      wait(Duration.from_seconds(pause))
-      if turn.is_interrupted { run.signal(:kill) }
-      runs.push(run)
-    }
-
-    for run in runs { expect run.wait_for_exit(24h) is some(code) and code != 101 }
-    expect_restores_to(start, rounds: turns.size)
-  })
-}
-
-// ## Failures
-
-// Runs restore unless an earlier run got as far as retiring the record, or never made one.
-fn finish_restoring() {
-  if read_file("drains/fra.json") is not none { expect run_command("restore fra").exit_code == 0 }
-}
-
-test "whatever fails during a drain, it can be finished and undone" {
-  set_time_limit(120s)
-  with_network(() => {
-    run = simulate(() => run_command("drain fra --step 100"))
-    if run.stdout.contains("is empty") { expect Peers.load_at("fra") == 0 }
-    if each(true, false) { drain_fra("--step 100") }
-    finish_restoring()
-    expect Peers.is_as_new()
-  })
-}
-
-test "whatever fails during a restore, it can be finished" {
-  set_time_limit(120s)
-  with_network(() => {
-    drain_fra("--step 100")
-    _ = simulate(() => run_command("restore fra --step 100"))
-    finish_restoring()
-    expect Peers.is_as_new()
-  })
-}
-
-test "a step that an engineer undoes isn't redone, even though its reply was lost" {
-  with_network(() => {
-    drain_fra()
-    drained = Peers.weights_of("de")
-    restore = start_command("restore fra")
-    wait(10s)
-    before = Peers.weights_of("de")
-    Peers.fates = [:reply_lost]
-    wait(30s)
-    expect Peers.weights_of("de") != before and before != drained
-
-    Peers.set_weights("de", before, Clock.now())
-    expect restore.wait_for_exit(1h) == 3 and Peers.weights_of("de") == before
-  })
-}
-
-test "a first step that was made is undone, even though the answer to it was a conflict" {
-  with_network(() => {
-    Peers.fates = [:sent_twice]
-    drain_fra()
-    expect run_command("restore fra").exit_code == 0
-    expect Peers.weights_of("de") == `{"fra":60,"ams":40,"lon":0}` and Peers.is_as_new()
-  })
-}
-
-test "whatever becomes of each step, the old weights come back" {
-  with_network(() => {
-    fates: List<Fate> = [each(Fate.all), each(Fate.all), each(Fate.all)]
-    Peers.fates = fates
-    drain_fra("--step 20")
-    Peers.fates = fates
-    expect run_command("restore fra --step 20").exit_code == 0 and Peers.is_as_new()
-  })
-}
-
-test "steps that are made count as progress, even though none is confirmed" {
-  with_network(() => {
-    Peers.fates = List.filled(12, Fate.failed_late)
-    drain_fra("--patience 2m")
-  })
-}
-
-test "viewers who leave count as progress, even though the site was emptier before" {
-  with_network(() => {
-    Peers.script = [(0, :make_room)]
-    Peers.drift = 10
-    drain = start_command("drain fra --step 100 --patience 2m")
-    wait(9m)
-    expect 0 < Peers.load_at("fra") < 100
-
-    // Someone sends de back there, and all its viewers arrive before the drain's next step.
-    Peers.set_weights("de", `{"fra": 60, "ams": 40, "lon": 0}`, Clock.now())
-    Peers.set_demand("de", 0, Clock.now())
-    Peers.set_demand("de", 1000, Clock.now())
-    expect drain.wait_for_exit(1h) == 0 and Peers.load_at("fra") == 0
-  })
-}
-
-test "a run with little patience finishes if its steps are made, and gives up if they aren't" {
-  with_network(() => {
-    fate = each(Fate.all)
-    sent_back: Map<Text, Int> = Map.of_pairs([("fra", 60), ("ams", 40), ("lon", 0)])
-    Peers.script = [(0, :make_room), (each(3, 12, 18, 24), :by_hand("de", sent_back, false))]
-    Peers.drift = 5
-    Peers.fates = List.filled(100, fate)
-    if not fate.is_made {
-      return expect_failure("drain fra --anyway --patience 2m", "without progress")
-    }
-
-    drain_fra("--anyway --step 10 --patience 2m")
-    _ = run_command("restore fra --step 10 --patience 2m")
-    expect Peers.points_at("fra") == 90
-  })
-}
-
-test "a drain and a restore ride out flaky servers" {
-  with_network(() => {
-    for command in ["drain fra", "restore fra"] {
-      set_peer("routing", :ok)
-      run = start_command(command)
-      wait(10s)
-      set_peer("routing", :flaky(30))
-      set_peer("traffic", :flaky(30))
-      expect run.wait_for_exit(5h) == 0
-    }
-
-    expect Peers.is_as_new()
-  })
-}
-
-test "no weight changes if the record can't be saved" {
-  with_network(() => {
-    drain = start_command("drain fra")
-    wait(10s)
-    set_disk_fault(:full)
-    expect drain.wait_for_exit(1h) == 1 and Peers.step_count == 1
-  })
-}
-
-test "a step isn't sent if its measurement grew too old while the record was being saved" {
-  with_network(() => {
-    set_disk_fault(:slow(3m))
-    expect_failure("drain fra", "too old")
-    expect Peers.step_count == 0
   })
 }
