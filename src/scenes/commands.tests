@@ -9,8 +9,9 @@ with Peers = Network.new()
 
 // ## Any command
 
-pub fn under(query: Str, command: Str) -> Text {
-  "ROUTING_URL='{peer_address("routing")}{query}' {command}"
+// The command, with a query or more of a path at the end of its ROUTING_URL.
+pub fn under(suffix: Str, command: Str) -> Text {
+  "ROUTING_URL='{peer_address("routing")}{suffix}' {command}"
 }
 
 // Interrupts a command once it has had time for one step.

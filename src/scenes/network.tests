@@ -64,8 +64,9 @@ const tick = 10s
 
 pub shared type Network {
   pub routing: Routing,
-  pub sites: Map<Text, Pop>,  // as they really are
-  pub lag: Duration = 20s,    // how far the measurements are behind
+  pub sites: Map<Text, Pop>,      // as they really are
+  pub lag: Duration = 20s,        // how far the measurements are behind
+  pub clock_lead: Duration = 0s,  // how far ahead the traffic server dates them
   pub ticks_per_report: Int = 1,
   pub drift: Int = 50,  // how many Mbps of a region follow the weights in a tick
   pub headroom: Int = 0,  // the percentage of a site's capacity that each step has to leave free
@@ -162,6 +163,7 @@ fn Network.report(edit self, now: Moment) -> Report {
   due = @history.find_last_where(each => each.measured_at <= now - @lag) else 0
   latest = @history[due - due % @ticks_per_report]
   var report = copy latest, counted = copy latest
+  report.measured_at += @clock_lead
   @is_figure_owed = false
   for site, edit pop in report.sites {
     listing = @routing.regions.keys().filter(name => @routing.regions[name].weights.has(site))

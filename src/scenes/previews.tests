@@ -1,6 +1,6 @@
 // Previews, and the look that a drain takes before it starts.
 import server/scenarios {
-  HostProcess, Peers, main_host, read_file, run_command, start_command, wait, write_file,
+  HostProcess, Peers, main_host, read_file, run_command, set_peer, start_command, wait, write_file,
 }
 import ./commands {
   drain_fra, expect_failure, expect_lines, expect_refusal, expect_to_finish, run_one_step, under,
@@ -112,6 +112,16 @@ test "there's no verdict without a usable measurement" {
   })
 }
 
+test "there's no verdict on a measurement that's dated in the future" {
+  with_de_alone(() => {
+    Peers.clock_lead = 1m
+    expect_refusal(
+      "{each("preview", "drain")} fra",
+      "without progress: the latest measurement is dated in the future",
+    )
+  })
+}
+
 test "a preview refuses the sites and records that a drain would" {
   with_de_alone(() => {
     expect_refusal("preview syd", "no region lists a site called syd")
@@ -138,6 +148,18 @@ test "a closure that someone makes during the wait for a measurement is refused 
     Peers.dropped_figures = Set()
     expect run.wait_for_exit(1m) == 1 and run.stderr().contains("closed by someone else")
     expect Peers.patch_count == 0 and read_file("drains/fra.json") is none
+  })
+}
+
+test "a preview notices someone's closure even while the traffic server is down" {
+  with_de_alone(() => {
+    set_peer("traffic", :status(503))
+    preview = start_command("preview fra")
+    expect preview.wait_for_exit(1m) is none
+    Peers.routing.closed = [Closed { site: "fra", by: "someone" }]
+    Peers.routing.version += 1
+    expect preview.wait_for_exit(1m) == 1
+    expect preview.stderr().contains("was closed by someone else")
   })
 }
 

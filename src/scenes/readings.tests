@@ -2,8 +2,8 @@
 import server/scenarios { Peers, read_file, run_command, start_command, wait }
 import ../main { with_network }
 import ./commands {
-  drain_fra, each_start, expect_ending, expect_failure, expect_to_finish, is_record_kept,
-  is_record_set_aside, restore_in, under,
+  drain_fra, each_start, expect_ending, expect_failure, expect_lines, expect_to_finish,
+  is_record_kept, is_record_set_aside, restore_in, under,
 }
 import ./drawn { Pick }
 import ./layouts { add_site, put_region, with_de_alone, with_empty_network }
@@ -137,6 +137,31 @@ test "a region that lists no other site is stuck on a switched-off one, and says
     run = run_command("drain fra")
     expect run.exit_code == 4
       and run.stdout.contains("Stuck: region de can't move, as par {words}.")
+  })
+}
+
+test "a drain doesn't send even an idle region to a site whose capacity is 0" {
+  with_empty_network(() => {
+    put_region("de", `{"fra": 100, "par": 0}`, load: `{}`)
+    switch_off_par(is_reported: true)
+    expect_lines("preview fra --headroom 10", 4, [
+      "Region de: fra=100 par=0",
+      "Stuck: region de can't move, as par would be over its limit.",
+      "Draining fra would stall: 0 steps, 0 Mbps left.",
+    ])
+  })
+}
+
+test "restoring sends an idle region back to a site whose capacity is 0" {
+  with_empty_network(() => {
+    put_region("de", `{"fra": 60, "ams": 40}`, load: `{}`)
+    drain_fra()
+    expect Peers.step_count == 12
+
+    Peers.sites["fra"].capacity = 0
+    wait(10s)  // That's until the next measurement.
+    _ = restore_in(steps: 12)
+    expect Peers.weights_of("de") == `{"fra":60,"ams":40}`
   })
 }
 

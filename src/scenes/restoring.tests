@@ -4,10 +4,11 @@ import server/scenarios {
 }
 import ../main { with_network }
 import ./commands {
-  drain_fra, expect_failure, expect_prompt_end, is_record_kept, is_record_set_aside,
+  drain_fra, expect_failure, expect_prompt_end, expect_refusal, is_record_kept, is_record_set_aside,
+  restore_in,
 }
 import ./layouts { with_de_alone }
-import ./network { Network }
+import ./network { Closed, Network }
 
 with scenarios
 with Peers = Network.new()
@@ -51,6 +52,60 @@ test "restoring stops at the site's capacity if a region has grown in the meanti
 
     Peers.set_demand("de", 1000, Clock.now())
     expect restore.wait_for_exit(1h) == 0 and Peers.is_as_new()
+  })
+}
+
+test "restoring stops if someone closes the site again, and goes on once their closure is gone" {
+  with_de_alone(() => {
+    drain_fra()
+    restore = start_command("restore fra")
+    while Peers.points_at("fra") < 10 { wait(1s) }
+    Peers.routing.closed = [Closed { site: "fra", by: "someone" }]
+    Peers.routing.version += 1
+    expect restore.wait_for_exit(1m) == 1
+    expect restore.stderr().contains("someone has closed fra again, so restoring it has stopped")
+    expect Peers.weights_of("de") == `{"fra":10,"ams":90}` and is_record_kept()
+    expect_refusal("restore fra", "was closed by someone else")
+
+    Peers.routing.closed = []
+    Peers.routing.version += 1
+    _ = restore_in(steps: 10)
+  })
+}
+
+test "a restoring that can't read the traffic leaves the site open, and a drain closes it again" {
+  with_de_alone(() => {
+    drain_fra()
+    set_peer("traffic", :status(404))
+    restore = start_command("restore fra")
+    expect restore.wait_for_exit(1s) == 1 and restore.stdout() == "Reopened fra.\n"
+    expect restore.stderr().contains("can't read the traffic")
+    expect Peers.step_count == 12 and Peers.routing.closed.is_empty() and is_record_kept()
+
+    set_peer("traffic", :ok)
+    drain = run_command("drain fra")
+    expect drain.stdout.starts_with("Draining fra would finish: 0 steps, 0 seconds.\n")
+    expect drain.exit_code == 0 and Peers.routing.closed.any(closed => closed.site == "fra")
+    _ = restore_in(steps: 12)
+  })
+}
+
+test "a second maintenance goes back to its own old weights, and its record replaces the first's" {
+  with_de_alone(() => {
+    drain_fra()
+    first_id = copy Peers.routing.closed[0].by
+    _ = restore_in(steps: 12)
+
+    Peers.set_weights("de", `{"fra": 30, "ams": 70}`, Clock.now())
+    Peers.step_count = 0
+    drain_fra()
+    second_id = copy Peers.routing.closed[0].by
+    expect Peers.step_count == 6
+    expect restore_in(steps: 6) == "Restored fra in 1 of 1 regions."
+    expect Peers.weights_of("de") == `{"fra":30,"ams":70}`
+
+    set_aside = read_file("drains/fra.json.done") else panic("restoring sets its record aside")
+    expect set_aside.contains(second_id) and not set_aside.contains(first_id)
   })
 }
 

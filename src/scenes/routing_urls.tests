@@ -1,11 +1,23 @@
 // Which values of ROUTING_URL a record opens under.
 import server/scenarios { Peers, count_files_containing, peer_address, run_command, write_file }
-import ./commands { expect_refusal, run_one_step, under }
+import ./commands { drain_fra, expect_ending, expect_refusal, run_one_step, under }
 import ./layouts { with_de_alone }
 import ./network { Network }
 
 with scenarios
 with Peers = Network.new()
+
+test "a record is refused under another path, but a slash at the end makes no difference" {
+  with_de_alone(() => {
+    drain_fra()
+    for verb in ["preview", "drain", "restore"] {
+      command = under("/v2", "{verb} fra")
+      expect_refusal(command, "is the record of a drain on another routing server")
+    }
+
+    expect_ending(under("/", "restore fra"), 0, `{"fra":60,"ams":40}`)
+  })
+}
 
 test "a run on staging leaves production's record alone" {
   with_de_alone(() => {
