@@ -1,5 +1,6 @@
 // Proposes the next step. Nothing here calls a server, and src/safety checks what it proposes.
 import ./budget { Budget, Shortage }
+import ./labels
 import ./record { Record, can_undo, is_next_write }
 import ./safety { Pace, Snapshot }
 import ./target { Target }
@@ -138,7 +139,7 @@ fn adopt_and_sign(changes: Changes, table: Table, edit record: Record) -> Change
 // Another site whose drain has begun on this region and not finished it. Two drains that took turns
 // at one region would each make the other's half-done work its baseline.
 fn unfinished_drain(table: Table, region: Region, site: Str) -> Text? {
-  id = try record.last_drain(region)
+  id = try labels.last_drain(region)
   closure = try table.closed.first_where(closure => closure.by == id)
   if closure.site != site and region.share(closure.site) > 0 { closure.site } else { none }
 }

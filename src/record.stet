@@ -4,6 +4,7 @@
 // regions that it writes. So after a crash or a lost reply, the routing table itself says whether a
 // region's last change was the drain's or someone else's.
 import json { Json }
+import ./labels { step_in }
 import ./weights { Changes, Region, Table }
 
 // What has become of the confirmed steps that were taken from a baseline.
@@ -39,44 +40,15 @@ pub data Record {
 
 pub Record is Json { is_saved = true }
 
-const label_prefix = "sitedrain"
-
-// A label names the region, so it doesn't match in another that it's copied to, and it names the
-// baseline, so an old copy of the record can't restore a region either.
 fn Record.label_start(self, name: Str, baseline: Baseline) -> Text {
-  place = if baseline.label_names_region { "in {name.percent_encode()} " } else { "" }
-  "{label_prefix} {@id} {place}from version {baseline.version}"
-}
-
-// It also quotes the weights, so it stops matching even if an engineer's edit keeps it. An earlier
-// release's labels have no number, and count as step 0.
-fn label(start: Str, step: Int, region: Region) -> Text {
-  claim if step > 0 { step_in(result, start) == step }
-
-  if step > 0 {
-    proof number_reads_back(step, 0)
-  }
-
-  number = if step == 0 { "" } else { " step {step}" }
-  "{start}{number}: {region.weights_text()}"
-}
-
-fn step_in(label: Str, start: Str) -> Int {
-  rest = label.strip_prefix("{start} step ") else return 0
-  rest.cut(':').0.parse_digits(10) else 0
-}
-
-// The id of the drain that wrote these weights, if one did.
-pub fn last_drain(region: Region) -> Str? {
-  (id, _) = (try region.label.strip_prefix("{label_prefix} ")).cut(' ')
-  if region.label.ends_with(region.weights_text()) { id } else { none }
+  labels.start_for(@id, if baseline.label_names_region { name } else { none }, baseline.version)
 }
 
 // Whether the table has this drain's closure or one of its labels, even on weights that have since
 // been changed.
 pub fn Record.shows_in(self, table: Table) -> Bool {
   table.closed.any(closure => closure.by == @id)
-    or table.regions.any((_, region) => region.label.starts_with("{label_prefix} {@id} "))
+    or table.regions.any((_, region) => labels.names_drain(region.label, @id))
 }
 
 // Whether the region is exactly as this drain last wrote it.
@@ -87,7 +59,7 @@ pub fn Record.owns(self, name: Str, region: Region) -> Bool {
 fn Record.wrote(self, name: Str, baseline: Baseline, region: Region) -> Bool {
   start = @label_start(name, baseline)
   step = step_in(region.label, start)
-  step >= baseline.confirmed_step and region.label == label(start, step, region)
+  step >= baseline.confirmed_step and region.label == labels.text(start, step, region)
 }
 
 // Whether another drain has written the region since this one last found it.
@@ -109,7 +81,7 @@ fn Record.is_overruled(self, name: Str, region: Region) -> Bool {
 }
 
 fn Record.is_another_drains(self, region: Region) -> Bool {
-  last_drain(region) is some(id) and id != @id
+  labels.last_drain(region) is some(id) and id != @id
 }
 
 // Goes back to a buried baseline in each region where what was written from it is on top again,
@@ -164,7 +136,7 @@ pub fn Record.sign(self, name: Str, table: Table, edit region: Region) {
   require @baselines.has(name)
   claim is_next_write(self, name, table, region) and identical(region.weights, old region.weights)
 
-  region.label = label(@label_start(name, @baselines[name]), @next_step(name, table), region)
+  region.label = labels.text(@label_start(name, @baselines[name]), @next_step(name, table), region)
 }
 
 fn Record.next_step(self, name: Str, table: Table) -> Int {

@@ -1,3 +1,4 @@
+import ./labels { last_drain }
 import ./samples { region, table_of }
 
 // A record and a table, after one step of a drain.
