@@ -1,8 +1,24 @@
 // What a drain has to remember so that it can be undone.
 //
-// The record holds each region as the drain found it, and each step leaves a numbered label on the
-// regions that it writes. So after a crash or a lost reply, the routing table itself says whether a
-// region's last change was the drain's or someone else's.
+// The record holds a *baseline* for each region, which is the region as the drain found it, and
+// each step leaves a label on the regions that it writes. So after a crash or a lost reply, the
+// routing table itself says whether the drain *owns* a region, which means that it wrote it last.
+// Restoring only moves the regions that the drain owns, and takes each back to its baseline, label
+// and all.
+//
+// Drains that overlap in a region form a stack, and are undone from the top. No record knows of
+// another, so the labels are all that links them:
+//
+// 1. Fra is drained and given a trial. Its record owns de.
+// 2. Ams is drained, which *covers* fra's work. Ams's baseline for de has fra's label. Restoring
+//    fra now would leave de alone, and keep its record for the work that's beneath.
+// 3. Fra is drained again. It *buries* its first baseline, and takes a new one, with ams's label.
+// 4. Restoring fra goes back to that new baseline, so ams's record owns de again.
+// 5. Restoring ams brings back the label from fra's trial.
+// 6. Restoring fra finds that label, *unearths* the first baseline and goes back to it.
+//
+// An engineer who rolls de back from 3 to 1 leaves it just as 5 does. But then fra's steps from 3
+// are still *standing* in its record, so nothing is unearthed, and the rollback is left alone.
 import json { Json }
 import ./labels { step_in }
 import ./weights { Changes, Region, Table }
@@ -56,22 +72,26 @@ fn Record.wrote(self, name: Str, baseline: Baseline, region: Region) -> Bool {
   step >= baseline.confirmed_step and region.label == labels.text(start, step, region)
 }
 
-// Whether another drain has written the region since this one last found it.
-pub fn Record.is_covered(self, name: Str, region: Region) -> Bool {
-  baseline = @baselines.get(name) else return false
-  region != baseline.region and @is_another_drains(region)
+// What has become of a region since the drain took its latest baseline there.
+type RegionState =
+  | unrecorded   // The drain has no baseline for it.
+  | owned        // It's exactly as the drain last wrote it.
+  | at_baseline  // It's exactly as the drain found it.
+  | covered      // Another drain has changed it.
+  | edited       // A person has changed it, or rolled it back.
+
+fn Record.state_of(self, name: Str, region: Region) -> RegionState {
+  baseline = @baselines.get(name) else return :unrecorded
+  if @wrote(name, baseline, region) { return :owned }
+  if region == baseline.region { return :at_baseline }
+  if @is_another_drains(region) { :covered } else { :edited }
 }
 
-// Whether restoring another drain may give this one more to undo in the region.
-pub fn Record.waits_for_another(self, name: Str, region: Region) -> Bool {
+// Whether another drain wrote the region last, and restoring it may give this one more to undo.
+pub fn Record.has_work_beneath(self, name: Str, region: Region) -> Bool {
   baseline = @baselines.get(name) else return false
   has_buried = @buried.get(name) is some(earlier) and not earlier.is_empty()
   @is_another_drains(region) and (has_buried or region != baseline.region)
-}
-
-// Whether a region that no drain wrote last was changed by hand while this one's steps stood there.
-fn Record.is_overruled(self, name: Str, region: Region) -> Bool {
-  @baselines.get(name) is some(baseline) and baseline.is_standing() and region != baseline.region
 }
 
 fn Record.is_another_drains(self, region: Region) -> Bool {
@@ -112,13 +132,12 @@ pub fn Record.adopt(edit self, name: Str, table: Table) {
   claim every other: Text { other == name or has_same_entry(self, old self, other) }
 
   region = table.regions[name]
-  if @owns(name, region) { return }
-
-  if @is_covered(name, region) {
-    @buried.get_or_insert(name, []).push(@baselines[name])
-  } else if @is_overruled(name, region) {
-    // These weights may have a buried baseline's label, and restoring still has to stop at them.
-    _ = @buried.swap_remove(name)
+  match @state_of(name, region) {
+    :owned => return
+    :unrecorded | :at_baseline => {}
+    :covered => @buried.get_or_insert(name, []).push(@baselines[name])
+    // A rollback of standing steps may have a buried baseline's label. Restoring has to stop there.
+    :edited => if @baselines[name].is_standing() { _ = @buried.swap_remove(name) }
   }
 
   original = copy (@baselines.get(name)?.original else region)
@@ -128,9 +147,7 @@ pub fn Record.adopt(edit self, name: Str, table: Table) {
 // ## The terms that claims use
 
 // The record holds the weights to go back to. If the drain wrote the region last, those are the
-// ones that it `had` already. Otherwise they're the ones in the table, and if another drain wrote
-// those, the ones that it had are kept beneath them. Nothing is kept beneath weights that a person
-// put in place of its confirmed steps.
+// ones that it `had` already. Otherwise they're the ones in the table.
 pub spec fn has_baseline_for(record: Record, had: Record, name: Str, table: Table) -> Bool {
   current = table.regions.get(name) else return false
   baseline = record.baselines.get(name) else return false
@@ -140,17 +157,18 @@ pub spec fn has_baseline_for(record: Record, had: Record, name: Str, table: Tabl
     identical(baseline.region, current)
       and baseline.version == table.version
       and baseline.label_names_region
-      and identical(
-        buried_of(record, name),
-        if had.is_covered(name, current) {
-          stack_of(had, name)
-        } else if had.is_overruled(name, current) {
-          []
-        } else {
-          buried_of(had, name)
-        },
-      )
+      and identical(buried_of(record, name), kept_beneath(had, name, current))
   }
+}
+
+// What has to be buried when `current` becomes the baseline. All of the drain's work is kept
+// beneath another drain's, and none beneath weights that a person put in place of its confirmed
+// steps.
+spec fn kept_beneath(had: Record, name: Str, current: Region) -> [Baseline] {
+  latest = had.baselines.get(name) else return buried_of(had, name)
+  if current == latest.region { return buried_of(had, name) }
+  if had.is_another_drains(current) { return stack_of(had, name) }
+  if latest.steps is :standing { [] } else { buried_of(had, name) }
 }
 
 spec fn is_same_drain(record: Record, had: Record) -> Bool {

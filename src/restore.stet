@@ -170,7 +170,7 @@ fn finish_if_done(job: Job, table: Table, edit record: Record, target: Target) -
   claim before RecordFile.retire(_) {
     current = (old record).unearthed(table)
     target.percent == 100 and every name, region in table.regions {
-      not current.owns(name, region) and not current.waits_for_another(name, region)
+      not current.owns(name, region) and not current.has_work_beneath(name, region)
     }
   }
 
@@ -204,7 +204,7 @@ fn standing(name: Str, baseline: Baseline, table: Table, record: Record) -> Stan
   }
 
   // Whatever its weights are now, restoring the other drain may bring this one's back.
-  if record.waits_for_another(name, region) { return :drained_again }
+  if record.has_work_beneath(name, region) { return :drained_again }
   if region.has_same_shares(baseline.original) { return :restored }
   if region.has_same_shares(baseline.region) { :rebased } else { :changed }
 }
@@ -227,7 +227,7 @@ fn finish(job: Job, table: Table, record: Record, target: Target) -> Outcome {
   Console.line("{summary} in {restored} of {record.baselines.size} regions.")
 
   is_record_needed =
-    target.is_trial() or table.regions.any((name, region) => record.waits_for_another(name, region))
+    target.is_trial() or table.regions.any((name, region) => record.has_work_beneath(name, region))
   if not is_record_needed { job.file.retire() }
   if restored == record.baselines.size { :complete } else { :partial }
 }
