@@ -34,7 +34,7 @@ pub data Baseline {
   // An earlier step's label can only be there because someone put it back.
   confirmed_step: Int = 0,
   // While they're standing, the same goes for the label of any baseline that's buried beneath.
-  steps: Steps = :undone,
+  steps: Steps = :none_known,
 }
 
 pub data Record {

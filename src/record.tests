@@ -71,3 +71,12 @@ test "a drain that began before labels named their regions is still recognized" 
   expect record.owns("de", table.regions["de"]) and last_drain(table.regions["de"]) == "d1"
   expect record.baselines["de"].region == region(`{"fra": 60, "ams": 40}`)
 }
+
+test "what's known of a baseline's steps is saved in the same words as ever" {
+  (steps, saved) = each(
+    (Steps.none_known, `"undone"`),
+    (Steps.standing, `"standing"`),
+    (Steps.undoing(7), `{"undoing":7}`),
+  )
+  expect json.encode(steps) == saved and json.decode<Steps>(saved) == steps
+}

@@ -1,11 +1,14 @@
 // What a record knows of the steps from each baseline, which is how it notices a rollback.
 part of record
 
-// What has become of the confirmed steps that were taken from a baseline.
+// Whether any confirmed steps from a baseline are known to stand. Steps that were undone and steps
+// that an earlier release didn't keep track of are one case, since restoring goes on after both.
 pub type Steps =
-  | undone  // or there were none, or an earlier release's record doesn't say
+  | none_known
   | standing
   | undoing(version: Int)  // The step that undoes them may have been made, from this version.
+
+pub Steps is Json { none_known as "undone" }
 
 fn Baseline.is_standing(self) -> Bool { @steps is :standing }
 
@@ -62,7 +65,7 @@ pub fn Record.confirm(edit self, table: Table, changes: Changes) {
     step = @next_step(name, table)
     edit baseline = @baselines[name]
     baseline.confirmed_step = step
-    baseline.steps = if changed == baseline.region { :undone } else { :standing }
+    baseline.steps = if changed == baseline.region { :none_known } else { :standing }
   }
 }
 
@@ -104,7 +107,7 @@ pub fn Record.learn_from(edit self, table: Table) -> Bool {
 }
 
 fn Record.steps_shown(self, name: Str, baseline: Baseline, region: Region, version: Int) -> Steps {
-  if version > baseline.version and region == baseline.region { return :undone }
+  if version > baseline.version and region == baseline.region { return :none_known }
 
   // Had that step been made, the very next version would show it, and no later one what it undid.
   is_unmade = baseline.steps is :undoing(sent)
