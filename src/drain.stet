@@ -53,7 +53,7 @@ pub fn run(edit job: Job, residual: Mbps, skips_preview: Bool) {
   is_carried_on = table.is_closed(job.site)
   if not skips_preview and not is_carried_on { refuse_if_it_would_stall(edit job, record) }
 
-  job.catch_up(table, edit record)
+  job.record_reading(table, edit record)
   job.file.save(record)
   job.set_closed(record, true)
   Console.line("Closed {job.site}. Its record is {job.file.path}.")
@@ -68,7 +68,7 @@ pub fn run(edit job: Job, residual: Mbps, skips_preview: Bool) {
       fail error.other("someone has reopened {job.site}, so its drain has stopped")
     }
 
-    job.catch_up(seen.table, edit record)
+    job.record_reading(seen.table, edit record)
     if is_empty(seen, job.site, job.pace, residual) { break }
     if seen.table.routes_to(job.site) { lowest_load = none }
 
@@ -139,11 +139,14 @@ fn take_step(edit job: Job, seen: Snapshot, edit record: Record) {
     plan.is_drain_step(table, changes, old job.site, old job.pace.points)
   }
 
-  // A step is settled just when it's confirmed, in the record that was saved for it.
-  claim if succeeds { (Job.settle called) == (last Job.follow returned :confirmed) }
-  claim before Job.settle(_, table, changes, given) {
+  // A step is recorded just when it's confirmed, in the record that was saved for it.
+  claim if succeeds {
+    (Job.record_step called) == (last Job.send_step returned :confirmed)
+  }
+
+  claim before Job.record_step(_, table, changes, given) {
     identical(table, seen.table)
-      and last Job.follow(_, _, step) returned :confirmed
+      and last Job.send_step(_, _, step) returned :confirmed
       and identical(changes, step.changes)
       and last RecordFile.save(_, saved) returned _
       and identical(given, saved)
@@ -151,15 +154,15 @@ fn take_step(edit job: Job, seen: Snapshot, edit record: Record) {
 
   // The next step starts from that record, unless this one is known not to have happened.
   claim if succeeds {
-    (last Job.follow returned :unsent(_) | :refused(_) and identical(record, old record))
-      or (last Job.follow returned :unconfirmed(_) | :confirmed
+    (last Job.send_step returned :unsent(_) | :overtaken(_) and identical(record, old record))
+      or (last Job.send_step returned :unconfirmed(_) | :confirmed
         and last RecordFile.save(_, saved) returned _
         and identical(record, saved))
   }
 
   // Every step is followed by its pause.
   claim if succeeds {
-    after Job.follow returned sent { Job.pause_after(_, sent) returned _ }
+    after Job.send_step returned sent { Job.pause_after(_, sent) returned _ }
   }
 
   var updated = record.unearthed(seen.table)
@@ -167,9 +170,9 @@ fn take_step(edit job: Job, seen: Snapshot, edit record: Record) {
   if not step.changes.is_empty() { job.file.save(updated) }
 
   // A step that didn't happen mustn't settle what a region had before the drain.
-  sent = job.follow(seen, step)
+  sent = job.send_step(seen, step)
   if not sent.is_unmade() { record = updated }
-  if sent is :confirmed { job.settle(seen.table, step.changes, edit record) }
+  if sent is :confirmed { job.record_step(seen.table, step.changes, edit record) }
   job.pause_after(sent)
 }
 

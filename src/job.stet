@@ -18,7 +18,8 @@ pub type Job {
   patience: Period,
   progress_at: MonotonicTime,
   last_reason: Text = "",
-  unconfirmed: Changes = Map(),  // the latest such step, which is progress once a reading shows it
+  // The last step that was sent and not confirmed. It counts as progress once a reading shows it.
+  unconfirmed_step: Changes = Map(),
 }
 
 const poll_interval = 5s
@@ -92,13 +93,13 @@ pub fn Job.look(edit self) -> Snapshot {
       continue
     }
 
-    if seen.table.shows_any(@unconfirmed) { @note_progress() }
+    if seen.table.shows_any(@unconfirmed_step) { @note_progress() }
     return seen
   }
 }
 
 // Saves whatever a reading has to tell the record.
-pub fn Job.catch_up(self, table: Table, edit record: Record) {
+pub fn Job.record_reading(self, table: Table, edit record: Record) {
   claim has_same_baselines(record, old record)
   claim before RecordFile.save(file, saved) {
     file.path == @file.path and has_same_baselines(saved, old record)
@@ -149,17 +150,17 @@ pub fn Job.refuse_if_hopeless(self, table: Table) {
   }
 }
 
-// What's known of a step. One that's unconfirmed may have been made, or may yet be.
+// What's known of a step. The run goes on after any of these, and plans afresh from a new reading.
 pub type Sent =
   | unsent(reason: LogLine)
-  | refused(reason: LogLine)
-  | unconfirmed(reason: LogLine)
+  | overtaken(reason: LogLine)    // Someone else's write came first, so it wasn't made.
+  | unconfirmed(reason: LogLine)  // It may have been made, or may yet be.
   | confirmed
 
-pub fn Sent.is_unmade(self) -> Bool { self is :unsent(_) | :refused(_) }
+pub fn Sent.is_unmade(self) -> Bool { self is :unsent(_) | :overtaken(_) }
 
 // Sends a plan's changes. The caller brings the record up to date, and then calls `pause_after`.
-pub fn Job.follow(edit self, seen: Snapshot, plan: Plan) -> Sent {
+pub fn Job.send_step(edit self, seen: Snapshot, plan: Plan) -> Sent {
   claim before Servers.write_weights(_, table, changes) {
     identical(table, seen.table)
       and identical(changes, plan.changes)
@@ -194,10 +195,10 @@ pub fn Job.follow(edit self, seen: Snapshot, plan: Plan) -> Sent {
   @servers.write_weights(seen.table, plan.changes) catch Setback(setback) {
     // The conflict may be with the write itself, if a gateway sent it twice.
     if setback.is_conflict and not @may_have_made(seen.table, plan.changes) {
-      return :refused(setback.reason)
+      return :overtaken(setback.reason)
     }
 
-    @unconfirmed = plan.changes
+    @unconfirmed_step = plan.changes
     return :unconfirmed(setback.reason)
   }
 
@@ -205,8 +206,8 @@ pub fn Job.follow(edit self, seen: Snapshot, plan: Plan) -> Sent {
   :confirmed
 }
 
-// Records a confirmed step.
-pub fn Job.settle(self, table: Table, changes: Changes, edit record: Record) {
+// Saves that a step from this table has been confirmed.
+pub fn Job.record_step(self, table: Table, changes: Changes, edit record: Record) {
   claim before Record.confirm(had, given, made) {
     identical(had, old record) and identical(given, table) and identical(made, changes)
   }
@@ -235,7 +236,7 @@ pub fn Job.pause_after(edit self, sent: Sent) {
 
   match sent {
     :unsent(reason) => @wait(reason)
-    :refused(reason) | :unconfirmed(reason) => @wait(reason, @pace.interval)
+    :overtaken(reason) | :unconfirmed(reason) => @wait(reason, @pace.interval)
     :confirmed => {
       sleep(@pace.interval)
       @note_progress()
@@ -243,10 +244,10 @@ pub fn Job.pause_after(edit self, sent: Sent) {
   }
 }
 
-// After a conflict, only a later table than the one that was refused can show a step unmade.
-fn Job.may_have_made(edit self, refused: Table, changes: Changes) -> Bool {
+// After a conflict, a step is only shown unmade by a later table than the one it was planned from.
+fn Job.may_have_made(edit self, planned_from: Table, changes: Changes) -> Bool {
   table = @servers.read_table() catch Setback(_) { return true }
-  table.version <= refused.version or table.shows_any(changes)
+  table.version <= planned_from.version or table.shows_any(changes)
 }
 
 fn describe_step(site: Str, table: Table, changes: Changes) -> LogLine {
@@ -263,7 +264,7 @@ fn describe_step(site: Str, table: Table, changes: Changes) -> LogLine {
 pub fn Job.note_progress(edit self) {
   @progress_at = Clock.monotonic()
   @last_reason = ""
-  @unconfirmed = Map()
+  @unconfirmed_step = Map()
 }
 
 // Pauses before the next try, or gives up if nothing has moved for too long.

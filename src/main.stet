@@ -13,17 +13,24 @@ import ./servers { Refusal, Servers, Setback }
 import ./target { Percent }
 import ./traffic { Mbps }
 
-// Weights are only written by `Job.follow`, whose claim says that each step is safe.
-claim never uses Servers.write_weights except [Job.follow]
-claim never uses Job.follow except [drain.take_step, restore.take_turn]
+// Weights are only written by `Job.send_step`, whose claim says that each step is safe.
+claim never uses Servers.write_weights except [Job.send_step]
+claim never uses Job.send_step except [drain.take_step, restore.take_turn]
 claim never uses drain.announce_empty except [drain.run]
 claim never uses drain.take_step except [drain.run]
 claim never uses restore.take_turn except [restore.run]
 
 // Only a drain, a step or news of one saves a record, and only restoring sets one aside.
 claim never uses files except [RecordFile.open, RecordFile.load, RecordFile.save, RecordFile.retire]
-claim never uses RecordFile.save except [drain.run, restore.send, Job.settle, Job.catch_up]
-claim never uses Job.settle except [drain.take_step, restore.take_turn]
+
+claim never uses RecordFile.save except [
+  drain.run,
+  restore.send,
+  Job.record_step,
+  Job.record_reading,
+]
+
+claim never uses Job.record_step except [drain.take_step, restore.take_turn]
 claim never uses RecordFile.retire except [restore.finish_if_done]
 claim never uses restore.finish_if_done except [restore.take_turn]
 

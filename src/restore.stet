@@ -30,7 +30,7 @@ pub fn run(edit job: Job, percent: Percent) -> Outcome {
 
   table = job.read_table()
   job.refuse_if_closed_by_another(table, record.id)
-  job.catch_up(table, edit record)
+  job.record_reading(table, edit record)
   job.set_closed(record, false)
   Console.line("Reopened {job.site}.")
 
@@ -43,7 +43,7 @@ pub fn run(edit job: Job, percent: Percent) -> Outcome {
       fail error.other("someone has closed {job.site} again, so restoring it has stopped")
     }
 
-    job.catch_up(seen.table, edit record)
+    job.record_reading(seen.table, edit record)
     if take_turn(edit job, seen, edit record, edit target) is some(outcome) { return outcome }
   }
 }
@@ -58,7 +58,7 @@ spec fn is_handed_on(record: Record) -> Bool {
 // Takes a step, waits or finishes.
 fn take_turn(edit job: Job, seen: Snapshot, edit record: Record, edit target: Target) -> Outcome? {
   // **Hands off.** Every region that a step changes was last written by the recorded drain.
-  claim before Job.follow(_, given, step) {
+  claim before Job.send_step(_, given, step) {
     identical(given, seen) and every name, _ in step.changes {
       seen.table.regions.get(name) is some(region)
         and (old record).unearthed(seen.table).owns(name, region)
@@ -66,13 +66,13 @@ fn take_turn(edit job: Job, seen: Snapshot, edit record: Record, edit target: Ta
   }
 
   // **A little at a time, and only back toward the recorded weights.**
-  claim before Job.follow(_, _, step) {
+  claim before Job.send_step(_, _, step) {
     current = (old record).unearthed(seen.table)
     plan.is_restoring_step(seen.table, step.changes, current, old job.pace.points)
   }
 
   // **A trial never goes too far,** and leaves a full restoring all that it needs.
-  claim before Job.follow(_, _, step) {
+  claim before Job.send_step(_, _, step) {
     current = (old record).unearthed(seen.table)
     old target.percent == 100
       or plan.is_trial_step(seen.table, step.changes, current, old target.site, old target.percent)
@@ -82,8 +82,8 @@ fn take_turn(edit job: Job, seen: Snapshot, edit record: Record, edit target: Ta
   claim before finish_if_done(_, table, _, given) {
     given.site == old target.site
       and given.percent == old target.percent
-      and ((Job.follow never called and identical(table, seen.table))
-        or (last Job.follow(_, _, step) returned :confirmed
+      and ((Job.send_step never called and identical(table, seen.table))
+        or (last Job.send_step(_, _, step) returned :confirmed
           and identical(table, seen.table.changed_by(step.changes))))
   }
 
@@ -93,23 +93,26 @@ fn take_turn(edit job: Job, seen: Snapshot, edit record: Record, edit target: Ta
       and has_same_baselines(record, left)
   }
 
-  // A step is settled just when it's confirmed, and nothing else changes the baselines.
-  claim before Job.settle(_, table, changes, given) {
+  // A step is recorded just when it's confirmed, and nothing else changes the baselines.
+  claim before Job.record_step(_, table, changes, given) {
     identical(table, seen.table)
-      and last Job.follow(_, _, step) returned :confirmed
+      and last Job.send_step(_, _, step) returned :confirmed
       and identical(changes, step.changes)
       and identical(given, (old record).unearthed(seen.table))
   }
 
-  claim if succeeds { (Job.settle called) == (last Job.follow returned :confirmed) }
+  claim if succeeds {
+    (Job.record_step called) == (last Job.send_step returned :confirmed)
+  }
+
   claim before finish_if_done(_, _, given, _) {
-    (last Job.settle(_, _, _, left) returned _ and identical(given, left))
-      or (Job.settle never called and identical(given, old record))
+    (last Job.record_step(_, _, _, left) returned _ and identical(given, left))
+      or (Job.record_step never called and identical(given, old record))
   }
 
   // Every step but the last is followed by its pause.
   claim if succeeds and result is none {
-    after Job.follow returned sent { Job.pause_after(_, sent) returned _ }
+    after Job.send_step returned sent { Job.pause_after(_, sent) returned _ }
   }
 
   if finish_if_done(job, seen.table, edit record, target) is some(outcome) { return outcome }
@@ -121,7 +124,7 @@ fn take_turn(edit job: Job, seen: Snapshot, edit record: Record, edit target: Ta
   step = plan.restore_step(seen, job.pace, record, edit target)
   sent = send(edit job, seen, step, edit record)
   if sent is :confirmed {
-    job.settle(seen.table, step.changes, edit record)
+    job.record_step(seen.table, step.changes, edit record)
     table = seen.table.changed_by(step.changes)
     if finish_if_done(job, table, edit record, target) is some(outcome) { return outcome }
   }
@@ -137,14 +140,14 @@ fn send(edit job: Job, seen: Snapshot, step: Plan, edit record: Record) -> Sent 
     file.path == old job.file.path and has_same_baselines(saved, old record)
   }
 
-  claim before Job.follow(_, _, _) {
+  claim before Job.send_step(_, _, _) {
     (old record).in_doubt_of(seen.table, step.changes) is not some(needed)
       or (last RecordFile.save(_, saved) returned _ and identical(saved, needed))
   }
 
-  in_doubt = record.in_doubt_of(seen.table, step.changes) else return job.follow(seen, step)
+  in_doubt = record.in_doubt_of(seen.table, step.changes) else return job.send_step(seen, step)
   job.file.save(in_doubt)
-  sent = job.follow(seen, step)
+  sent = job.send_step(seen, step)
   if sent.is_unmade() { job.file.save(record) }
   if sent is :unconfirmed(_) { record = in_doubt }
   sent

@@ -74,7 +74,7 @@ pub fn Servers.measure(self, take table: Table) -> Snapshot {
 }
 
 fn Servers.read_traffic(self) -> Traffic {
-  read<Traffic>(@traffic, "/traffic") catch e { give_up("can't read the traffic", e) }
+  read<Traffic>(@traffic, "/traffic") catch e { fail_call("can't read the traffic", e) }
 }
 
 pub fn Servers.read_table(edit self) -> Table {
@@ -88,7 +88,7 @@ pub fn Servers.read_table(edit self) -> Table {
   claim before web.Client.request(_, _, call) { call.method == "GET" }
   claim never uses Http except [web.Client.request]
 
-  table = read<Table>(@routing, "/routing") catch e { give_up("can't read the weights", e) }
+  table = read<Table>(@routing, "/routing") catch e { fail_call("can't read the weights", e) }
   if @is_outdated(table.version) {
     fail Setback { reason: "the routing server gave an outdated table" }
   }
@@ -146,7 +146,7 @@ fn Servers.write(edit self, version: Int, patch: Patch) {
       fail Setback { reason: "someone else has just changed the routing table", is_conflict: true }
     }
 
-    give_up("the routing server didn't confirm the change", e)
+    fail_call("the routing server didn't confirm the change", e)
   }
 
   if not @is_outdated(version) { @least_version = i128(version) + 1 }
@@ -169,7 +169,8 @@ spec fn is_conditional_patch(call: web.Request, version: Int, patch: Patch) -> B
     and json.spells(body, patch)
 }
 
-fn give_up(what: LogLine, e: error.Error) -> never {
+// Fails with a Refusal if trying again can't help, and otherwise with a Setback.
+fn fail_call(what: LogLine, e: error.Error) -> never {
   if e.code.to_int() is some(300..=499) and e.code is not "408" | "409" | "429" {
     fail Refusal { reason: "{what}: {e}" }
   }
