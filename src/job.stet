@@ -81,18 +81,27 @@ pub fn Job.read_table(edit self) -> Table {
   }
 }
 
-// Reads both servers, and waits out any trouble that may pass.
+// Adds a measurement to a table that has just been read. After any trouble that may pass, it waits
+// and returns none, since the table then has to be read again.
+pub fn Job.measure(edit self, take table: Table) -> Snapshot? {
+  @servers.measure(table) catch Setback(setback) {
+    @wait(setback.reason)
+    return none
+  }
+}
+
+// Reads both servers, until they've answered one straight after the other.
 pub fn Job.look(edit self) -> Snapshot {
+  // Both readings are new, and their age is judged by the clock once they've both arrived.
   claim if succeeds {
-    last Servers.snapshot returned seen and identical(result, seen)
+    (last Servers.read_table returned table and identical(result.table, table))
+      and (last Servers.read_traffic returned traffic and identical(result.traffic, traffic))
+      and after Servers.read_traffic returned _ { Clock.now returned result.taken_at }
   }
 
   loop {
-    seen = @servers.snapshot() catch Setback(setback) {
-      @wait(setback.reason)
-      continue
-    }
-
+    table = @read_table()
+    seen = @measure(table) else continue
     if seen.table.shows_any(@unconfirmed_step) { @note_progress() }
     return seen
   }
@@ -119,16 +128,16 @@ pub fn Job.set_closed(edit self, record: Record, is_closed: Bool) {
   }
 
   loop {
-    {
-      table = @servers.read_table()
-      @refuse_if_closed_by_another(table, record.id)
-      var closed = table.closed.filter(closure => closure.site != @site)
-      if is_closed { closed.push(Closure { site: @site, by: record.id }) }
-      @servers.write_closures(table, closed)
-      return @note_progress()
-    } catch Setback(setback) {
+    table = @read_table()
+    @refuse_if_closed_by_another(table, record.id)
+    var closed = table.closed.filter(closure => closure.site != @site)
+    if is_closed { closed.push(Closure { site: @site, by: record.id }) }
+    @servers.write_closures(table, closed) catch Setback(setback) {
       @wait(setback.reason)
+      continue
     }
+
+    return @note_progress()
   }
 }
 

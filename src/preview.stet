@@ -19,10 +19,7 @@ pub fn run(edit job: Job) {
   loop {
     earlier = replace(edit table, job.read_table())
     check_closure(edit job, table, edit drain_id)
-    var seen = job.servers.measure(table) catch Setback(setback) {
-      job.wait(setback.reason)
-      continue
-    }
+    var seen = job.measure(table) else continue
 
     // A running drain may take its next step as soon as there's a new measurement.
     if seen.measurement_hold(job.pace.max_age) is some(hold) {

@@ -53,17 +53,6 @@ pub data Setback { reason: LogLine, is_conflict: Bool = false }
 // A call that will keep being refused.
 pub data Refusal { reason: LogLine }
 
-pub fn Servers.snapshot(edit self) -> Snapshot {
-  // Both readings are new, and their age is judged by the clock once they've both arrived.
-  claim if succeeds {
-    (last Servers.read_table returned table and identical(result.table, table))
-      and (last Servers.read_traffic returned traffic and identical(result.traffic, traffic))
-      and after Servers.read_traffic returned _ { Clock.now returned result.taken_at }
-  }
-
-  @measure(@read_table())
-}
-
 // Adds the latest measurement to a table that has just been read.
 pub fn Servers.measure(self, take table: Table) -> Snapshot {
   claim before web.Client.request(_, _, call) { call.method == "GET" }
