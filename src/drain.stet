@@ -1,7 +1,6 @@
 // The command that empties a site.
 import error
 import uuid
-import ./forecast { Forecast }
 import ./job { Job }
 import ./plan
 import ./preview
@@ -51,7 +50,7 @@ pub fn run(edit job: Job, residual: Mbps, skips_preview: Bool) {
   job.refuse_if_hopeless(table)
 
   is_carried_on = table.is_closed(job.site)
-  if not skips_preview and not is_carried_on { refuse_if_it_would_stall(edit job, record) }
+  if not skips_preview and not is_carried_on { preview.take_first_look(edit job, record.id) }
 
   job.record_reading(table, edit record)
   job.file.save(record)
@@ -95,32 +94,6 @@ pub fn run(edit job: Job, residual: Mbps, skips_preview: Bool) {
 fn new_record(servers: Servers) -> Record {
   id = "{uuid.v4(Random.bytes(16))}"
   Record { id, routing_server: servers.routing_address, query_digest: servers.query_digest(id) }
-}
-
-fn refuse_if_it_would_stall(edit job: Job, record: Record) {
-  claim if succeeds {
-    last Forecast.new(seen, site, pace) returned forecast
-      and last Job.look returned latest
-      and identical(latest, seen)
-      and site == old job.site
-      and pace == old job.pace
-      and safety.is_dependable(seen, pace)
-      and forecast.would_finish()
-  }
-
-  loop {
-    seen = job.look()
-    job.refuse_if_closed_by_another(seen.table, record.id)
-    if seen.hold(job.pace) is some(hold) {
-      job.wait("{hold}")
-      continue
-    }
-
-    forecast = Forecast(seen, job.site, job.pace)
-    if not forecast.would_finish() { preview.print_details(forecast) }
-    preview.give_verdict(forecast)
-    return job.note_progress()
-  }
 }
 
 fn announce_empty(site: Str) { Console.line("Site {site} is empty.") }
@@ -178,7 +151,7 @@ fn take_step(edit job: Job, seen: Snapshot, edit record: Record) {
 
 // Its preview would finish, or the site was closed already when the run began.
 spec fn is_cleared(site: Str) -> Bool {
-  refuse_if_it_would_stall returned _
+  preview.take_first_look returned _
     or (last Job.refuse_if_hopeless(_, table) returned _ and table.is_closed(site))
 }
 
