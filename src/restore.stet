@@ -2,14 +2,12 @@
 import error
 import ./job { Job, Sent }
 import ./plan { Plan }
-import ./record { Baseline, Record, has_same_baselines }
+import ./record { Record, has_same_baselines }
 import ./record_file { RecordFile }
+import ./report { Outcome }
 import ./safety { Snapshot }
 import ./target { Percent, Target }
 import ./weights { Table, weight }
-
-// It's partial if some region didn't get as far as was asked, because someone else changed it.
-pub type Outcome = complete | partial
 
 pub fn run(edit job: Job, percent: Percent) -> Outcome {
   // The first turn starts from the record on disk, and each later one from what the last one left.
@@ -187,50 +185,10 @@ fn has_work_left(table: Table, record: Record, target: Target) -> Bool {
   })
 }
 
-// Where a region stands once the run has nothing more to undo in it.
-table Standing   | words: LogLine {
-  restored       | "has its old weights, or a trial's part of them"
-  rebased        | "has the weights that someone gave it during the drain"
-  partly_rebased | "is part of the way back to the weights that someone gave it during the drain"
-  changed        | "was left alone, as someone has changed it"
-  removed        | "was left alone, as someone has removed it"
-  drained_again  | "was left alone, as another drain has changed it. Restore that one, then this again"
-}
-
-fn standing(name: Str, baseline: Baseline, table: Table, record: Record) -> Standing {
-  region = table.regions.get(name) else return :removed
-
-  // Only a trial ends with a region that's still the drain's.
-  if record.owns(name, region) {
-    is_rebased = not baseline.region.has_same_shares(baseline.original)
-    return if is_rebased { :partly_rebased } else { :restored }
-  }
-
-  // Whatever its weights are now, restoring the other drain may bring this one's back.
-  if record.has_work_beneath(name, region) { return :drained_again }
-  if region.has_same_shares(baseline.original) { return :restored }
-  if region.has_same_shares(baseline.region) { :rebased } else { :changed }
-}
-
 fn finish(job: Job, table: Table, record: Record, target: Target) -> Outcome {
-  var restored = 0
-  for name, baseline in record.baselines {
-    found = standing(name, baseline, table, record)
-    if found == :restored {
-      restored += 1
-    } else {
-      var line: LogLine = "Region {name} {found.words}. Before the drain:"
-      for site, share in baseline.original.weights { line.add(" {site}={share}") }
-      Console.line(line)
-    }
-  }
-
-  var summary: LogLine = "Restored {job.site}"
-  if target.is_trial() { summary.add(" to {target.percent}%") }
-  Console.line("{summary} in {restored} of {record.baselines.size} regions.")
-
+  outcome = report.print(table, record, target)
   is_record_needed =
     target.is_trial() or table.regions.any((name, region) => record.has_work_beneath(name, region))
   if not is_record_needed { job.file.retire() }
-  if restored == record.baselines.size { :complete } else { :partial }
+  outcome
 }
