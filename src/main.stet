@@ -15,9 +15,10 @@ import ./traffic { Mbps }
 
 // Weights are only written by `Job.send_step`, whose claim says that each step is safe.
 claim never uses Servers.write_weights except [Job.send_step]
-claim never uses Job.send_step except [drain.take_step, restore.take_turn]
+claim never uses Job.send_step except [drain.take_step, restore.take_step]
 claim never uses drain.announce_empty except [drain.run]
 claim never uses drain.take_step except [drain.run]
+claim never uses restore.take_step except [restore.take_turn]
 claim never uses restore.take_turn except [restore.run]
 
 // Only a drain, a step or news of one saves a record, and only restoring sets one aside.
@@ -30,9 +31,9 @@ claim never uses RecordFile.save except [
   Job.record_reading,
 ]
 
-claim never uses Job.record_step except [drain.take_step, restore.take_turn]
-claim never uses RecordFile.retire except [restore.finish_if_done]
-claim never uses restore.finish_if_done except [restore.take_turn]
+claim never uses Job.record_step except [drain.take_step, restore.take_step]
+claim never uses RecordFile.retire except [restore.finish]
+claim never uses restore.finish except [restore.take_turn]
 
 // A preview's RecordFile has no lock, so only a run that has taken one may change a record.
 claim before RecordFile.save(_, _) { RecordFile.open returned _ }

@@ -46,89 +46,95 @@ pub fn run(edit job: Job, percent: Percent) -> Outcome {
   }
 }
 
-spec fn is_handed_on(record: Record) -> Bool {
-  (last take_turn(_, _, left, _) returned _ and has_same_baselines(record, left))
-    or (take_turn never called
-      and last RecordFile.load returned some(loaded)
-      and has_same_baselines(record, loaded))
-}
-
-// Takes a step, waits or finishes.
+// Finishes, waits or takes a step. After the last step it finishes with no pause or new reading.
 fn take_turn(edit job: Job, seen: Snapshot, edit record: Record, edit target: Target) -> Outcome? {
-  // **Hands off.** Every region that a step changes was last written by the recorded drain.
-  claim before Job.send_step(_, given, step) {
-    identical(given, seen) and every name, _ in step.changes {
-      seen.table.regions.get(name) is some(region)
-        and (old record).unearthed(seen.table).owns(name, region)
-    }
+  // Each part goes by the latest table, the record as it's been unearthed there, and this target.
+  claim before Record.unearthed(given, table) {
+    is_latest_table(table, seen) and is_latest_record(given, old record)
   }
 
-  // **A little at a time, and only back toward the recorded weights.**
-  claim before Job.send_step(_, _, step) {
-    current = (old record).unearthed(seen.table)
-    plan.is_restoring_step(seen.table, step.changes, current, old job.pace.points)
+  claim before take_step(_, given, current, goal) {
+    identical(given, seen)
+      and is_unearthed_in(seen.table, current)
+      and is_same_target(goal, old target)
   }
 
-  // **A trial never goes too far,** and leaves a full restoring all that it needs.
-  claim before Job.send_step(_, _, step) {
-    current = (old record).unearthed(seen.table)
-    old target.percent == 100
-      or plan.is_trial_step(seen.table, step.changes, current, old target.site, old target.percent)
-  }
-
-  // It finishes by the table as it was read, or as its own confirmed step left that.
-  claim before finish_if_done(_, table, _, given) {
-    given.site == old target.site
-      and given.percent == old target.percent
-      and ((Job.send_step never called and identical(table, seen.table))
-        or (last Job.send_step(_, _, step) returned :confirmed
-          and identical(table, seen.table.changed_by(step.changes))))
+  claim before finish(_, table, current, goal) {
+    is_latest_table(table, seen)
+      and is_unearthed_in(table, current)
+      and is_same_target(goal, old target)
   }
 
   claim if succeeds {
-    last finish_if_done(_, _, left, _) returned outcome
-      and result == outcome
-      and has_same_baselines(record, left)
+    last Record.unearthed returned left and has_same_baselines(record, left)
   }
 
-  // A step is recorded just when it's confirmed, and nothing else changes the baselines.
-  claim before Job.record_step(_, table, changes, given) {
-    identical(table, seen.table)
-      and last Job.send_step(_, _, step) returned :confirmed
-      and identical(changes, step.changes)
-      and identical(given, (old record).unearthed(seen.table))
-  }
+  claim if succeeds { has_finished_or_paused(result) }
 
-  claim if succeeds {
-    (Job.record_step called) == (last Job.send_step returned :confirmed)
-  }
-
-  claim before finish_if_done(_, _, given, _) {
-    (last Job.record_step(_, _, _, left) returned _ and identical(given, left))
-      or (Job.record_step never called and identical(given, old record))
-  }
-
-  // Every step but the last is followed by its pause.
-  claim if succeeds and result is none {
-    after Job.send_step returned sent { Job.pause_after(_, sent) returned _ }
-  }
-
-  if finish_if_done(job, seen.table, edit record, target) is some(outcome) { return outcome }
+  record = record.unearthed(seen.table)
+  if is_done(seen.table, record, target) { return finish(job, seen.table, record, target) }
   if seen.hold(job.pace) is some(hold) {
     job.wait("{hold}")
     return none
   }
 
-  step = plan.restore_step(seen, job.pace, record, edit target)
-  sent = send(edit job, seen, step, edit record)
+  (step, sent) = take_step(edit job, seen, edit record, edit target)
   if sent is :confirmed {
-    job.record_step(seen.table, step.changes, edit record)
     table = seen.table.changed_by(step.changes)
-    if finish_if_done(job, table, edit record, target) is some(outcome) { return outcome }
+    record = record.unearthed(table)
+    if is_done(table, record, target) { return finish(job, table, record, target) }
   }
 
   job.pause_after(sent)
   none
+}
+
+fn take_step(
+  edit job: Job,
+  seen: Snapshot,
+  edit record: Record,
+  edit target: Target,
+) -> (Plan, Sent) {
+  // **Hands off.** Every region that a step changes was last written by the recorded drain.
+  claim before Job.send_step(_, given, step) {
+    identical(given, seen) and every name, _ in step.changes {
+      seen.table.regions.get(name) is some(region) and (old record).owns(name, region)
+    }
+  }
+
+  // **A little at a time, and only back toward the recorded weights.**
+  claim before Job.send_step(_, _, step) {
+    plan.is_restoring_step(seen.table, step.changes, old record, old job.pace.points)
+  }
+
+  // **A trial never goes too far,** and leaves a full restoring all that it needs.
+  claim before Job.send_step(_, _, step) {
+    old target.percent == 100
+      or plan.is_trial_step(
+        seen.table,
+        step.changes,
+        old record,
+        old target.site,
+        old target.percent,
+      )
+  }
+
+  // A step is recorded just when it's confirmed, and nothing else changes the baselines.
+  claim if succeeds {
+    (Job.record_step called) == (last Job.send_step returned :confirmed)
+  }
+
+  claim before Job.record_step(_, table, changes, given) {
+    identical(table, seen.table)
+      and last Job.send_step(_, _, step) returned :confirmed
+      and identical(changes, step.changes)
+      and identical(given, old record)
+  }
+
+  step = plan.restore_step(seen, job.pace, record, edit target)
+  sent = send(edit job, seen, step, edit record)
+  if sent is :confirmed { job.record_step(seen.table, step.changes, edit record) }
+  (step, sent)
 }
 
 // If a region's last step went unrecorded, restoring the drain beneath it would look like a
@@ -151,44 +157,76 @@ fn send(edit job: Job, seen: Snapshot, step: Plan, edit record: Record) -> Sent 
   sent
 }
 
-fn finish_if_done(job: Job, table: Table, edit record: Record, target: Target) -> Outcome? {
-  claim identical(record, (old record).unearthed(table))
-  claim never uses Http
+fn is_done(table: Table, record: Record, target: Target) -> Bool {
+  table.regions.all((name, region) => {
+    not record.owns(name, region) or target.stops_at(region, record.baselines[name].region)
+  })
+}
 
-  // A trial doesn't stop early. One more point would be too many in each region that's still the
-  // drain's.
-  claim if succeeds and result is not none {
-    every name, region in table.regions {
-      if record.owns(name, region) {
-        (weight(region, target.site) + 1) * 100
+fn finish(job: Job, table: Table, record: Record, target: Target) -> Outcome {
+  // A run doesn't stop early. Only a trial leaves a region that's still the drain's, and one more
+  // point would be too many there.
+  proved require every name, region in table.regions {
+    if record.owns(name, region) {
+      target.percent < 100
+        and (weight(region, target.site) + 1) * 100
           > weight(record.baselines[name].region, target.site) * target.percent
-      }
     }
   }
 
   // The record is kept after a trial, and for as long as the routing table has a region that it
   // could restore, now or after another drain has been restored.
   claim before RecordFile.retire(_) {
-    current = (old record).unearthed(table)
     target.percent == 100 and every name, region in table.regions {
-      not current.owns(name, region) and not current.has_work_beneath(name, region)
+      not record.owns(name, region) and not record.has_work_beneath(name, region)
     }
   }
 
-  record = record.unearthed(table)
-  if has_work_left(table, record, target) { none } else { finish(job, table, record, target) }
-}
+  claim never uses Http
 
-fn has_work_left(table: Table, record: Record, target: Target) -> Bool {
-  table.regions.any((name, region) => {
-    record.owns(name, region) and not target.stops_at(region, record.baselines[name].region)
-  })
-}
-
-fn finish(job: Job, table: Table, record: Record, target: Target) -> Outcome {
   outcome = report.print(table, record, target)
   is_record_needed =
     target.is_trial() or table.regions.any((name, region) => record.has_work_beneath(name, region))
   if not is_record_needed { job.file.retire() }
   outcome
+}
+
+// ## The terms that claims use
+
+spec fn is_handed_on(record: Record) -> Bool {
+  (last take_turn(_, _, left, _) returned _ and has_same_baselines(record, left))
+    or (take_turn never called
+      and last RecordFile.load returned some(loaded)
+      and has_same_baselines(record, loaded))
+}
+
+// It's the table as it was read, or as the turn's own confirmed step left that.
+spec fn is_latest_table(table: Table, seen: Snapshot) -> Bool {
+  (Job.send_step never called and identical(table, seen.table))
+    or (last Job.send_step(_, _, step) returned :confirmed
+      and identical(table, seen.table.changed_by(step.changes)))
+}
+
+// It's the record that the turn began with, or that one with the turn's confirmed step in it.
+spec fn is_latest_record(record: Record, had: Record) -> Bool {
+  (Job.record_step never called and identical(record, had))
+    or (last Job.record_step(_, _, _, left) returned _ and identical(record, left))
+}
+
+spec fn is_unearthed_in(table: Table, record: Record) -> Bool {
+  last Record.unearthed(_, given) returned found
+    and identical(given, table)
+    and identical(found, record)
+}
+
+// A turn has an outcome just if it finished. Otherwise, any step was followed by its pause.
+spec fn has_finished_or_paused(outcome: Outcome?) -> Bool {
+  (last finish returned given and outcome == given)
+    or (outcome is none
+      and finish never called
+      and after Job.send_step returned sent { Job.pause_after(_, sent) returned _ })
+}
+
+spec fn is_same_target(target: Target, had: Target) -> Bool {
+  target.site == had.site and target.percent == had.percent
 }
