@@ -84,7 +84,7 @@ pub fn run(edit job: Job, residual: Mbps, skips_preview: Bool) {
 
       job.wait("viewers linger at {job.site}, with {load} Mbps", job.pace.interval)
     } else {
-      job.wait("{safety.Hold.unmeasured(job.site)}")
+      job.wait("the traffic server doesn't report {job.site}")
     }
   }
 

@@ -1,7 +1,6 @@
 // Decides whether a step may be taken. The planner only proposes steps, and this has the last word.
 import ./traffic {
-  Demands, Mbps, Traffic, added_load, are_demands, projected_load, share_after, share_before,
-  unseen_from,
+  Demands, Mbps, Traffic, added_load, are_demands, projected_load, share_before, unseen_from,
 }
 import ./weights { Changes, Table, weight }
 
@@ -28,7 +27,6 @@ pub type Hold =
   | stale
   | postdated
   | predates_change
-  | unmeasured(site: Text)
   | missing_figure(site: Text, region: Text)
 
 pub Hold is Shown {
@@ -38,29 +36,38 @@ pub Hold is Shown {
       :stale => "the latest measurement is too old"
       :postdated => "the latest measurement is dated in the future"
       :predates_change => "there's no measurement since the weights last changed"
-      :unmeasured(site) => "the traffic server doesn't report {site}"
       :missing_figure(site, name) => "the traffic server has no figure for region {name} at {site}"
     }
   }
 }
 
-// What a step has to wait for.
+// What a step has to wait for. Of several reasons, it gives the most useful. A measurement of the
+// wrong age is a fault that the interval won't mend, so that comes first. But it's normal for new
+// weights not to be measured yet, so that's only worth saying once the interval has passed.
 pub fn Snapshot.hold(self, pace: Pace) -> Hold? {
   claim (result is none) == is_dependable(self, pace)
 
-  found = @measurement_hold(pace.max_age)
-  if found is some(:stale | :postdated) { return found }
-  if @taken_at - @table.changed_at < pace.interval { :too_soon } else { found }
+  @age_hold(pace.max_age) else @interval_hold(pace.interval) else @coverage_hold()
 }
 
 // What a preview has to wait for. It changes nothing, so the weights needn't have stood for long.
 pub fn Snapshot.measurement_hold(self, max_age: Period) -> Hold? {
   claim (result is none) == is_well_measured(self, max_age)
 
-  age = @taken_at - @traffic.measured_at
-  if age > max_age { return :stale }
-  if age < -clock_slack { return :postdated }
+  @age_hold(max_age) else @coverage_hold()
+}
 
+fn Snapshot.age_hold(self, max_age: Period) -> Hold? {
+  age = @taken_at - @traffic.measured_at
+  if age > max_age { :stale } else if age < -clock_slack { :postdated } else { none }
+}
+
+fn Snapshot.interval_hold(self, interval: Period) -> Hold? {
+  if @taken_at - @table.changed_at < interval { :too_soon } else { none }
+}
+
+// Why the measurement doesn't cover these weights.
+fn Snapshot.coverage_hold(self) -> Hold? {
   // An older measurement would miss viewers who came under weights that have since been replaced.
   if @traffic.measured_at <= @table.changed_at { return :predates_change }
 

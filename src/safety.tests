@@ -62,6 +62,12 @@ test "a step waits for a recent measurement of the current weights" {
   expect hold_when(changed: 2m, measured: 2m) == :predates_change
 }
 
+test "a measurement of the wrong age is reported even while the weights are new" {
+  expect hold_when(changed: 1s, measured: 301s) == :stale
+  expect hold_when(changed: 1s, measured: -6s) == :postdated
+  expect hold_when(changed: 1s, measured: 2s) == :too_soon
+}
+
 test "a preview needs no interval, even if the servers' clocks are a little ahead" {
   var seen = mid_drain()
   seen.table.changed_at = seen.taken_at + each(-2s, 2s)
