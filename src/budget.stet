@@ -1,10 +1,13 @@
 // How much more each site can take while a step is being planned, one point at a time.
 import ./safety { Headroom, Pace, Snapshot }
-import ./traffic { Demands, Traffic, are_demands }
-import ./weights { Region }
+import ./traffic { Demands, Mbps, Traffic, are_demands }
+import ./weights { Region, Share }
 
-// In hundredths of a Mbps. A site that's already over its limit has less than none.
-data Room { capacity: Int, warm_up: Int }
+// What a site has left, in hundredths of a Mbps.
+data Room {
+  under_limit: Int,  // A site that's already over its limit has less than none.
+  warm_up: Int,
+}
 
 pub type Budget { demands: Demands, rooms: Map<Text, Room>, headroom: Headroom }
 
@@ -23,7 +26,7 @@ pub fn Budget.new(seen: Snapshot, demands: Demands, pace: Pace) -> Budget {
   var rooms = Map<Text, Room>()
   for name, site in seen.traffic.sites {
     rooms[name] = Room {
-      capacity: safety.load_limit(site.capacity, pace.headroom) - projected[name],
+      under_limit: safety.load_limit(site.capacity, pace.headroom) - projected[name],
       warm_up: safety.warm_up_allowance(site.ramp, pace.interval),
     }
   }
@@ -31,53 +34,60 @@ pub fn Budget.new(seen: Snapshot, demands: Demands, pace: Pace) -> Budget {
   Budget { demands, rooms, headroom: pace.headroom }
 }
 
-pub type Placement = at(site: Text) | refused(site: Text, shortage: Shortage)
+data Candidate { site: Str, under_limit: Int, growth: Int }
 
-// Finds room for one more point of a region, at the roomiest of the choices that can take it. If
-// none can, it gives the roomiest one's reason.
+// Takes room for one more point of a region, at the roomiest of the choices that has enough.
 pub fn Budget.place(
   edit self,
   traffic: Traffic,
   name: Str,
   region: Region,
   choices: [Text],
-) -> Placement {
-  require not choices.is_empty()
-  claim if result is :at(site) { choices.has(site) }
+) -> Text? {
+  claim if result is some(site) { choices.has(site) }
 
   point = @demands[name]
-  var refusal: Placement? = none
-  for site in @roomiest_first(choices) {
-    // Viewers who still linger at the site are in its projection already.
-    measured = traffic.sites[site].load_from(name) * 100
-    due = point * region.share(site)
-    growth = max(due + point, measured) - max(due, measured)
+  var best: Candidate? = none
+  for site in choices {
+    room = @rooms.get(site) else continue
+    if point > room.warm_up { continue }
+    if best is some(earlier) and earlier.under_limit >= room.under_limit { continue }
 
-    edit room = @rooms[site]
-    if growth <= room.capacity and point <= room.warm_up {
-      room.capacity -= growth
-      room.warm_up -= point
-      return :at(site)
-    }
-
-    if refusal is none {
-      refusal = :refused(site, if growth > room.capacity { @lack_of_room() } else { :warm_up })
+    growth = projection_growth(point, region.share(site), traffic.sites[site].load_from(name))
+    if growth <= room.under_limit {
+      best = Candidate { site, under_limit: room.under_limit, growth }
     }
   }
 
-  refusal else :refused(choices[0], :unmeasured)
+  chosen = try best
+  edit room = @rooms[chosen.site]
+  room.under_limit -= chosen.growth
+  room.warm_up -= point
+  chosen.site
 }
 
-// This leaves out the sites that aren't reported.
-pub fn Budget.roomiest_first(self, sites: [Text]) -> List<Text> {
-  sites.filter(site => @rooms.has(site)).sorted_by(site => -@rooms[site].capacity)
+// When a region's next point can go to none of these sites, this gives the roomiest one's reason.
+pub fn Budget.shortage(
+  self,
+  traffic: Traffic,
+  name: Str,
+  region: Region,
+  sites: [Text],
+) -> (Text, Shortage)? {
+  site = try sites.max_by(each => @rooms.get(each)?.under_limit else Int.min_value())
+  room = @rooms.get(site) else return (site, :unmeasured)
+  point = @demands[name]
+  growth = projection_growth(point, region.share(site), traffic.sites[site].load_from(name))
+  if growth <= room.under_limit and point > room.warm_up { return (site, :warm_up) }
+  (site, if @headroom > 0 { :limit } else { :capacity })
 }
 
-pub fn Budget.lack_of_room(self) -> Shortage {
-  if @headroom > 0 { :limit } else { :capacity }
+// What one more point adds at a site. Viewers who still linger there are in its projection already.
+fn projection_growth(point: Int, share: Share, measured: Mbps) -> Int {
+  max(point * (share + 1), measured * 100) - max(point * share, measured * 100)
 }
 
-// Keeps capacity for points that a later step will have to send to this site.
+// Keeps room for points that a later step will have to send to this site.
 pub fn Budget.reserve(edit self, name: Str, points: Int, site: Str) {
-  if edit @rooms.get(site) is some(room) { room.capacity -= @demands[name] * points }
+  if edit @rooms.get(site) is some(room) { room.under_limit -= @demands[name] * points }
 }

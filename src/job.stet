@@ -153,7 +153,7 @@ pub fn Job.refuse_if_hopeless(self, table: Table) {
   }
 
   for name, region in table.regions {
-    if region.share(@site) > 0 and plan.destinations(table, region, @site).is_empty() {
+    if region.share(@site) > 0 and table.open_neighbors(region, @site).is_empty() {
       fail error.other("can't drain {@site}: {plan.Obstacle.no_destination(name)}")
     }
   }

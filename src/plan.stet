@@ -33,11 +33,6 @@ pub data Plan { changes: Changes = Map(), obstacles: List<Obstacle> = [] }
 
 pub spec fn Plan.is_empty(self) -> Bool { @changes.is_empty() and @obstacles.is_empty() }
 
-// The sites that could take a region's viewers from `site`.
-pub fn destinations(table: Table, region: Region, site: Str) -> List<Text> {
-  region.weights.keys().filter(other => other != site and not table.is_closed(other))
-}
-
 // Moves up to a step's points off `site` in every region. Each region that changes is adopted into
 // the record, which has to be saved before the changes are sent.
 pub fn drain_step(seen: Snapshot, site: Str, pace: Pace, edit record: Record) -> Plan {
@@ -70,16 +65,10 @@ pub fn shift_off(seen: Snapshot, site: Str, demands: Demands, pace: Pace) -> Pla
     }
 
     if region.share(site) == 0 { continue }
-    var choices = destinations(seen.table, region, site)
-    choices.retain(other => not seen.traffic.is_switched_off(other))
-    if unfinished_drain(seen.table, region, site) is some(other) {
-      plan.obstacles.push(:other_drain(name, other))
-    } else if choices.is_empty() {
-      plan.obstacles.push(dead_end(name, destinations(seen.table, region, site), budget))
-    } else if choices.size == 1 {
-      confined.push((name, choices))
-    } else {
-      flexible.push((name, choices))
+    match destinations(seen, name, region, site, budget) {
+      :blocked(obstacle) => plan.obstacles.push(obstacle)
+      :sites(choices) if choices.size == 1 => confined.push((name, choices))
+      :sites(choices) => flexible.push((name, choices))
     }
   }
 
@@ -107,13 +96,45 @@ pub fn shift_off(seen: Snapshot, site: Str, demands: Demands, pace: Pace) -> Pla
   plan
 }
 
-// Why a region can't move, when any open sites that it has are switched off.
-fn dead_end(name: Str, open_sites: [Text], budget: Budget) -> Obstacle {
-  if open_sites.is_empty() { return :no_destination(name) }
-  match budget.roomiest_first(open_sites).first() {
-    some(site) => :no_room(name, site, budget.lack_of_room())
-    none => :no_room(name, open_sites[0], :unmeasured)
+type Destinations = sites(List<Text>) | blocked(Obstacle)
+
+// Where a drain of `site` may send a region's viewers. A switched-off site doesn't count, or a
+// region with only one real choice would have no room kept for it there.
+fn destinations(
+  seen: Snapshot,
+  name: Str,
+  region: Region,
+  site: Str,
+  budget: Budget,
+) -> Destinations {
+  claim if result is :sites(choices) {
+    every choice in choices { region.weights.has(choice) }
   }
+
+  if unfinished_drain(seen.table, region, site) is some(other) {
+    return :blocked(:other_drain(name, other))
+  }
+
+  neighbors = seen.table.open_neighbors(region, site)
+  choices = neighbors.filter(other => not seen.traffic.is_switched_off(other))
+  if choices.is_empty() {
+    return :blocked(obstacle_at(neighbors, seen, name, region, budget))
+  }
+
+  :sites(choices)
+}
+
+// Why a region's next point can go to none of these open sites.
+fn obstacle_at(
+  sites: [Text],
+  seen: Snapshot,
+  name: Str,
+  region: Region,
+  budget: Budget,
+) -> Obstacle {
+  (site, shortage) =
+    budget.shortage(seen.traffic, name, region, sites) else return :no_destination(name)
+  :no_room(name, site, shortage)
 }
 
 fn adopt_and_sign(changes: Changes, table: Table, edit record: Record) -> Changes {
@@ -169,13 +190,12 @@ fn Plan.spread(
     invariant every other: Text { other == site or weight(region, other) >= weight(was, other) }
     invariant every other: Text { region.weights.has(other) == was.weights.has(other) }
 
-    match budget.place(seen.traffic, name, region, choices) {
-      :at(to) => region.move_point(site, to)
-      :refused(to, shortage) => {
-        @obstacles.push(:no_room(name, to, shortage))
-        break
-      }
+    to = budget.place(seen.traffic, name, region, choices) else {
+      @obstacles.push(obstacle_at(choices, seen, name, region, budget))
+      break
     }
+
+    region.move_point(site, to)
   }
 
   if region != seen.table.regions[name] { @changes[name] = region }
@@ -250,14 +270,12 @@ fn move_back(
     if choices.is_empty() { return :no_destination(name) }
 
     from = target.next_giver(name, region, baseline)
-    match budget.place(seen.traffic, name, region, choices) {
-      :at(to) => {
-        spec before = region
-        region.move_point(from, to)
-        proof weights.one_more_point(old region, before, region, from)
-      }
-      :refused(to, shortage) => return :no_room(name, to, shortage)
-    }
+    to = budget.place(seen.traffic, name, region, choices)
+      else return obstacle_at(choices, seen, name, region, budget)
+
+    spec before = region
+    region.move_point(from, to)
+    proof weights.one_more_point(old region, before, region, from)
   }
 
   none

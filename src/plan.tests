@@ -47,6 +47,11 @@ test "a step is cut down to what capacity and warm-up allow" {
   expect plan.obstacles == [:no_room("de", "lon", :warm_up)]
 }
 
+test "a stuck region is given its roomiest site's reason, and that site's capacity before its ramp" {
+  plan = drain_fra(three_sites(site(401, `{"de": 400}`), site(9, idle, ramp: 0)))
+  expect plan == Plan { obstacles: [:no_room("de", "lon", :capacity)] }
+}
+
 test "closed sites are passed over" {
   var seen = three_sites(site(409, `{"de": 400}`), site(9000, idle))
   seen.table.closed.push(Closure { site: "lon", by: "d2" })

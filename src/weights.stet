@@ -76,6 +76,15 @@ pub fn Table.is_closed_by_another(self, site: Str, drain_id: Str?) -> Bool {
   @closed.any(closure => closure.site == site and drain_id != closure.by)
 }
 
+// The open sites that a region lists beside `site`.
+pub fn Table.open_neighbors(self, region: Region, site: Str) -> List<Text> {
+  region.weights.filter_map((other, _) => if other == site or @is_closed(other) {
+    none
+  } else {
+    other
+  })
+}
+
 pub fn Table.routes_to(self, site: Str) -> Bool {
   @regions.any((_, region) => region.share(site) > 0)
 }
