@@ -24,58 +24,63 @@
 12. A drain sends and saves nothing until its own preview says that it would finish, unless it has
     `--anyway` or its closure is still in the table.
 
-## Other rules and limits
-- The servers' API is the one in README.md.
-- A site that's over its limit only blocks steps that would give it more.
-- An engineer's edit during a drain becomes what restoring returns to. The drain goes on.
-- After any change to the weights, by anyone, the next step waits for an interval and a new
-  measurement. So a table that never stands still that long blocks a run.
-- A drain doesn't rearrange other regions, so it may stall where another arrangement would fit. It
-  then says which region and site are in the way.
-- A site may be filled exactly to its limit. Restoring keeps no headroom.
-- A rollback that keeps the label isn't noticed if its step was never confirmed, as when the reply
-  was lost or the run was killed before recording it. Clearing the label prevents that.
-- A rollback of nothing but another site's drain, label and all, counts as restoring that drain.
-- If a site's second drain is rolled back to just how another drain left a region, restoring the
-  site before the other one and after it brings back the first weights. If it's only restored after,
-  the region is left alone and listed.
-- A step that's answered with a conflict stays in doubt unless the next reading has a later version.
+## Other rules
+### Steps
+- A site may be filled exactly to its limit. One that's over it only blocks steps that would give it
+  more.
 - Each point goes to the region's open site with the most room under its limit, and room is kept for
   regions that have only one. A site that's full, or has a ramp of 0, still counts as one of a
   region's sites, unlike one that's switched off. Points aren't moved a second time.
 - A drain never sends even an idle region to a site whose capacity is 0. Restoring sends one back.
-- A region whose single point is more than a step's share of a site's ramp can't move there.
-- A drain is refused at the start if no region lists the site, or one has no other open site.
+- A step that's answered with a conflict stays in doubt unless the next reading has a later version.
+- A drain and a restoring save the record after each step, and stop if they can't.
+
+### Starting and stopping
+- A drain or a preview is refused at the start if no region lists the site, or one that's routed to
+  it has no other open site.
+- Every command refuses a site that someone else closed. A preview or a first look also stops if
+  that happens while it waits, though a first look only notices once both servers answer.
+- Taking a site off the closed list stops its drain, and putting it back on stops its restoring.
+- After a run's first reading, it waits out a server that's down or makes no sense, for as long as
+  its patience lasts. A redirect, or a 4xx other than 408, 409, 412 or 429, ends it at once.
+- Patience starts again after a drain's first look, a step that's been made, or a new low in the
+  site's load once nothing is routed to it.
+- A run that gives up leaves the weights where they are, and keeps the record. A drain's site stays
+  closed.
+
+### Previews
+- A measurement with the very same time as a change counts as made before it.
+- If the table has changed just once since a preview last read it, and only after a usable
+  measurement of the earlier weights, the preview answers for those weights. A first look always
+  waits until the current weights have been measured, and have stood for an interval.
 - A preview reads the site's record, to tell its drain's closure from someone else's, and refuses
   the records that a drain would. It doesn't find out whether one could be saved.
-- A measurement with the very same time as a change counts as made before it.
-- A preview stops, as does a drain's first look, if someone else closes the site while it waits.
-- A drain's patience starts again after its first look.
-- Progress is a step that's been made, or a new low in the site's load once nothing is routed to it.
-- Both commands save the record after each step, and stop if they can't.
-- A run that gives up leaves the weights where they are. A drain's site stays closed.
-- Taking a site off the closed list stops its drain, and putting it back on stops its restoring.
-- A site that someone else closed, or a record made for another routing host or path, is refused.
-- A bare `?` is a query, and differs from none. A label counts as its drain's even on edited
-  weights.
-- A record stays with its first query, and an older release's with none. So once a table has lost
-  all sign of a drain, a replaced key doesn't open its record. If another drain is on top, restore
-  that first. Otherwise there's nothing left to restore there, and the file can be moved away by
-  hand.
+
+### Trials and restoring
+- If an engineer or another drain changes a region that's then drained further, the drain goes on,
+  and their weights become the old ones that a restoring or a trial goes by.
+- A restoring or a trial ends as soon as its last step is confirmed, without waiting for the
+  viewers, and reports on the table as that step left it. If that step isn't confirmed, it waits an
+  interval and reads both servers again.
+- SITE.json.done replaces any earlier one. Until a record is set aside, a new drain carries it on. A
+  trial keeps the record even if there's nothing left to restore.
+- In a trial, each site that's above its old weight when the run starts gives back the same fraction
+  of that excess, to within a point. That holds after every step, and so also if it gives up.
+- In a trial, a region that someone else has changed doesn't count as done however much the site has
+  there, unless they gave it exactly its weights from before the drain.
+
+### Overlapping drains
 - Two drains don't take turns in one region: the second waits for the first to finish there. If the
   first is restored first, it leaves those regions and keeps its record, to be restored again later.
   That goes even for a region that the second happened to leave at its first weights. A site that's
   drained again in the meantime has to be restored both before the other one and after it.
-- If restoring's last step isn't confirmed, it waits an interval and reads both servers again.
-- Restoring ends when the weights are back, without waiting for the viewers. A full restoring then
-  renames the record to SITE.json.done, in place of any earlier one. Until then, a new drain carries
-  it on. A trial keeps the record even if there's nothing left to restore.
-- A trial relieves a region's other sites alike after every step, and so also if it gives up. Each
-  run measures their excess afresh.
-- In a trial, a region that someone else has changed doesn't count as done however much the site has
-  there, unless they gave it exactly its weights from before the drain. One that an engineer or
-  another drain changed during the drain goes part of the way to their weights.
-- After a run's first reading, it waits out a server that's down or makes no sense, for as long as
-  its patience lasts. A redirect, or a 4xx other than 408, 409, 412 or 429, ends it at once.
-- The three clocks have to agree to a few seconds. A measurement more than 5 s ahead isn't used.
-- A server's answer may be up to 1 GiB, and has to arrive within 10 s.
+- If a site's second drain is rolled back to just how another drain left a region, restoring the
+  site before the other one and after it brings back the first weights. If it's only restored after,
+  the region is left alone and listed.
+
+### ROUTING_URL
+- A slash at the end of the path makes no difference. Queries are compared as written, and having
+  none counts as one, which differs from a bare `?`.
+- Under another query, a label counts as its drain's even on edited weights.
+- A record stays with its first query. One from before queries were compared opens under any, even
+  once it's saved again.

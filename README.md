@@ -1,123 +1,147 @@
 # sitedrain
-Empties a video delivery site for maintenance, and later brings its viewers back. It reads traffic
-from one HTTP server and edits routing weights on another, a few points at a time.
+Sitedrain takes a video delivery site offline for maintenance without overloading its neighbors, and
+later brings its viewers back.
 
-    sitedrain preview SITE   # says what a drain would do, and changes nothing
-    sitedrain drain SITE     # closes the site, shifts its regions away, and waits until it's empty
-    sitedrain restore SITE   # reopens it, and shifts them back
+Each region of viewers is shared among sites by *weights*, which are whole points that total 100.
+Sitedrain edits those weights on a routing server, a few points at a time. Before each step, it asks
+a traffic server whether the receiving sites have room, and how fast they can warm up. It keeps a
+*record* of the old weights so that it can restore them, and leaves alone any region that an
+engineer has changed in the meantime.
 
-It needs `TRAFFIC_URL`, `ROUTING_URL` and `ROUTING_TOKEN`. The token goes only to the routing
-server, which has to be on https or on this machine.
+## Running a maintenance
+This example takes the site fra out of a small demo network. Run it from the project's top folder.
+It shortens the steps' interval and makes them larger, so that it takes seconds. The demo's servers
+need Python 3, and stop by themselves after ten minutes.
 
-| Option | Default | |
-|-|-|-|
-| `--step N` | 5 | The most points of weight that a step moves in each region |
-| `--interval TIME` | 30s | The least time between steps |
-| `--max-age TIME` | 2m | How old a measurement may be |
-| `--patience TIME` | 30m | Give up after this long without progress |
-| `--records FOLDER` | drains | Where the record for restoring is kept, as SITE.json |
-| `--residual MBPS` | 0 | For `drain`: how much lingering traffic still counts as empty. `preview` accepts it too |
-| `--headroom N` | 0 | For `drain` and `preview`: the percentage of each site's capacity to leave free, from 0 to 99 |
-| `--anyway` | | For `drain`: start without a preview. Each step is still checked |
-| `--percent N` | 100 | For `restore`: how much of the site's old weight to bring back, from 1 to 100. Less than 100 is a trial |
-
-It exits with 0 when it's done, 1 if it stopped unfinished, 2 for a bad option or setting, 3 if it
-restored all but some regions that someone else had changed, which it lists, and 4 if a drain would
-stall. Any command can be interrupted and run again, and a half-done drain can be restored.
-
-A restoring or a trial ends as soon as its last step is confirmed, and reports on the table as that
-step left it. The next run waits out the rest of the interval, by the table's `changed_at`.
-
-A record belongs to the `ROUTING_URL` that it was made under. With another host, path or query, all
-commands exit with 1 and touch nothing. Queries are compared as written, and having none counts as
-one. So that a key can be replaced, another query is accepted if, when the run starts, the table
-shows that drain's closure or one of its labels. A record from before queries were compared opens
-under any. Of the query, a record holds only a salted SHA-256 digest. That can't be read back, but a
-guess can be checked against it, so a key should be long and random.
-
-## Previews
-A preview waits for a recent, complete measurement of the weights. It then works out a drain's steps
-as if every later measurement gave the same figures.
-
-    $ sitedrain preview fra
-    Region de: ams=70 fra=30
-    Site ams: 400 to 700 of 700 Mbps
-    Stuck: region de can't move, as ams would be over its capacity.
-    Draining fra would stall: 6 steps, 300 Mbps left.
-
-It gives the final weights of each region that's routed to the site, then each receiving site's
-projected load, now and at the end, and its capacity, and then why any region is stuck. If none is,
-the verdict is like "Draining fra would finish: 12 steps, 360 seconds."
-
-`drain` makes the same preview first. If it would stall, it prints it all and exits with 4, having
-sent nothing and written no record. Otherwise it prints the verdict and goes on. It skips this look
-with `--anyway`, or if it's carrying on a drain whose closure is still in the table.
-
-A preview has its limits:
-- Demand may change, so a drain that was to finish can still stall. Headroom leaves a margin at the
-  receiving sites. It isn't remembered, so give it to each run.
-- The time is the steps times the interval. It leaves out lingering viewers and late measurements.
-- Another arrangement may fit where a drain would stall.
-- Steps follow the order in which the table lists regions and weights. If the routing server changes
-  that order, a drain may differ from its preview.
-
-A preview can run beside a drain or a restoring, and answers once a step of that run has been
-measured. If the table has changed just once since the preview last read it, and only after a
-recent, complete measurement of those earlier weights, it answers for those weights. Otherwise it
-waits for the next measurement. So it can still miss them all if the table changes twice between its
-readings, which are up to 5 s apart, or if a change raises the version by more than 1. A drain's
-first look always waits until the current weights have been measured, and have stood for an
-interval.
-
-## Trials
-A trial sends a site some of its viewers, so that you can watch it before it gets the rest.
-
-    $ sitedrain restore fra --percent 25
-    Reopened fra.
-    Shifted 1 region: the weights of fra went from 0 to 5 points in all.
-    Shifted 1 region: the weights of fra went from 5 to 10 points in all.
-    Shifted 1 region: the weights of fra went from 10 to 15 points in all.
-    Restored fra to 25% in 1 of 1 regions.
-
-It stops in each region once the site has that percentage of its old weight, rounded down. The old
-weights are those that a full restoring would go back to. Where the site has that much already, it
-takes no step, so a smaller percentage doesn't take viewers away. Each site that's above its old
-weight when the run starts gives back the same fraction of that excess, to within a point. Regions
-that someone else has changed are listed, don't count as done, and make it exit with 3.
-
-**After a trial the site is open, so another drain may send it viewers,** beyond the percentage.
-The record stays, so another trial, a full restoring or a new drain can follow.
-
-## Try it
-`stet build` writes the program to tmp/main, and `stet release` writes one to ship to out/.
-
+    stet build
     python3 test/fake_servers.py 8471 &
     sleep 1
     export TRAFFIC_URL=http://127.0.0.1:8471 ROUTING_URL=http://127.0.0.1:8471 ROUTING_TOKEN=demo
-    tmp/main preview fra --step 20 --interval 1s
-    tmp/main drain fra --step 20 --interval 1s
-    tmp/main restore fra --percent 25 --step 20 --interval 1s
-    tmp/main restore fra --step 20 --interval 1s
-    kill $!
+
+`stet build` writes the program to tmp/main. For one to ship, `stet release` writes it to out/.
+
+### 1. Preview the drain
+A preview says what a drain would do if the traffic stayed the same, and changes nothing.
+
+    $ tmp/main preview fra --step 20 --interval 2s
+    Region de: ams=40 fra=0 lon=60
+    Region nl: ams=60 fra=0 lon=40
+    Site lon: 100 to 1000 of 1500 Mbps
+    Draining fra would finish: 3 steps, 6 seconds.
+
+It gives the final weights of each region that's routed to the site. For each receiving site, it
+gives the projected load now and at the end, and the capacity. If the viewers wouldn't fit, it says
+what's in the way. Here they don't fit if each site has to keep 40% of its capacity free:
+
+    $ tmp/main preview fra --headroom 40
+    Region de: ams=40 fra=10 lon=50
+    Region nl: ams=60 fra=0 lon=40
+    Site lon: 100 to 900 of 1500 Mbps
+    Stuck: region de can't move, as lon would be over its limit.
+    Draining fra would stall: 10 steps, 100 Mbps left.
+
+### 2. Drain the site
+A drain *closes* the site, so that no other drain sends it viewers. It then shifts the site's
+regions away, and waits until their viewers have left. You can start work once it says that the site
+is empty.
+
+    $ tmp/main drain fra --step 20 --interval 2s
+    Draining fra would finish: 3 steps, 6 seconds.
+    Closed fra. Its record is drains/fra.json.
+    Shifted 2 regions: the weights of fra went from 90 to 50 points in all.
+    Shifted 2 regions: the weights of fra went from 50 to 20 points in all.
+    Shifted 1 region: the weights of fra went from 20 to 0 points in all.
+    Site fra is empty.
+
+The first line comes from the drain's own preview, which is its *first look*. If that would stall,
+the drain prints it all and stops, having changed no weights and written no record. It skips that
+look with `--anyway`, or if it's carrying on a drain whose site is still closed.
+
+### 3. Give it a trial, if you like
+A trial reopens the site and sends it some of its viewers, so that you can watch it before it gets
+the rest.
+
+    $ tmp/main restore fra --percent 25 --step 20 --interval 2s
+    Reopened fra.
+    Shifted 2 regions: the weights of fra went from 0 to 22 points in all.
+    Restored fra to 25% in 2 of 2 regions.
+
+It stops in each region once the site has that percentage of its old weight, rounded down. It never
+takes viewers away, even if the site has more already. The record stays, so another trial, a full
+restoring or a new drain can follow.
+
+### 4. Restore it
+    $ tmp/main restore fra --step 20 --interval 2s
+    Reopened fra.
+    Waiting: the weights changed less than an interval ago.
+    Shifted 2 regions: the weights of fra went from 22 to 62 points in all.
+    Shifted 2 regions: the weights of fra went from 62 to 85 points in all.
+    Shifted 1 region: the weights of fra went from 85 to 90 points in all.
+    Restored fra in 2 of 2 regions.
+
+You'll only see the "Waiting" line if you start straight after the trial. Once the weights are back,
+the record is set aside as drains/fra.json.done. If someone else has changed a region, a restoring
+or a trial lists it with its old weights, and doesn't count it as done.
+
+You can interrupt any command and run it again, and you can restore a half-done drain. You can also
+drain several sites that share regions. If you restore them out of order, restoring keeps its record
+and tells you to restore the other drain first.
+
+## Options
+| Option | Default | Meaning |
+|-|-|-|
+| `--step N` | 5 | A step moves at most this many points in each region. |
+| `--interval TIME` | 30s | Steps are at least this far apart. |
+| `--max-age TIME` | 2m | A measurement that's older than this isn't used. |
+| `--patience TIME` | 30m | A run gives up after this long without progress. It has to be longer than the interval. |
+| `--records FOLDER` | drains | The record is kept in this folder, as SITE.json. |
+| `--residual MBPS` | 0 | `drain` counts this much lingering traffic as empty. `preview` accepts it too. |
+| `--headroom N` | 0 | `drain` and `preview` leave this percentage of each site's capacity free, from 0 to 99. It isn't remembered, so give it to each run. |
+| `--anyway` | | `drain` starts without its first look. Each step is still checked. |
+| `--percent N` | 100 | `restore` brings back this percentage of the site's old weight, from 1 to 100. Less than 100 is a trial. |
+
+## Exit codes
+| Code | Meaning |
+|-|-|
+| 0 | The command is done. |
+| 1 | It stopped unfinished, and says why. |
+| 2 | An option or a setting is wrong. |
+| 3 | It restored all but the regions that it lists, which someone else had changed. |
+| 4 | The drain would stall. |
 
 ## The servers
-`GET /traffic` on the traffic server gives each site's capacity, its `ramp`, which is how much new
-traffic it can warm up to in a minute, and its load by region. All are whole Mbps, up to a billion.
+Set `TRAFFIC_URL`, `ROUTING_URL` and `ROUTING_TOKEN`. The token goes only to the routing server,
+which has to be on https or on this machine.
+
+### The traffic server
+`GET /traffic` gives each site's capacity, its load by region and its *ramp*, which is how much new
+traffic it can warm up to in a minute. All are whole Mbps, up to a billion.
 
     {"measured_at": "2027-01-07T09:00:00Z",
      "sites": {"fra": {"capacity": 2000, "ramp": 400, "load": {"de": 600}},
                "ams": {"capacity": 1500, "ramp": 400, "load": {"de": 400}}}}
 
-It has to send its zeros: each region needs a figure at every site that it lists, even with a weight
-of 0. While one is missing, no step is taken or previewed, and no site is called empty. The run
-waits within its patience, and names the site and the region. But a site with no weight in any
-region may be left out altogether, as when it's switched off. It holds nothing up, is sent nothing,
-and isn't called empty. Viewers who linger there go uncounted. A drain takes the same steps as if
-such a site were closed, and the same goes for one that's reported with a capacity of 0.
+The server has to send its zeros, since each region needs a figure at every site that it lists, even
+with a weight of 0. But a site with no weight in any region may be left out altogether, as when it's
+switched off. Such a site holds nothing up, is sent nothing and isn't called empty. A drain steps as
+if it were closed, and does the same for a site whose capacity is 0.
 
-`GET /routing` on the routing server gives the current table. `changed_at` is when any weights last
-changed. A region can be sent to any site that it lists, even with a weight of 0, unless it's
-closed.
+A measurement is *usable* if it's recent, is later than the last change to the weights, and has all
+those figures. Without one, no step is taken or previewed, and no site is called empty. The run says
+what it lacks, and waits within its patience.
+
+Two things decide how much a step may give a site:
+- Its *projected load* has to stay within its *limit*, which is exactly its capacity less any
+  headroom. Restoring keeps no headroom. From each region, the projection takes what's measured at
+  the site or what the weights route there, whichever is more. So it counts viewers who linger and
+  those who have yet to arrive.
+- It gets at most its ramp divided by the most steps that can fall in a minute. That number is 60
+  seconds over the interval, rounded up.
+
+### The routing server
+`GET /routing` gives the current *table*. `changed_at` is when any weights last changed. A region
+can be sent to any open site that it lists, even with a weight of 0. Each step leaves a *label* on
+the regions that it writes, by which restoring tells the drain's work from someone else's.
 
     {"version": 7, "changed_at": "2027-01-07T08:00:00Z",
      "closed": [{"site": "lon", "by": "a drain's id"}],
@@ -125,26 +149,94 @@ closed.
 
 `PATCH /routing` has `If-Match: "7"`, and either `regions`, to replace the ones that it names, or
 `closed`, to replace that list. The server answers 412 if the version isn't current. Otherwise it
-applies the whole patch at once and raises the version, even if nothing differs. It only has to
-store `closed` and the labels, and to replace a region's label whenever anyone writes that region.
+applies the whole patch at once and raises the version, even if nothing differs. A step is
+*confirmed* once the server answers that it was made. The server only has to store `closed` and the
+labels, and to replace a region's label whenever anyone writes that region.
 
-A table is **outdated**, as one from a replica may be, if its version is lower than one that the run
-has read, or no higher than one that the run's own confirmed write replaced. No command concludes
-anything from it. It says "the routing server gave an outdated table" and waits within its patience.
-If it gives up, it exits with 1 and keeps the record. A run's first reading can't be checked, so a
-preview's answer, a drain's first look or a refusal to start may still go by an old table.
+A table is *outdated*, as one from a replica may be, if its version is lower than one that the run
+has read, or no higher than one that the run's own confirmed write replaced. The run says so, and
+waits within its patience for a current one.
 
-A site's **projected load** takes, for each region, the larger of what's measured there and the
-region's whole traffic times the site's weight. So it counts both the viewers who linger and those
-who have yet to arrive. It supposes that each region's traffic stays as it was measured.
+A record belongs to the `ROUTING_URL` that it was made under. With another host, path or query, all
+commands exit with 1 and touch nothing. So that a key in the query can be replaced, another query is
+accepted if the table shows that drain's closure or one of its labels when the run starts.
 
-A site's **limit** is exactly 100 − N percent of its capacity, where N is the headroom. Restoring
-keeps none.
+## Limits
+### Previews and drains
+- Demand may change, so a drain that was to finish can still stall, and a site can still fill up
+  after a step. Use `--headroom` to leave a margin.
+- One drain can take room that another needs. When room is short, run one at a time.
+- A drain doesn't rearrange other regions, so it may stall where another arrangement would fit.
+  Move those regions by hand, and run it again.
+- A region can't move to a site if one of its points is more than a step's share of that site's
+  ramp. A longer interval, up to a minute, makes that share larger.
+- A large preview or first look can take minutes, and prints nothing meanwhile, when ramps set the
+  pace. A longer interval helps here too, and `--anyway` skips the first look.
+- A preview's time is its steps times the interval. It leaves out lingering viewers and late
+  measurements.
+- Steps follow the order in which the table lists regions and weights. If the routing server changes
+  that order, a drain may differ from its preview.
+- A preview beside another run answers once a step of that run has been measured. It can miss every
+  measurement if the table changes twice between its readings, which are up to 5 s apart, or if a
+  change raises the version by more than 1.
+- A site may be called empty while viewers who were just sent there, as by a trial, have yet to show
+  in the figures. Let them arrive before you drain it again.
 
-A site's **ramp** is a limit on every minute. So a step gives a site at most its ramp divided by the
-most steps that can fall in a minute, which is 60 seconds over the interval, rounded up. The limit
-counts traffic when it's routed, not when it arrives, and doesn't hold across runs with different
-intervals.
+### Trials and restoring
+- **After a trial the site is open, so another drain may send it viewers,** beyond the percentage.
+  If you then drain it again, the next trial goes by the weight that the other drain gave it, which
+  may be far above its usual one.
+- A restoring that can't read the traffic leaves the site open. Run it again once the traffic server
+  is back, or close the site with `drain --anyway`.
+- After overlapping drains, a restored region may be listed as changed, with another drain's weights
+  as its old ones. Save a copy of the table before you begin, and check it before you put any listed
+  weights back.
+- Restoring may tell you to restore a drain whose record is gone. Set that region's weights by hand,
+  clear its label, and restore again.
+
+### Editing the table yourself
+- **Clear the label when you roll a region back.** If you put its earlier label back too, the record
+  can't always tell a rollback from a restoring. Restoring then goes on, and overwrites it, when:
+  - The step that you undid was never confirmed and recorded.
+  - You undid nothing but another site's drain, which counts as restoring that drain.
+  - You undid another site's drain and this site's steps on top of it, and the record can't say that
+    those steps still stood. Either an older release took them, or restoring has sent the step that
+    undoes the last of them, and no answer or reading has shown that it wasn't made.
+- Saving a region without its label is an edit, even if its weights are the same, and restoring
+  stops at those weights. Keep the label when you mean to change nothing.
+- Fields outside the API are dropped from the regions and closures that a run writes, and restoring
+  doesn't bring them back. Keep such data somewhere else.
+
+### Records
+- A drain from another records folder doesn't know of a trial, so restoring it stops at the trial's
+  weights. The first record still restores the rest. The default folder depends on where you run the
+  command, so give every run the same full path.
+- A copy of the table opens its record under another query, so restoring a staging copy can set
+  production's record aside. Give each table its own records folder.
+- Once a table has lost all sign of a drain, a replaced key doesn't open its record. If another
+  drain is on top, restore that first. Otherwise there's nothing to restore, and you can move the
+  file away.
+- A record holds only a salted SHA-256 digest of the query, but a guess can be checked against that.
+  So make any key in the query long and random.
+
+### Servers and clocks
+- One bad region or figure stops every command, and isn't named. Look in the servers' answers for
+  weights that don't total 100, or a figure that isn't a whole number in range, and mend it there.
+- A site that goes unreported while it has weight holds up every drain. Have the traffic server
+  report it again, or move its weight to other sites by hand.
+- Viewers who linger at a site that's left out go uncounted, so report a site until it's empty.
+- A run can give up "without progress" just after a step that was made but not confirmed. Run it
+  again, and it carries on from that step.
+- A run's first reading can't be checked, so a preview's answer, a first look or a refusal to start
+  may go by an old table.
+- After anyone changes the weights, the next step waits for an interval and a new measurement. So a
+  table that never stands still that long blocks a run.
+- The three clocks have to agree to a few seconds, and a measurement that's more than 5 s ahead
+  isn't used. A run's first step is timed from `changed_at`, and so is one after a step that was
+  made late.
+- A ramp counts traffic when it's routed, and not when it arrives. It doesn't hold across runs with
+  different intervals.
+- A server's answer may be up to 1 GiB, and has to arrive within 10 s.
 
 ## What's proved, and what's tested
 The proofs are about what one run reads, saves and sends. They take the servers' answers as true.
