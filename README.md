@@ -238,127 +238,67 @@ accepted if the table shows that drain's closure or one of its labels when the r
   different intervals.
 - A server's answer may be up to 1 GiB, and has to arrive within 10 s.
 
-## What's proved, and what's tested
-The proofs are about what one run reads, saves and sends. They take the servers' answers as true.
+## What's proved, and what's only tested
+The proofs are about what one run reads, saves and sends. They take the servers' answers as true,
+rely on the routing server to honor `If-Match`, and don't lift any of the limits above.
 
-A drain leaves a label on each region that it writes, by which its record later *recognizes* the
-region as the drain's own. A step is *confirmed* once the routing server answers that it was made.
-A region's *recorded weights* are those that restoring goes back to. If an engineer or another drain
-changes a region and it's then drained further, their weights become the recorded ones.
+### Proved
+- **Weights.** A region's weights are checked when they're read, and every change keeps them whole
+  and their total 100.
+- **Safe steps.** No weights are written without passing a check at run time. Passing means that the
+  measurement was usable when it was read, and that each site that gains weight is open, is
+  projected to stay within its limit, and gets no more than its share of its ramp.
+- **Pace.** Once a step is confirmed or left in doubt, a run waits an interval or ends. Safe steps
+  that far apart never add up to more than a steady ramp in a span shorter than a minute.
+- **Small steps.** A step moves at most `--step` points in a region. A drain only takes weight off
+  its own site. Restoring only moves weights toward the recorded ones, and never past them.
+- **Trials.** No step of a trial raises the site above `--percent` of its recorded weight. A trial
+  only finishes once the site has that much, rounded down, in every region that's still the drain's.
+  It keeps the record, and what it writes is still the drain's.
+- **Engineers' changes.** Restoring only changes regions that the record takes for the drain's. A
+  region stops being one if its weights change under the same label, its label stops naming the
+  drain, or the latest confirmed step is rolled back. So does one that's given another region's
+  label, if that label names its region. Each step is sent with `If-Match` on the version that it
+  was planned from.
+- **The record.** A drain changes no region until a record that can undo the change, and that keeps
+  its other entries, is synced to disk in a form that reads back. Restoring only sets it aside if
+  the last table that it knows has no region that it takes for the drain's, or for another drain's
+  work on top.
+- **The right table.** Each reading's version is checked at run time, and none that the run can tell
+  is outdated is used. Nothing is saved or written until any record on disk has been accepted. One
+  with another query's digest is only accepted if the table is judged to show its drain.
+- **Empty sites.** A drain only says that its site is empty, and only succeeds, if its last reading
+  routes no region there, and has a usable measurement of no more than `--residual` there.
+- **Previews.** A preview sends no PATCH, takes no lock and changes no file or folder. Its
+  measurement is usable for the weights that it answers for, and its starting loads are the
+  projected ones. It only finds nothing stuck if its final weights leave nothing at the site.
+- **The first look.** A drain saves no record and sends no PATCH until its first look has found
+  nothing stuck, unless it has `--anyway` or found the site closed.
 
-**Weights total 100.** A region is checked when it's read, and every change is proved to keep its
-weights whole and their total 100.
+### Only tested
+- Steps make progress, and restoring gets all the way back, even after trials and overlapping
+  drains. It ends at once after its last step.
+- The planner's steps pass the safety check. One that didn't would end the run, unsent. The
+  measurement's age is checked again after the record is saved.
+- A trial keeps going until it's finished, relieves the neighbors alike, and counts the right
+  regions as done.
+- A rollback of several steps, or across another drain, is noticed. An engineer's change is told
+  from another drain's. An old copy of the record can't restore a region that has newer recorded
+  weights.
+- Runs recover from a crash, wait out an outdated table, and give up when their patience runs out. A
+  second run on the same record is refused, and so is someone else's closure.
+- New records get digests that tell queries apart, the right tables count as showing a drain, and
+  the query is never printed or saved.
+- A drain takes the steps that its preview said, and ends at its weights and loads. A preview
+  answers promptly beside a drain, and only goes by earlier weights when it may. A switched-off site
+  is treated as closed.
+- The options and the servers' answers are parsed rightly, and the messages and exit codes are
+  right.
 
-**Limits and warm-up** are checked at run time, on every step. It's proved that no weights are
-written without passing that check, and what passing means:
-- Each site that gains weight is open, is projected to stay within its limit, and gains no more
-  in that step than its share of its ramp. Such steps, an interval apart, never add up to more than
-  the ramp in a span shorter than a minute, so long as the ramp stays the same.
-- The measurement is *usable*: it was recent when it was read, is later than the last change, and
-  has a figure for each region at every site that the region lists, unless that site is left out and
-  has no weight.
+The tests in src/scenes run the whole program against a fake network with slow viewers and late
+measurements, which checks each write, each site's real load and what it's sent in each minute. They
+cover power cuts, lost replies, rollbacks and overlapping runs, and some generate networks of four
+sites and up to four regions. The scripts in test/ run the built program on 20,000 regions and 200
+sites with ample ramps. There a step takes a few seconds, and so does a preview of 40 steps.
 
-The projection can't see demand that rises after the measurement, or viewers whose figure may be
-left out and is. It's only tested that the measurement's age is checked again after the record is
-saved, and that the planner's steps pass the check. One that didn't would end the run, unsent.
-
-It's proved that once a step is confirmed or left in doubt, a run waits an interval or ends. The
-next run's first step is timed from `changed_at`, and so is one after a step that the routing server
-made late. So those gaps are only as exact as that server's clock.
-
-**Steps are small.** It's proved that a step moves at most `--step` points in a region, that a drain
-takes weight only off its own site, and that restoring only moves each weight toward the recorded
-one, and never past it. It's only tested that steps make progress, and that restoring gets there.
-
-**A trial stops at its percentage.** It's proved that:
-- No step of a trial leaves the site above that percentage of its recorded weight, in any region
-  that the step changes.
-- A table only counts as a finished trial if the site has at least that much, rounded down, in
-  every region that the record recognizes.
-- A trial never sets the record aside, and the record recognizes whatever it writes.
-
-The recorded weight may be one that another drain gave the site, and far above its usual one. It's
-only tested that a trial keeps going until it's finished, that the neighbors are relieved alike,
-which regions are counted as done, and that a full restoring gets back to the old weights after a
-series of trials and drains.
-
-**An engineer's change is left alone.** It's proved that:
-- Restoring only changes regions that the record recognizes as the drain's own.
-- A region stops being recognized if its weights are changed under the same label, if its label no
-  longer names the drain, or if it's given another region's label. That last case doesn't cover
-  regions that were drained by a release whose labels didn't name the region.
-- When a step is confirmed, the record stops recognizing what that step replaced, even with its
-  label.
-- The record doesn't go back to a region's earlier recorded weights while it says that confirmed
-  steps from later ones still stand.
-- Each write sends exactly its step, with `If-Match` on the version that the step was planned from,
-  which is the latest one read. No other call sends weights.
-
-The routing server has to honor `If-Match`. It's only tested that a rollback of several steps is
-noticed, that the record is right about which steps still stand after any series of runs, and that
-an old copy of the record doesn't recognize a region that has newer recorded weights.
-
-**Clear the label when you roll a region back.** If you put its earlier label back too, restoring
-overwrites the rollback when:
-- The step that you undid was never confirmed and recorded.
-- You undid nothing but another site's drain, which counts as restoring that drain.
-- You undid another site's drain and this site's steps on top of it, and the record can't say that
-  those steps still stood. Either an older release took them, or restoring has sent the step that
-  undoes the last of them, and no answer or reading has shown that it wasn't made.
-
-**The record comes first.** It's proved that a drain changes no region until a record has been
-synced to SITE.json, in a form that reads back, and that this record:
-- Holds the region's weights as they were just read, or, if the drain wrote the region last, the
-  ones that it held already. If another drain wrote it last, it holds both. If an engineer changed
-  what the drain's confirmed steps had left, it holds only their weights to go back to.
-- Will recognize the new weights as the drain's own.
-- Keeps every other entry, from the file that was loaded and from each step that may have been made.
-  A step that's answered with a conflict only counts as unmade if a later version shows none of it.
-
-It's also proved that restoring only sets the record aside if it recognizes no region, and finds
-none that another drain has changed since, in the table as it last read it or as its confirmed step
-left that. Telling another drain's change from an engineer's, going back to the earlier recorded
-weights once that drain is restored, ending at once after the last step, the lock against a second
-run, and recovery after a crash are only tested.
-
-**An outdated table is never used.** Each reading's version is checked at run time. It's proved that
-the one call that reads the table gives none that's known to be outdated, and that each reading and
-each confirmed write makes just the right versions outdated. It's only tested that the commands then
-wait, and how they give up.
-
-**A record stays with its table.** It's proved that a run saves, sets aside and writes nothing until
-it has accepted the record on disk, if there is one, and that a record with another query's digest
-is only accepted after a reading that's judged to show its drain. It's only tested that a new record
-gets a digest, that digests tell queries apart, what counts as showing a drain, and that the query
-is never printed or saved.
-
-**Empty means empty.** It's proved that a drain only says that the site is empty, and only succeeds,
-if its last reading shows no region routed to the site that the command line named, and no more than
-`--residual` there, in a usable measurement. That doesn't count viewers who were sent there just
-before, as by a trial, and have yet to show in the figures.
-
-**A preview changes nothing.** It's proved that it sends no PATCH, takes no lock, and creates or
-alters no file or folder. It's also proved that its measurement is usable for the weights that it
-answers for. How soon it answers, and when it may go by earlier weights, are only tested.
-
-**A drain looks first.** It's proved that:
-- A drain saves no record and sends no PATCH until a preview of its site, with its options and a
-  usable measurement, has found nothing stuck, unless it has `--anyway` or found the site closed.
-- A preview only finds nothing stuck if its final weights leave nothing at the site.
-- Each site's starting load in a preview is its projected load.
-
-It's only tested that a drain takes the steps that its preview said and ends at its weights, though
-both use one planner. The loads at the end, the printed lines, exit code 4, refusing someone else's
-closure and treating a switched-off site as closed are only tested too.
-
-**The tests** run the whole program against a fake network with slow viewers and late measurements,
-which checks each write, each site's real load and what it's sent in each minute. They cover power
-cuts, rollbacks and every answer that a step can get on one fixed network. They also use generated
-networks of four sites and up to four regions of unequal size. There intervals vary, demand changes,
-engineers edit weights and figures or sites go unreported, or runs overlap, are killed and lose
-their replies, or trials and drains take turns, or the figures stand still and a drain is compared
-with its preview. Other tests generate rollbacks into stacks of drains, outdated readings, and the
-timing of a preview beside a drain. Parsing the options and the servers' answers, patience, the
-messages' words and restoring's exit code are only tested. Scripts run the built program on 20,000
-regions and 200 sites, with up to 16 in a region. There a step takes a few seconds, and so does a
-preview of 40 steps.
+To check it all, run `stet prove --thorough` and then `stet test --thorough --scripts`.
