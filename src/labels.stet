@@ -5,10 +5,14 @@
 //     sitedrain ID in de from version 7: {"ams":50,"fra":50}
 //     sitedrain ID from version 7: {"ams":50,"fra":50}
 //
-// It names the region, so it doesn't match in another that it's copied to. It names the baseline's
-// version, so an old copy of the record can't restore the region. It numbers the step, so a
-// rollback is noticed. It quotes the weights, so it stops matching even if an engineer's edit keeps
-// it.
+// A baseline from the oldest release goes on without the region's name, though it numbers new
+// steps.
+//
+// Each part keeps restoring from overwriting someone's change:
+// - The region's name stops it from matching in another region that it's copied to.
+// - The baseline's version stops an old copy of the record from recognizing it.
+// - The step's number shows when a region has been rolled back.
+// - The weights stop it from matching after an edit that keeps the label.
 import ./weights { Region }
 
 const prefix = "sitedrain"

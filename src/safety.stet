@@ -2,7 +2,7 @@
 import ./traffic {
   Demands, Mbps, Traffic, added_load, are_demands, projected_load, share_before, unseen_from,
 }
-import ./weights { Changes, Table, weight }
+import ./weights { Changes, Table }
 
 pub type Points = Int where 1 <= it <= 100
 pub type Headroom = Int where 0 <= it <= 99
